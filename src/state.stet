@@ -1,0 +1,26 @@
+// The stored data. It's kept in memory, and each change is synced to disk before its response is
+// sent.
+import server/saved_state { Tx }
+import server/store
+import ./access { Catalog }
+
+pub type State { pub catalog: Catalog = Catalog() }
+pub State is store.Tables
+
+pub const database = saved_state.Database<State>.new()
+
+// Deletes a removed member's tables. The library calls it as that member.
+pub fn State.remove_member(edit self, edit tx: Tx, _member_id: Str) {
+  State { catalog: _ } = self  // A new field won't compile until it's listed here.
+  @catalog.remove_member(tx)
+}
+
+pub State is saved_state.Stored {
+  keeps_members = true
+
+  // This runs after every change, whichever route made it. If a rule is broken, nothing is saved.
+  fn rules(before: State, after: State, edit tx: Tx) {
+    State { catalog } = after
+    catalog.guard_changes(before.catalog, edit tx)
+  }
+}
