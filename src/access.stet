@@ -43,7 +43,7 @@ pub fn Catalog.ids_for(self, caller: SignedIn<Text>) -> List<Text> {
 }
 
 pub fn Catalog.add(edit self, edit tx: Tx, name: Name, header: Header) -> Table {
-  if @entries.count_by(it => it.owner, tx.user_id) >= max_tables_per_owner {
+  if @count_owned(tx.user_id) >= max_tables_per_owner {
     fail error.conflict("You may own {max_tables_per_owner} tables.", code: "too_many_tables")
   }
 
@@ -53,9 +53,15 @@ pub fn Catalog.add(edit self, edit tx: Tx, name: Name, header: Header) -> Table 
   opened(id, entry)
 }
 
-// Forgets the member whom the change is for.
-pub fn Catalog.remove_member(edit self, tx: Tx) {
-  for id in @entries.all_with_key(it => it.owner, tx.user_id).keys() { @entries.remove(id) }
+pub fn Catalog.remove(edit self, table: Table) { @entries.remove(table.id) }
+
+pub fn Catalog.count_owned(self, member: Str) -> Int { @entries.count_by(it => it.owner, member) }
+
+// Forgets the member whom the change is for, and returns the tables that they owned.
+pub fn Catalog.remove_member(edit self, tx: Tx) -> List<Table> {
+  owned = @entries.all_with_key(it => it.owner, tx.user_id).to_list()
+  for (id, _) in owned { @entries.remove(id) }
+  owned.map(((id, entry)) => opened(id, entry))
 }
 
 pub fn Catalog.guard_changes(self, before: Catalog, edit tx: Tx) {

@@ -10,3 +10,20 @@ pub type Header = List<Name> where is_header(it), "must be 1 to 100 different na
 fn is_header(names: [Name]) -> Bool {
   1 <= names.size <= max_columns and names.all(name => names.count(other => other == name) == 1)
 }
+
+// A cell is kept as it was sent, so "007" isn't "7", and none isn't "".
+pub type Cell = Text?
+
+pub type Row = List<Cell>
+
+// The cells that a write names, by their columns.
+pub type Edits = Map<Size, Cell>
+
+pub fn blank_row(width: Size) -> Row { List<Cell>.filled(width, none) }
+
+pub fn edited(take row: Row, edits: Edits) -> Row {
+  for column, cell in edits { row[column] = cell }
+  row
+}
+
+pub fn text_bytes(row: [Cell]) -> Int { row.sum(cell => cell?.size else 0) }

@@ -3,12 +3,16 @@ import server/access_test { Customer }
 import server/request_search
 import server/scenarios { anonymous }
 import server/two_worlds
-import ./scenes { log_in, sign_up, with_server }
+import ./scenes { log_in, sign_up, upload, with_server }
 
 // The tests that take this find every route by themselves, and copy these requests.
 fn set_up_customer(name: Str) -> Customer {
   (owner, spare) = (sign_up(name), log_in(name))
-  _ = owner.post("/tables", `{"name":"NAME","columns":["NAME"]}`.replace("NAME", name))
+  rows = `[["NAME tea","NAME ann","NAME elm"],["NAME jam","NAME ann","NAME elm"]]`
+  orders = upload(owner, `["item","customer","address"]`, rows.replace("NAME", name))
+  pie = `{"cells":{"item":"NAME pie","customer":"NAME bo"}}`.replace("NAME", name)
+  _ = owner.post("{orders}/rows", pie)
+  _ = owner.patch("{orders}/rows/3", pie)
   Customer { people: [owner], leavers: [(spare, spare.new_request("POST", "/logout", ""))] }
 }
 

@@ -11,3 +11,21 @@ pub fn log_in(name: Str) -> TestClient { enter("/login", name) }
 fn enter(path: Str, name: Str) -> TestClient {
   as_user(name).with_login(anonymous().post(path, "name={name}&password={name}+password", :form))
 }
+
+// Uploads a table, and returns its path.
+pub fn upload(owner: TestClient, columns: Str, rows: Str) -> Text {
+  reply = owner.post("/tables", `{"name":"orders","columns":` + columns + `,"rows":` + rows + "}")
+  "/tables/{reply.text_at("id")}"
+}
+
+// Rows 1 and 2 are duplicates, and rows 5 and 6 have the two kinds of blank.
+pub fn upload_orders(owner: TestClient) -> Text {
+  upload(
+    owner,
+    `["item","customer","address"]`,
+    """
+      [["tea", "ann", "1 Elm"], ["tea", "ann", "1 Elm"], ["jam", "bo", "2 Oak"],
+       ["jam", "ann", "1 Elm"], ["pie", null, null], ["bun", "", ""]]
+      """,
+  )
+}

@@ -3,16 +3,17 @@
 import server/saved_state { Tx }
 import server/store
 import ./access { Catalog }
+import ./contents { Contents }
 
-pub type State { pub catalog: Catalog = Catalog() }
+pub type State { pub catalog: Catalog = Catalog(), pub contents: Contents = Contents() }
 pub State is store.Tables
 
 pub const database = saved_state.Database<State>.new()
 
 // Deletes a removed member's tables. The library calls it as that member.
 pub fn State.remove_member(edit self, edit tx: Tx, _member_id: Str) {
-  State { catalog: _ } = self  // A new field won't compile until it's listed here.
-  @catalog.remove_member(tx)
+  State { catalog: _, contents: _ } = self  // A new field won't compile until it's listed here.
+  for table in @catalog.remove_member(tx) { @contents.remove_table(table) }
 }
 
 pub State is saved_state.Stored {
@@ -20,7 +21,7 @@ pub State is saved_state.Stored {
 
   // This runs after every change, whichever route made it. If a rule is broken, nothing is saved.
   fn rules(before: State, after: State, edit tx: Tx) {
-    State { catalog } = after
+    State { catalog, contents: _ } = after
     catalog.guard_changes(before.catalog, edit tx)
   }
 }

@@ -1,4 +1,5 @@
 // Signing up, logging in and leaving.
+import error
 import server/account
 import server/http { Anyone, NoLimit, Request, Response, SignedIn }
 import server/members
@@ -34,6 +35,11 @@ fn log_out(caller: SignedIn<Text>, request: Request) -> Response {
 
 // Ten minutes after logging in, a member has to send their password to do this.
 fn leave(caller: SignedIn<Text>, request: Request) -> Response {
+  // Clients depend on these tables, so each has to be deleted on purpose.
+  if database.state().catalog.count_owned(caller.id) > 0 {
+    fail error.conflict("Delete your tables first.", code: "owns_tables")
+  }
+
   password = account.password_if_sent(request)
   members.delete_account(request, caller, password, database, password_grace: 600s)
 }

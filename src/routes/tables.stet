@@ -1,34 +1,62 @@
 // The routes for whole tables.
+import error
 import json { Json }
 import server/http { Created, Reply, Request, Response, SignedIn }
 import server/verbs { Verbs }
 import ../access { Table }
-import ../flat { Header, Name }
-import ../state { database }
+import ../flat { Header, Name, Row }
+import ../state { database, State }
+import ./wire
 
 pub fn add_routes(edit router: http.Router<Text>) {
   router.read("GET /tables", list)
-  router.write("POST /tables", create)
+  router.read("GET /tables/:id", show)
+  router.with(wire.whole_table, group => {
+    group.write("DELETE /tables/:id", delete)
+    group.with(http.Options { max_body: 80_000_000 }, uploads => {
+      uploads.write("POST /tables", create)
+    })
+  })
 }
 
-data TableView is Json { id: Text, name: Text, columns: Header }
+data TableView is Json { id: Text, name: Text, columns: Header, row_count: Int }
 data TableList is Json { tables: List<TableView> }
 
-fn view(table: Table) -> TableView {
-  TableView { id: table.id, name: table.name, columns: table.header }
+fn view(state: State, table: Table) -> TableView {
+  row_count = state.contents.row_count(table)
+  TableView { id: table.id, name: table.name, columns: table.header, row_count }
 }
 
 fn list(caller: SignedIn<Text>, request: Request) -> TableList {
   database.read(request, state => {
-    tables = state.catalog.ids_for(caller).map(id => view(state.catalog.open(caller, id)))
+    tables = state.catalog.ids_for(caller).map(id => view(state, state.catalog.open(caller, id)))
     TableList { tables }
   })
 }
 
-data NewTable is Json { name: Name, columns: Header }
+fn show(caller: SignedIn<Text>, request: Request, id: Str) -> TableView {
+  database.read(request, state => view(state, state.catalog.open(caller, id)))
+}
+
+data NewTable is Json { name: Name, columns: Header, rows: List<Row> = [] }
 
 fn create(caller: SignedIn<Text>, request: Request, new: NewTable) -> Response {
+  if new.rows.find_where(row => row.size != new.columns.size) is some(index) {
+    fail error.bad_request("Row {index + 1} needs one cell for each column.", code: "ragged_row")
+  }
+
   database.write(request, caller, (state, tx) => {
-    Created(view(state.catalog.add(edit tx, new.name, new.columns))).respond()
+    table = state.catalog.add(edit tx, new.name, new.columns)
+    state.contents.add_table(table, new.rows)
+    Created(view(state, table)).respond()
+  })
+}
+
+fn delete(caller: SignedIn<Text>, request: Request, id: Str) -> Response {
+  database.write(request, caller, (state, _) => {
+    table = state.catalog.open(caller, id)
+    state.contents.remove_table(table)
+    state.catalog.remove(table)
+    http.empty(204)
   })
 }

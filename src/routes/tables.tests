@@ -1,5 +1,5 @@
 import server/scenarios { kill, start }
-import ../scenes { sign_up, with_server }
+import ../scenes { sign_up, upload_orders, with_server }
 
 test "a table is saved once for each idempotency key, and survives a crash" with scenarios {
   with_server(() => {
@@ -23,5 +23,27 @@ test "columns need names, and no two the same" with scenarios {
     for columns in [`[]`, `[""]`, `["a","a"]`] {
       expect dev.post("/tables", `{"name":"t","columns":` + columns + "}").status() == 400
     }
+  })
+}
+
+test "a row needs one cell for each column, and a cell is text or null" with scenarios {
+  with_server(() => {
+    dev = sign_up("dev")
+    for rows in [`[[]]`, `[["x","y"]]`, `[[1.50]]`] {
+      expect dev.post("/tables", `{"name":"t","columns":["a"],"rows":` + rows + "}").status() == 400
+    }
+
+    expect dev.get("/tables").int_at("tables.size") == 0
+  })
+}
+
+test "a developer can leave once their tables are deleted" with scenarios {
+  with_server(() => {
+    dev = sign_up("dev")
+    orders = upload_orders(dev)
+    expect dev.delete("/me").text_at("error") == "owns_tables"
+    expect dev.delete(orders).status() == 204
+    expect dev.get(orders).status() == 404
+    expect dev.delete("/me").status() == 204
   })
 }
