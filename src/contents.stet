@@ -37,6 +37,10 @@ pub fn Contents.remove_table(edit self, table: Table) {
 
 pub fn Contents.row_count(self, table: Table) -> Int { @rows.count_under(table.id) }
 
+pub fn Contents.row_ids(self, table: Table) -> List<Int> {
+  @rows.all().under(table.id).keys().map(key => key.1)
+}
+
 pub fn Contents.row(self, table: Table, id: Int) -> FlatRow {
   FlatRow { id, cells: error.found(@rows.get((table.id, id))).cells }
 }

@@ -8,8 +8,10 @@ import ./scenes { log_in, sign_up, upload, with_server }
 // The tests that take this find every route by themselves, and copy these requests.
 fn set_up_customer(name: Str) -> Customer {
   (owner, spare) = (sign_up(name), log_in(name))
-  rows = `[["NAME tea","NAME ann","NAME elm"],["NAME jam","NAME ann","NAME elm"]]`
-  orders = upload(owner, `["item","customer","address"]`, rows.replace("NAME", name))
+  file =
+    "item,customer,address\n{name} tea,{name} ann,{name} elm\n{name} jam,{name} ann,{name} elm\n"
+  orders = "/tables/" + owner.post("/tables/csv?name={name}", file, :text).text_at("id")
+  _ = upload(owner, `["a","b"]`, `[["NAME a","NAME b"],["NAME c",null]]`.replace("NAME", name))
   pie = `{"cells":{"item":"NAME pie","customer":"NAME bo"}}`.replace("NAME", name)
   _ = owner.post("{orders}/rows", pie)
   _ = owner.patch("{orders}/rows/3", pie)

@@ -4,6 +4,7 @@ import json { Json }
 import server/http { Created, Reply, Request, Response, SignedIn }
 import server/verbs { Verbs }
 import ../access { Table }
+import ../csv_file
 import ../flat { Header, Name, Row }
 import ../state { database, State }
 import ./wire
@@ -12,9 +13,11 @@ pub fn add_routes(edit router: http.Router<Text>) {
   router.read("GET /tables", list)
   router.read("GET /tables/:id", show)
   router.with(wire.whole_table, group => {
+    group.read("GET /tables/:id/csv", download)
     group.write("DELETE /tables/:id", delete)
     group.with(http.Options { max_body: 80_000_000 }, uploads => {
       uploads.write("POST /tables", create)
+      uploads.write("POST /tables/csv", create_from_csv)
     })
   })
 }
@@ -45,10 +48,44 @@ fn create(caller: SignedIn<Text>, request: Request, new: NewTable) -> Response {
     fail error.bad_request("Row {index + 1} needs one cell for each column.", code: "ragged_row")
   }
 
+  add_table(caller, request, new.name, new.columns, new.rows)
+}
+
+data Naming is http.Query { name: Name }
+
+fn create_from_csv(
+  caller: SignedIn<Text>,
+  request: Request,
+  naming: Naming,
+  file: http.Body,
+) -> Response {
+  upload = request.compute(() => Frozen.of(csv_file.parse(file.bytes)))
+  add_table(caller, request, naming.name, upload.header, upload.rows)
+}
+
+fn add_table(
+  caller: SignedIn<Text>,
+  request: Request,
+  name: Name,
+  header: Header,
+  rows: [Row],
+) -> Response {
   database.write(request, caller, (state, tx) => {
-    table = state.catalog.add(edit tx, new.name, new.columns)
-    state.contents.add_table(table, new.rows)
+    table = state.catalog.add(edit tx, name, header)
+    state.contents.add_table(table, rows)
     Created(view(state, table)).respond()
+  })
+}
+
+fn download(caller: SignedIn<Text>, request: Request, id: Str) -> Response {
+  database.read(request, state => {
+    table = state.catalog.open(caller, id)
+    var file = csv_file.header_line(table.header)
+    for row_id in state.contents.row_ids(table) {
+      csv_file.add_line(edit file, state.contents.row(table, row_id).cells)
+    }
+
+    http.bytes(200, "text/csv; charset=utf-8", file.into_bytes())
   })
 }
 

@@ -47,3 +47,16 @@ test "a developer can leave once their tables are deleted" with scenarios {
     expect dev.delete("/me").status() == 204
   })
 }
+
+test "a CSV file comes back as it was sent" with scenarios {
+  with_server(() => {
+    dev = sign_up("dev")
+    file = "zip,note\n007,\"a, b\"\n007,\"a, b\"\n,\"\"\n"
+    id = dev.post("/tables/csv?name=zips", file, :text).text_at("id")
+    expect dev.get("/tables/{id}/rows/3").json_at("cells") == `{"zip":null,"note":""}`
+    expect dev.get("/tables/{id}/csv").body == file
+
+    refused = dev.post("/tables/csv?name=zips", "a,b\n1,2\n3\n", :text)
+    expect refused.status() == 400 and refused.contains("Line 3")
+  })
+}
