@@ -7,14 +7,19 @@ import server/store
 import ./flat { Header, Name }
 
 const max_tables_per_owner = 100
+const max_staff = 1_000
 
-// The owner is the developer who uploaded the table.
-data Entry { owner: Text, name: Name, header: Header }
+// The owner is the developer who uploaded the table, and the staff are their client's.
+data Entry { owner: Text, staff: List<Text> = [], name: Name, header: Header }
 
-data EntryIndexes { owner: store.Index<Text> }
+data EntryIndexes { owner: store.Index<Text>, person: store.Index<Text> }
 
 EntryIndexes is store.Indexes<Text, Entry> {
-  fn add_keys(edit self, _id: Text, entry: Entry) { @owner.add(entry.owner) }
+  fn add_keys(edit self, _id: Text, entry: Entry) {
+    @owner.add(entry.owner)
+    @person.add(entry.owner)
+    for member in entry.staff { @person.add(member) }
+  }
 }
 
 pub type Catalog { entries: store.Table<Text, Entry, store.InMemory, EntryIndexes> = store.Table() }
@@ -23,23 +28,34 @@ pub Catalog is store.Tables { may edit }
 pub fn Catalog.new() -> Catalog { Catalog {} }
 
 // A table that the caller has been let into.
-pub check Table { pub id: Text, pub name: Name, pub header: Header }
+pub check Table { pub id: Text, pub name: Name, pub header: Header, pub staff: List<Text> }
 
-fn opened(id: Str, entry: Entry) -> Table { Table { id, name: entry.name, header: entry.header } }
+fn opened(id: Str, entry: Entry) -> Table {
+  Table { id, name: entry.name, header: entry.header, staff: entry.staff }
+}
 
-// Someone else's table gets 404, as if it didn't exist.
-pub fn Catalog.open(self, caller: SignedIn<Text>, id: Str) -> Table {
-  claim succeeds == (@entries.row(id) is some(saved) and saved.owner == caller.id)
+// Staff may read and write a table's data. Everything else is managing it, which is for its owner.
+pub type Purpose = use_data | manage
+
+// A stranger gets 404, as if the table didn't exist.
+pub fn Catalog.open(self, caller: SignedIn<Text>, id: Str, purpose: Purpose) -> Table {
+  claim succeeds
+    == (@entries.row(id) is some(saved)
+      and (saved.owner == caller.id or (purpose is :use_data and saved.staff.has(caller.id))))
   claim if succeeds { result.id == id }
 
   entry = error.found(@entries.get(id))
-  if entry.owner != caller.id { fail error.not_found() }
+  if entry.owner != caller.id {
+    if not entry.staff.has(caller.id) { fail error.not_found() }
+    if purpose is :manage { fail error.forbidden("Only the table's owner may do this.") }
+  }
+
   opened(id, entry)
 }
 
-// The ids of the caller's tables, oldest first.
+// The ids of the tables that the caller owns or works on, oldest first.
 pub fn Catalog.ids_for(self, caller: SignedIn<Text>) -> List<Text> {
-  @entries.all_with_key(it => it.owner, caller.id).keys()
+  @entries.all_with_key(it => it.person, caller.id).keys()
 }
 
 pub fn Catalog.add(edit self, edit tx: Tx, name: Name, header: Header) -> Table {
@@ -55,17 +71,47 @@ pub fn Catalog.add(edit self, edit tx: Tx, name: Name, header: Header) -> Table 
 
 pub fn Catalog.remove(edit self, table: Table) { @entries.remove(table.id) }
 
+fn Catalog.update(edit self, id: Str, change: fn(edit Entry)) {
+  if not @entries.update(id, change) { panic("the table was found earlier in this change") }
+}
+
+pub fn Catalog.add_staff(edit self, table: Table, member: Str) {
+  if table.staff.has(member) { return }
+  if table.staff.size >= max_staff {
+    fail error.conflict("A table may have {max_staff} staff.", code: "too_many_staff")
+  }
+
+  @update(table.id, entry => entry.staff.push(member))
+}
+
+pub fn Catalog.remove_staff(edit self, table: Table, member: Str) {
+  if not table.staff.has(member) { fail error.not_found() }
+  @update(table.id, entry => entry = entry.without(member))
+}
+
+fn Entry.without(self, member: Str) -> Entry {
+  Entry { ..copy self, staff: @staff.filter(each => each != member) }
+}
+
 pub fn Catalog.count_owned(self, member: Str) -> Int { @entries.count_by(it => it.owner, member) }
 
 // Forgets the member whom the change is for, and returns the tables that they owned.
 pub fn Catalog.remove_member(edit self, tx: Tx) -> List<Table> {
   owned = @entries.all_with_key(it => it.owner, tx.user_id).to_list()
   for (id, _) in owned { @entries.remove(id) }
+  for id in @entries.all_with_key(it => it.person, tx.user_id).keys() {
+    @update(id, entry => entry = entry.without(tx.user_id))
+  }
+
   owned.map(((id, entry)) => opened(id, entry))
 }
 
 pub fn Catalog.guard_changes(self, before: Catalog, edit tx: Tx) {
-  by_owner = @entries.all_old_rows(before.entries, entry => entry.owner == tx.user_id)
-    and @entries.all_new_values(before.entries, entry => entry.owner, id => id == tx.user_id)
+  by_owner = @entries.all_changes(before.entries, (_, was, now) => {
+    is_leaving = was is some(entry) and now == entry.without(tx.user_id)
+    is_leaving
+      or ((was is none or was?.owner == tx.user_id) and (now is none or now?.owner == tx.user_id))
+  })
+
   tx.guard_rule("only its owner adds, changes or removes a table", by_owner)
 }

@@ -12,6 +12,7 @@ import server/members
 import server/saved_state
 import ./routes/accounts
 import ./routes/rows
+import ./routes/staff
 import ./routes/tables
 import ./state { database }
 
@@ -19,6 +20,7 @@ fn add_routes(edit router: http.Router<Text>) {
   accounts.add_routes(edit router)
   tables.add_routes(edit router)
   rows.add_routes(edit router)
+  staff.add_routes(edit router)
   router.health("/healthz", () => true)
 }
 

@@ -3,7 +3,7 @@ import server/access_test { Customer }
 import server/request_search
 import server/scenarios { anonymous }
 import server/two_worlds
-import ./scenes { log_in, sign_up, upload, with_server }
+import ./scenes { id_of, log_in, sign_up, upload, with_server }
 
 // The tests that take this find every route by themselves, and copy these requests.
 fn set_up_customer(name: Str) -> Customer {
@@ -15,12 +15,26 @@ fn set_up_customer(name: Str) -> Customer {
   pie = `{"cells":{"item":"NAME pie","customer":"NAME bo"}}`.replace("NAME", name)
   _ = owner.post("{orders}/rows", pie)
   _ = owner.patch("{orders}/rows/3", pie)
-  Customer { people: [owner], leavers: [(spare, spare.new_request("POST", "/logout", ""))] }
+
+  (clerk, leaver) = (sign_up("{name}_clerk"), sign_up("{name}_leaver"))
+  for member in [clerk, leaver] { _ = owner.put("{orders}/staff/{id_of(member)}", "") }
+  Customer {
+    people: [owner, clerk],
+    refused: [(clerk, "DELETE /tables/:id"), (clerk, "/tables/:id/staff/*")],
+    leavers: [
+      (spare, spare.new_request("POST", "/logout", "")),
+      (leaver, owner.new_request("DELETE", "{orders}/staff/{id_of(leaver)}", "")),
+    ],
+  }
 }
 
 test "each route keeps customers apart" with scenarios {
   set_time_limit(5m)
-  access_test.run(with_server, set_up_customer)
+
+  // Someone may work for two developers, so either can add them by the id that they hand over.
+  access_test.run(with_server, set_up_customer, [
+    :shared_input("PUT /tables/:id/staff/:member", "member"),
+  ])
 }
 
 test "no sequence of requests breaks a rule" (seed: request_search.Seed) with scenarios {

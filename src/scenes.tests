@@ -4,12 +4,14 @@ import ./main
 
 pub fn with_server(scene: fn()) { scenarios.run(main.main, scene) }
 
-pub fn sign_up(name: Str) -> TestClient { enter("/join", name) }
+pub fn sign_up(name: Str) -> TestClient { as_user(name).with_login(enter("/join", name)) }
 
-pub fn log_in(name: Str) -> TestClient { enter("/login", name) }
+pub fn log_in(name: Str) -> TestClient { as_user(name).with_login(enter("/login", name)) }
 
-fn enter(path: Str, name: Str) -> TestClient {
-  as_user(name).with_login(anonymous().post(path, "name={name}&password={name}+password", :form))
+pub fn id_of(member: TestClient) -> Text { enter("/login", member.name).text_at("id") }
+
+fn enter(path: Str, name: Str) -> scenarios.Reply {
+  anonymous().post(path, "name={name}&password={name}+password", :form)
 }
 
 // Uploads a table, and returns its path.

@@ -25,7 +25,7 @@ fn view(table: Table, row: FlatRow) -> RowView {
 
 fn list(caller: SignedIn<Text>, request: Request, id: Str, paging: Paging) -> RowList {
   database.read(request, state => {
-    table = state.catalog.open(caller, id)
+    table = state.catalog.open(caller, id, :use_data)
     page = state.contents.row_page(table, paging.from, paging.limit)
     RowList { rows: page.items.map(row => view(table, row)), next: page.next }
   })
@@ -33,7 +33,7 @@ fn list(caller: SignedIn<Text>, request: Request, id: Str, paging: Paging) -> Ro
 
 fn show(caller: SignedIn<Text>, request: Request, id: Str, row: Int) -> RowView {
   database.read(request, state => {
-    table = state.catalog.open(caller, id)
+    table = state.catalog.open(caller, id, :use_data)
     view(table, state.contents.row(table, row))
   })
 }
@@ -50,7 +50,7 @@ fn update(caller: SignedIn<Text>, request: Request, id: Str, row: Int, body: Row
 
 fn write(caller: SignedIn<Text>, request: Request, id: Str, row: Int?, body: RowWrite) -> Response {
   database.write(request, caller, (state, _) => {
-    table = state.catalog.open(caller, id)
+    table = state.catalog.open(caller, id, :use_data)
     row_id = state.contents.write_row(table, row, wire.edits_of(table.header, body.cells))
     http.json_of(
       if row is none { 201 } else { 200 },
@@ -61,7 +61,7 @@ fn write(caller: SignedIn<Text>, request: Request, id: Str, row: Int?, body: Row
 
 fn delete(caller: SignedIn<Text>, request: Request, id: Str, row: Int) -> Response {
   database.write(request, caller, (state, _) => {
-    state.contents.remove_row(state.catalog.open(caller, id), row)
+    state.contents.remove_row(state.catalog.open(caller, id, :use_data), row)
     http.empty(204)
   })
 }

@@ -32,13 +32,14 @@ fn view(state: State, table: Table) -> TableView {
 
 fn list(caller: SignedIn<Text>, request: Request) -> TableList {
   database.read(request, state => {
-    tables = state.catalog.ids_for(caller).map(id => view(state, state.catalog.open(caller, id)))
+    tables = state.catalog.ids_for(caller)
+      .map(id => view(state, state.catalog.open(caller, id, :use_data)))
     TableList { tables }
   })
 }
 
 fn show(caller: SignedIn<Text>, request: Request, id: Str) -> TableView {
-  database.read(request, state => view(state, state.catalog.open(caller, id)))
+  database.read(request, state => view(state, state.catalog.open(caller, id, :use_data)))
 }
 
 data NewTable is Json { name: Name, columns: Header, rows: List<Row> = [] }
@@ -79,7 +80,7 @@ fn add_table(
 
 fn download(caller: SignedIn<Text>, request: Request, id: Str) -> Response {
   database.read(request, state => {
-    table = state.catalog.open(caller, id)
+    table = state.catalog.open(caller, id, :use_data)
     var file = csv_file.header_line(table.header)
     for row_id in state.contents.row_ids(table) {
       csv_file.add_line(edit file, state.contents.row(table, row_id).cells)
@@ -91,7 +92,7 @@ fn download(caller: SignedIn<Text>, request: Request, id: Str) -> Response {
 
 fn delete(caller: SignedIn<Text>, request: Request, id: Str) -> Response {
   database.write(request, caller, (state, _) => {
-    table = state.catalog.open(caller, id)
+    table = state.catalog.open(caller, id, :manage)
     state.contents.remove_table(table)
     state.catalog.remove(table)
     http.empty(204)

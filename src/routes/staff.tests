@@ -1,0 +1,35 @@
+import server/scenarios { wait }
+import ../scenes { id_of, sign_up, upload_orders, with_server }
+
+test "staff use a table's rows from when they're added until they're removed" with scenarios {
+  with_server(() => {
+    (dev, clerk) = (sign_up("dev"), sign_up("clerk"))
+    (orders, other_client) = (upload_orders(dev), upload_orders(dev))
+    expect clerk.get("{orders}/rows").status() == 404
+
+    id = id_of(clerk)
+    expect dev.put("{orders}/staff/{id}", "").status() == 204
+    expect dev.get("{orders}/staff").text_at("staff.0.name") == "clerk"
+    expect clerk.get("/tables").int_at("tables.size") == 1
+    expect clerk.patch("{orders}/rows/1", `{"cells":{"item":"ham"}}`).status() == 200
+    expect clerk.get("{other_client}/rows").status() == 404
+    expect clerk.delete(orders).status() == 403
+
+    expect dev.delete("{orders}/staff/{id}").status() == 204
+    expect clerk.get("{orders}/rows").status() == 404
+  })
+}
+
+test "a member who deletes their account leaves the staff, and the table stays" with scenarios {
+  with_server(() => {
+    (dev, clerk) = (sign_up("dev"), sign_up("clerk"))
+    orders = upload_orders(dev)
+    id = id_of(clerk)
+    expect dev.put("{orders}/staff/{id}", "").status() == 204
+    expect clerk.delete("/me").status() == 204
+    wait(1m)
+    expect dev.delete("{orders}/staff/{id}").status() == 404
+    expect dev.put("{orders}/staff/{id}", "").status() == 404
+    expect dev.get(orders).int_at("row_count") == 6
+  })
+}
