@@ -27,3 +27,15 @@ pub fn edited(take row: Row, edits: Edits) -> Row {
 }
 
 pub fn text_bytes(row: [Cell]) -> Int { row.sum(cell => cell?.size else 0) }
+
+// Whether `cells` are those that `row` has in these columns.
+pub spec fn is_part(cells: [Cell], row: [Cell], columns: [Size]) -> Bool {
+  cells.size == columns.size
+    and every at, column in columns { column < row.size and cells[at] == row[column] }
+}
+
+pub fn pick(row: [Cell], columns: [Size]) -> Row {
+  claim is_part(result, row, columns)
+
+  columns.map(column => row[column])
+}

@@ -1,0 +1,102 @@
+// Where each of a table's columns is kept, and how a row's parts are joined again.
+import ./flat { Cell, Row, is_part }
+
+pub type Width = Int where 1 <= it <= flat.max_columns
+
+// It's part of a path.
+pub type CollectionName = Text where is_collection_name(it), "must be 1 to 64 of a-z, 0-9, _ and -"
+
+fn is_collection_name(name: Str) -> Bool {
+  1 <= name.size <= 64 and name.bytes.all(byte => byte is 'a'..='z' | '0'..='9' | '_' | '-')
+}
+
+// The statement that rows which agree in the `key` columns also agree in the `facts` columns.
+pub data Dependency { key: List<Size>, facts: List<Size> }
+
+pub fn Dependency.columns(self) -> List<Size> { @key + @facts }
+
+// A collection, which holds the facts once for each key.
+pub data Split { name: CollectionName, dependency: Dependency }
+
+// `base` has the columns that are still kept with each row. One split's facts may be another's key,
+// as a customer's zip code is a city's, and then it comes before that one in `splits`.
+pub type Layout {
+  pub readonly width: Width,
+  pub readonly base: List<Size>,
+  pub readonly splits: List<Split>,
+}
+  claim every column in 0..@width {
+    @base.has(column) or any split in @splits { split.dependency.facts.has(column) }
+  }
+
+pub fn Layout.unsplit(width: Width) -> Layout { arranged(width, []) }
+
+fn arranged(width: Width, take splits: List<Split>) -> Layout {
+  var base = List<Size>()
+  for column in 0..width {
+    if not splits.any(split => split.dependency.facts.has(column)) { base.push(column) }
+  }
+
+  Layout { width, base, splits }
+}
+
+pub type Refusal = name_taken | empties_collection | circular
+
+// Moves the new split's facts out of the base, or out of whichever collection has them now.
+pub fn Layout.with_split(self, new: Split) -> Layout {
+  if @position_of(new.name) is not none { fail Refusal.name_taken }
+
+  var splits = copy @splits
+  for edit split in splits {
+    split.dependency.facts.retain(column => not new.dependency.facts.has(column))
+    if split.dependency.facts.is_empty() { fail Refusal.empties_collection }
+  }
+
+  splits.push(new)
+  arranged(@width, in_link_order(splits))
+}
+
+pub fn Layout.position_of(self, name: Str) -> Size? {
+  @splits.find_where(split => split.name == name)
+}
+
+fn Split.leads_to(self, other: Split) -> Bool {
+  other.dependency.key.any(column => @dependency.facts.has(column))
+}
+
+fn in_link_order(take waiting: List<Split>) -> List<Split> {
+  var ordered = List<Split>()
+  while not waiting.is_empty() {
+    next = waiting.find_where(split => not waiting.any(other => other.leads_to(split)))
+    ordered.push(waiting.remove(next else fail Refusal.circular))
+  }
+
+  ordered
+}
+
+// Whether these are the parts of `row`: its cells in the base, and its facts in each collection.
+pub spec fn Layout.are_parts(self, base_cells: [Cell], facts: [Row], row: [Cell]) -> Bool {
+  row.size == @width
+    and is_part(base_cells, row, @base)
+    and facts.size == @splits.size
+    and every at, split in @splits { is_part(facts[at], row, split.dependency.facts) }
+}
+
+pub fn Layout.join(self, base_cells: [Cell], facts: [Row]) -> Row {
+  require base_cells.size == @base.size and facts.size == @splits.size
+  require every at, split in @splits { facts[at].size == split.dependency.facts.size }
+  claim every row: Row {
+    if @are_parts(base_cells, facts, row) { result == row }
+  }
+
+  List<Cell>.filled_by(@width, column => @cell_in(column, base_cells, facts))
+}
+
+fn Layout.cell_in(self, column: Size, base_cells: [Cell], facts: [Row]) -> Cell {
+  if @base.find(column) is some(at) { return base_cells[at] }
+  for position, split in @splits {
+    if split.dependency.facts.find(column) is some(at) { return facts[position][at] }
+  }
+
+  panic("every column is kept somewhere")
+}

@@ -1,0 +1,107 @@
+// Divides a flat table into the parts that a layout asks for.
+import ./flat { Cell, Row, is_part, pick }
+import ./layout { Dependency, Layout }
+
+pub data Record { key: Row, facts: Row }
+
+// `links` has, for each row of the table, the position of its record.
+pub data Collection { records: List<Record>, links: List<Size> }
+
+pub data Parts { base_rows: List<Row>, collections: List<Collection> }
+
+spec fn agree(a: [Cell], b: [Cell], columns: [Size]) -> Bool {
+  every column in columns { a.get(column) == b.get(column) }
+}
+
+// Whether no two rows contradict the dependency.
+spec fn holds(dependency: Dependency, rows: [Row]) -> Bool {
+  every a in rows {
+    every b in rows {
+      if agree(a, b, dependency.key) { agree(a, b, dependency.facts) }
+    }
+  }
+}
+
+spec fn Record.is_from(self, row: [Cell], dependency: Dependency) -> Bool {
+  is_part(@key, row, dependency.key) and is_part(@facts, row, dependency.facts)
+}
+
+// Whether each row is linked to a record with its own key and its own facts.
+spec fn Collection.describes(self, rows: [Row], dependency: Dependency) -> Bool {
+  @links.size == rows.size and every at, link in @links {
+    link < @records.size and @records[link].is_from(rows[at], dependency)
+  }
+}
+
+fn extract(dependency: Dependency, rows: [Row]) -> Collection? {
+  claim (result is not none) == holds(dependency, rows)
+  claim if result is some(collection) { collection.describes(rows, dependency) }
+
+  // No key has two records, so a join by key can't multiply rows.
+  claim if result is some(collection) {
+    every i, a in collection.records {
+      every j, b in collection.records { i == j or a.key != b.key }
+    }
+  }
+
+  var records = List<Record>(), links = List<Size>(), positions = Map<Row, Size>()
+  spec var first_rows = List<Row>()  // The row that each record was made from.
+  for at, row in rows {
+    invariant links.size == at and first_rows.size == records.size
+    invariant every i in 0..at {
+      links[i] < records.size and records[links[i]].is_from(rows[i], dependency)
+    }
+
+    invariant every i, each in records {
+      rows.has(first_rows[i]) and each.is_from(first_rows[i], dependency)
+    }
+
+    invariant every i, each in records { positions.get(each.key) == i }
+    invariant every key, i in positions { i < records.size and records[i].key == key }
+
+    record = Record { key: pick(row, dependency.key), facts: pick(row, dependency.facts) }
+    if positions.get(record.key) is some(position) {
+      if records[position].facts != record.facts { return none }
+      links.push(position)
+    } else {
+      positions[record.key] = records.size
+      links.push(records.size)
+      records.push(record)
+      spec first_rows = first_rows + [row]
+    }
+  }
+
+  Collection { records, links }
+}
+
+// Returns none if a row contradicts one of the layout's splits.
+pub fn divide(layout: Layout, rows: [Row]) -> Parts? {
+  claim (result is not none) == every split in layout.splits { holds(split.dependency, rows) }
+  claim if result is some(parts) {
+    parts.collections.size == layout.splits.size and every at, split in layout.splits {
+      parts.collections[at].describes(rows, split.dependency)
+    }
+  }
+
+  claim if result is some(parts) {
+    parts.base_rows.size == rows.size
+      and every at, row in rows { is_part(parts.base_rows[at], row, layout.base) }
+  }
+
+  var collections = List<Collection>()
+  for split in layout.splits { collections.push(try extract(split.dependency, rows)) }
+  Parts { base_rows: rows.map(row => pick(row, layout.base)), collections }
+}
+
+// Joining the parts gives back each row, in its place.
+pub proof fn join_undoes_divide(layout: Layout, rows: [Row], at: Size) {
+  require at < rows.size and rows[at].size == layout.width
+
+  claim if divide(layout, rows) is some(parts) {
+    parts.base_rows.size == rows.size
+      and layout.join(
+        parts.base_rows[at],
+        parts.collections.map(each => each.records[each.links[at]].facts),
+      ) == rows[at]
+  }
+}
