@@ -2,7 +2,7 @@
 import error
 import server/store
 import ./access { Table }
-import ./flat { Edits, Row }
+import ./flat { Edits, FlatRow, Row }
 import ./quota
 
 data StoredRow { cells: Row }
@@ -18,8 +18,6 @@ pub type Contents {
 pub Contents is store.Tables { may edit }
 
 pub fn Contents.new() -> Contents { Contents {} }
-
-pub data FlatRow { id: Int, cells: Row }
 
 pub fn Contents.add_table(edit self, table: Table, rows: [Row]) {
   require rows.all(row => row.size == table.header.size)
@@ -37,8 +35,8 @@ pub fn Contents.remove_table(edit self, table: Table) {
 
 pub fn Contents.row_count(self, table: Table) -> Int { @rows.count_under(table.id) }
 
-pub fn Contents.row_ids(self, table: Table) -> List<Int> {
-  @rows.all().under(table.id).keys().map(key => key.1)
+pub fn Contents.all_rows(self, table: Table) -> List<FlatRow> {
+  @rows.all().under(table.id).keys().map(((_, id)) => @row(table, id))
 }
 
 pub fn Contents.row(self, table: Table, id: Int) -> FlatRow {

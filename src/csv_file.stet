@@ -1,7 +1,7 @@
 // A flat table as CSV. As in Postgres's COPY, an empty cell is none unless it's in quotes.
 import csv
 import error
-import ./flat { Cell, Header, Name, Row }
+import ./flat { Cell, FlatRow, Header, Name, Row }
 import ./quota
 
 pub data Upload { header: Header, rows: List<Row> }
@@ -47,13 +47,13 @@ fn header_of(cells: [Text]) -> Header? {
   Header.of(names)
 }
 
-pub fn add_line(edit file: Text, row: [Cell]) {
-  texts: List<Text> = row.map(cell => cell else "")
-  csv.add_row_with_nulls(edit file, texts, row.map(cell => cell is none), ',')
-}
-
-pub fn header_line(header: Header) -> Text {
+pub fn format(header: Header, rows: [FlatRow]) -> Text {
   var file = ""
   csv.add_exact_row(edit file, header, ',', line_ending: :lf)
+  for row in rows {
+    texts: List<Text> = row.cells.map(cell => cell else "")
+    csv.add_row_with_nulls(edit file, texts, row.cells.map(cell => cell is none), ',')
+  }
+
   file
 }

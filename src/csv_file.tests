@@ -1,6 +1,5 @@
 fn reads_back(header: Header, rows: [Row]) -> Bool {
-  var file = header_line(header)
-  for row in rows { add_line(edit file, row) }
+  file = format(header, rows.map(cells => FlatRow { id: 0, cells }))
   parse(file) == Upload { header, rows }
 }
 

@@ -16,6 +16,8 @@ pub type Cell = Text?
 
 pub type Row = List<Cell>
 
+pub data FlatRow { id: Int, cells: Row }
+
 // The cells that a write names, by their columns.
 pub type Edits = Map<Size, Cell>
 

@@ -11,6 +11,7 @@ import server/http
 import server/members
 import server/saved_state
 import ./routes/accounts
+import ./routes/review
 import ./routes/rows
 import ./routes/staff
 import ./routes/tables
@@ -21,6 +22,7 @@ fn add_routes(edit router: http.Router<Text>) {
   tables.add_routes(edit router)
   rows.add_routes(edit router)
   staff.add_routes(edit router)
+  review.add_routes(edit router)
   router.health("/healthz", () => true)
 }
 

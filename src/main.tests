@@ -15,12 +15,21 @@ fn set_up_customer(name: Str) -> Customer {
   pie = `{"cells":{"item":"NAME pie","customer":"NAME bo"}}`.replace("NAME", name)
   _ = owner.post("{orders}/rows", pie)
   _ = owner.patch("{orders}/rows/3", pie)
+  _ = owner.post(
+    "{orders}/rows",
+    `{"cells":{"customer":"NAME bo","address":"NAME oak"}}`.replace("NAME", name),
+  )
+  _ = owner.get("{orders}/disagreements?key=customer&facts=address&facts=item")
 
   (clerk, leaver) = (sign_up("{name}_clerk"), sign_up("{name}_leaver"))
   for member in [clerk, leaver] { _ = owner.put("{orders}/staff/{id_of(member)}", "") }
   Customer {
     people: [owner, clerk],
-    refused: [(clerk, "DELETE /tables/:id"), (clerk, "/tables/:id/staff/*")],
+    refused: [
+      (clerk, "DELETE /tables/:id"),
+      (clerk, "/tables/:id/staff/*"),
+      (clerk, "/tables/:id/disagreements"),
+    ],
     leavers: [
       (spare, spare.new_request("POST", "/logout", "")),
       (leaver, owner.new_request("DELETE", "{orders}/staff/{id_of(leaver)}", "")),

@@ -3,7 +3,7 @@ import json { Json }
 import server/http { Request, Response, SignedIn }
 import server/verbs { Verbs }
 import ../access { Table }
-import ../contents { FlatRow }
+import ../flat { FlatRow }
 import ../state { database }
 import ./wire { NamedCells, Paging }
 

@@ -81,11 +81,7 @@ fn add_table(
 fn download(caller: SignedIn<Text>, request: Request, id: Str) -> Response {
   database.read(request, state => {
     table = state.catalog.open(caller, id, :use_data)
-    var file = csv_file.header_line(table.header)
-    for row_id in state.contents.row_ids(table) {
-      csv_file.add_line(edit file, state.contents.row(table, row_id).cells)
-    }
-
+    file = csv_file.format(table.header, state.contents.all_rows(table))
     http.bytes(200, "text/csv; charset=utf-8", file.into_bytes())
   })
 }

@@ -1,7 +1,10 @@
 // What the routes' requests and replies have in common.
 import error
+import json { Json }
 import server/http
+import ../disagreements { Version }
 import ../flat { Cell, Edits, Header }
+import ../layout { Dependency }
 
 // For the routes that may read or rewrite a whole table.
 pub const whole_table = http.Options { cpu: 60s, time_limit: 120s, memory: 2 << 30 }
@@ -24,4 +27,42 @@ pub fn named(names: [flat.Name], cells: [Cell]) -> NamedCells {
   var by_name = Map<Text, Cell>()
   for at, name in names { by_name[name] = cells[at] }
   by_name
+}
+
+pub fn names_of(header: Header, columns: [Size]) -> List<flat.Name> {
+  columns.map(column => header[column])
+}
+
+pub fn dependency_of(header: Header, key: [Text], facts: [Text]) -> Dependency {
+  if not (1 <= key.size <= 2) or facts.is_empty() {
+    fail error.bad_request(
+      "Name one or two key columns, and at least one fact.",
+      code: "bad_columns",
+    )
+  }
+
+  dependency = Dependency {
+    key: key.map(name => column_named(header, name)),
+    facts: facts.map(name => column_named(header, name)),
+  }
+
+  if Set.of(dependency.columns()).size < key.size + facts.size {
+    fail error.bad_request("Name each column only once.", code: "bad_columns")
+  }
+
+  dependency
+}
+
+pub data VersionView is Json { key: NamedCells, facts: NamedCells, rows: List<Int> }
+
+pub fn version_views(
+  header: Header,
+  dependency: Dependency,
+  versions: [Version],
+) -> List<VersionView> {
+  versions.map(version => VersionView {
+    key: named(names_of(header, dependency.key), version.key),
+    facts: named(names_of(header, dependency.facts), version.facts),
+    rows: version.rows,
+  })
 }

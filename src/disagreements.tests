@@ -1,0 +1,19 @@
+import ./layout { Layout, Split }
+import ./samples { Value }
+import ./splitting
+
+test "the rows shown are just those that another row contradicts" (values: List<[Value; 3]>) {
+  dependency = Dependency { key: [0, 1], facts: [2] }
+  cells = values.map(row => samples.row_of(row))
+  rows = List.filled_by(cells.size, at => FlatRow { id: at + 1, cells: cells[at] })
+  contradicted = rows.filter(row => {
+    cells.any(other => other[..2] == row.cells[..2] and other[2] != row.cells[2])
+  })
+
+  found = find(dependency, rows)
+  expect found.flat_map(version => version.rows).sorted() == contradicted.map(row => row.id)
+  expect found.all(version => version.rows.all(id => cells[id - 1] == version.key + version.facts))
+
+  split = Layout.unsplit(3).with_split(Split { name: "facts", dependency })
+  expect found.is_empty() == (splitting.divide(split, cells) is not none)
+}
