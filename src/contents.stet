@@ -1,18 +1,60 @@
 // What the tables hold. Each function takes a `Table`, which only access.stet gives out.
+//
+// A fact that has been split out is stored once, in a record, and a flat row is joined whenever
+// it's read. A function that fails may have made some of its edits, which the store then discards.
+part contents/writes
+
 import error
+import json
+import sha256
+import server/saved_state { Tx }
 import server/store
 import ./access { Table }
-import ./flat { Edits, FlatRow, Row }
+import ./flat { Cell, Edits, FlatRow, Row, pick }
+import ./layout { Layout, Split }
 import ./quota
+import ./splitting
 
-data StoredRow { cells: Row }
+// A table's id, and the number of one of its rows or records.
+type Id = (Text, Int)
 
-// A table's rows are numbered from 1, and a number is never used again.
-data Usage { last_row_id: Int = 0, text_bytes: Int = 0 }
+// `cells` has the layout's base columns, and `links` has the row's record for each of its splits.
+data StoredRow { cells: Row, links: List<Int> }
+
+data RowIndexes { record: store.Index<Id> }
+
+RowIndexes is store.Indexes<Id, StoredRow> {
+  fn add_keys(edit self, id: Id, row: StoredRow) {
+    for link in row.links { @record.add((id.0, link)) }
+  }
+}
+
+data StoredRecord { collection: Text, key: Row, facts: Row }
+
+// A key's cells may be longer than an index allows, so it's found by its hash.
+type KeyLookup = (Text, Text, [u8; 32])
+
+fn key_lookup(table_id: Str, collection: Str, key: [Cell]) -> KeyLookup {
+  (table_id, collection, sha256.sha256(json.encode(key)))
+}
+
+data RecordIndexes { collection: store.Index<(Text, Text)>, key: store.Index<KeyLookup> }
+
+RecordIndexes is store.Indexes<Id, StoredRecord> {
+  fn add_keys(edit self, id: Id, record: StoredRecord) {
+    @collection.add((id.0, record.collection))
+    @key.add_unique(key_lookup(id.0, record.collection, record.key))
+  }
+}
+
+// Rows and records are numbered from 1, and a number is never used again.
+data Usage { last_row_id: Int, last_record_id: Int = 0, text_bytes: Int }
 
 pub type Contents {
-  rows: store.Table<(Text, Int), StoredRow> = store.Table(),  // by table and row
-  usage: store.Table<Text, Usage> = store.Table(),            // by table
+  layouts: store.Table<Text, Frozen<Layout>> = store.Table(),
+  usage: store.Table<Text, Usage> = store.Table(),
+  rows: store.Table<Id, StoredRow, store.InMemory, RowIndexes> = store.Table(),
+  records: store.Table<Id, StoredRecord, store.InMemory, RecordIndexes> = store.Table(),
 }
 
 pub Contents is store.Tables { may edit }
@@ -24,66 +66,103 @@ pub fn Contents.add_table(edit self, table: Table, rows: [Row]) {
 
   text_bytes = rows.sum(row => flat.text_bytes(row))
   quota.check_size(rows.size, table.header.size, text_bytes)
+  @layouts.insert(table.id, Frozen.of(Layout.unsplit(table.header.size)))
   @usage.insert(table.id, Usage { last_row_id: rows.size, text_bytes })
-  for index, cells in rows { @rows.insert((table.id, index + 1), StoredRow { cells }) }
+  for index, cells in rows {
+    @rows.insert((table.id, index + 1), StoredRow { cells, links: [] })
+  }
 }
 
 pub fn Contents.remove_table(edit self, table: Table) {
-  _ = @rows.remove_range(:under(table.id))
+  // A new field won't compile until it's listed here.
+  Contents { layouts: _, usage: _, rows: _, records: _ } = self
+  @layouts.remove(table.id)
   @usage.remove(table.id)
+  _ = @rows.remove_range(:under(table.id))
+  _ = @records.remove_range(:under(table.id))
+}
+
+pub fn Contents.layout(self, table: Table) -> Frozen<Layout> {
+  @layouts.get(table.id) else panic("every table has a layout")
 }
 
 pub fn Contents.row_count(self, table: Table) -> Int { @rows.count_under(table.id) }
 
-pub fn Contents.all_rows(self, table: Table) -> List<FlatRow> {
-  @rows.all().under(table.id).keys().map(((_, id)) => @row(table, id))
+pub fn Contents.row(self, table: Table, id: Int) -> FlatRow {
+  @joined(table, id, error.found(@rows.get((table.id, id))))
 }
 
-pub fn Contents.row(self, table: Table, id: Int) -> FlatRow {
-  FlatRow { id, cells: error.found(@rows.get((table.id, id))).cells }
+pub fn Contents.all_rows(self, table: Table) -> List<FlatRow> {
+  @rows.all().under(table.id).map(row => @joined(table, row.key().1, row.value()))
 }
 
 pub fn Contents.row_page(self, table: Table, cursor: Str, limit: Int) -> store.Page<FlatRow> {
-  @rows.all()
-    .under(table.id)
-    .page(cursor, limit, ((_, id), stored) => FlatRow { id, cells: stored.cells })
+  @rows.all().under(table.id).page(cursor, limit, ((_, id), stored) => @joined(table, id, stored))
 }
 
-// Edits the row `id`, or adds a row if that's none. Returns the row's id.
-pub fn Contents.write_row(edit self, table: Table, id: Int?, edits: Edits) -> Int {
-  before = if id is some(known) {
-    @row(table, known).cells
-  } else {
-    flat.blank_row(table.header.size)
+fn Contents.joined(self, table: Table, id: Int, stored: StoredRow) -> FlatRow {
+  facts = stored.links.map(link => {
+    @records.read((table.id, link), record => record.facts) else panic("every link has its record")
+  })
+
+  FlatRow { id, cells: @layout(table).join(stored.cells, facts) }
+}
+
+fn Contents.find_record(self, table: Table, collection: Str, key: [Cell]) -> (Id, StoredRecord)? {
+  @records.find(it => it.key, key_lookup(table.id, collection, key))
+}
+
+// Stores the same flat table in another layout, and keeps the ids of its rows and records. Returns
+// false, and changes nothing, if a row contradicts the layout.
+pub fn Contents.rearrange(edit self, table: Table, layout: Layout) -> Bool {
+  rows = @all_rows(table)
+  parts = splitting.divide(layout, rows.map(row => row.cells)) else return false
+
+  var stored = parts.base_rows.map(cells => StoredRow { cells, links: [] })
+  for position, collection in parts.collections {
+    name = layout.splits[position].name
+    ids = collection.records.map(record => {
+      @put_record(table, StoredRecord { collection: name, key: record.key, facts: record.facts })
+    })
+
+    for at, link in collection.links { stored[at].links.push(ids[link]) }
   }
 
-  cells = flat.edited(before, edits)
-  row_id = id else @new_row_id(table)
-  @rows.put((table.id, row_id), StoredRow { cells })
-  @count_growth(table, flat.text_bytes(cells) - flat.text_bytes(before))
-  row_id
+  for at, row in take stored { @rows.put((table.id, rows[at].id), row) }
+  @layouts.put(table.id, Frozen.of(layout))
+  true
 }
 
-pub fn Contents.remove_row(edit self, table: Table, id: Int) {
-  @count_growth(table, -flat.text_bytes(@row(table, id).cells))
-  @rows.remove((table.id, id))
+// Saves the record in place of any other with its key, and returns its number.
+fn Contents.put_record(edit self, table: Table, take record: StoredRecord) -> Int {
+  if @find_record(table, record.collection, record.key) is some((id, saved)) {
+    if saved != record { @records.put(id, record) }
+    return id.1
+  }
+
+  number = @change_usage(table, usage => usage.last_record_id += 1).last_record_id
+  @records.insert((table.id, number), record)
+  number
 }
 
-fn Contents.usage_of(self, table: Table) -> Usage {
-  @usage.get(table.id) else panic("every table has its usage")
-}
-
-fn Contents.new_row_id(edit self, table: Table) -> Int {
-  var usage = @usage_of(table)
-  usage.last_row_id += 1
+fn Contents.change_usage(edit self, table: Table, change: fn(edit Usage)) -> Usage {
+  var usage = @usage.get(table.id) else panic("every table has its usage")
+  change(edit usage)
   @usage.put(table.id, usage)
-  usage.last_row_id
+  usage
 }
 
-// Fails if the table is now too large.
-fn Contents.count_growth(edit self, table: Table, bytes: Int) {
-  var usage = @usage_of(table)
-  usage.text_bytes += bytes
-  quota.check_size(@row_count(table), table.header.size, usage.text_bytes)
-  @usage.put(table.id, usage)
+pub fn Contents.guard_changes(self, before: Contents, edit tx: Tx) {
+  links_hold = @rows.all_changes(before.rows, (id, was, now) => {
+    [was, now].all(
+      version => version is not some(row) or row.links.all(link => @is_kept_if_used((id.0, link)))
+    )
+  })
+
+  records_hold = @records.all_changes(before.records, (id, _, _) => @is_kept_if_used(id))
+  tx.guard_rule("a record is kept just while a row links to it", links_hold and records_hold)
+}
+
+fn Contents.is_kept_if_used(self, record: Id) -> Bool {
+  @records.has(record) == (@rows.count_by(it => it.record, record) > 0)
 }

@@ -1,4 +1,5 @@
 // Where each of a table's columns is kept, and how a row's parts are joined again.
+import server/store
 import ./flat { Cell, Row, is_part }
 
 pub type Width = Int where 1 <= it <= flat.max_columns
@@ -28,6 +29,8 @@ pub type Layout {
   claim every column in 0..@width {
     @base.has(column) or any split in @splits { split.dependency.facts.has(column) }
   }
+
+pub Layout is store.Row
 
 pub fn Layout.unsplit(width: Width) -> Layout { arranged(width, []) }
 

@@ -11,6 +11,7 @@ import server/http
 import server/members
 import server/saved_state
 import ./routes/accounts
+import ./routes/collections
 import ./routes/review
 import ./routes/rows
 import ./routes/staff
@@ -23,6 +24,7 @@ fn add_routes(edit router: http.Router<Text>) {
   rows.add_routes(edit router)
   staff.add_routes(edit router)
   review.add_routes(edit router)
+  collections.add_routes(edit router)
   router.health("/healthz", () => true)
 }
 

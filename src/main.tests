@@ -3,7 +3,7 @@ import server/access_test { Customer }
 import server/request_search
 import server/scenarios { anonymous }
 import server/two_worlds
-import ./scenes { id_of, log_in, sign_up, upload, with_server }
+import ./scenes { id_of, log_in, sign_up, split_customers, upload, with_server }
 
 // The tests that take this find every route by themselves, and copy these requests.
 fn set_up_customer(name: Str) -> Customer {
@@ -20,6 +20,8 @@ fn set_up_customer(name: Str) -> Customer {
     `{"cells":{"customer":"NAME bo","address":"NAME oak"}}`.replace("NAME", name),
   )
   _ = owner.get("{orders}/disagreements?key=customer&facts=address&facts=item")
+  _ = owner.delete("{orders}/rows/4")
+  _ = split_customers(owner, orders)
 
   (clerk, leaver) = (sign_up("{name}_clerk"), sign_up("{name}_leaver"))
   for member in [clerk, leaver] { _ = owner.put("{orders}/staff/{id_of(member)}", "") }
@@ -29,6 +31,7 @@ fn set_up_customer(name: Str) -> Customer {
       (clerk, "DELETE /tables/:id"),
       (clerk, "/tables/:id/staff/*"),
       (clerk, "/tables/:id/disagreements"),
+      (clerk, "POST /tables/:id/collections"),
     ],
     leavers: [
       (spare, spare.new_request("POST", "/logout", "")),

@@ -31,3 +31,7 @@ pub fn upload_orders(owner: TestClient) -> Text {
       """,
   )
 }
+
+pub fn split_customers(owner: TestClient, orders: Str) -> scenarios.Reply {
+  owner.post("{orders}/collections", `{"name":"customers","key":["customer"],"facts":["address"]}`)
+}

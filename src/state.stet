@@ -21,7 +21,8 @@ pub State is saved_state.Stored {
 
   // This runs after every change, whichever route made it. If a rule is broken, nothing is saved.
   fn rules(before: State, after: State, edit tx: Tx) {
-    State { catalog, contents: _ } = after
+    State { catalog, contents } = after
     catalog.guard_changes(before.catalog, edit tx)
+    contents.guard_changes(before.contents, edit tx)
   }
 }

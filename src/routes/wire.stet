@@ -53,6 +53,9 @@ pub fn dependency_of(header: Header, key: [Text], facts: [Text]) -> Dependency {
   dependency
 }
 
+// How many versions a reply shows, if it isn't the full list of disagreements.
+pub const sample_size = 20
+
 pub data VersionView is Json { key: NamedCells, facts: NamedCells, rows: List<Int> }
 
 pub fn version_views(

@@ -1,0 +1,70 @@
+// Splitting a table, and the endpoints that a split creates.
+import error
+import json { Json }
+import server/http { Created, Reply, Request, Response, SignedIn }
+import server/verbs { Verbs }
+import ../access { Table }
+import ../disagreements
+import ../flat { Name }
+import ../layout { CollectionName, Dependency, Refusal, Split }
+import ../state { database, State }
+import ./wire { VersionView }
+
+pub fn add_routes(edit router: http.Router<Text>) {
+  router.with(wire.whole_table, group => { group.write("POST /tables/:id/collections", create) })
+}
+
+data CollectionView is Json { name: Text, key: List<Name>, facts: List<Name> }
+
+fn view(table: Table, split: Split) -> CollectionView {
+  CollectionView {
+    name: split.name,
+    key: wire.names_of(table.header, split.dependency.key),
+    facts: wire.names_of(table.header, split.dependency.facts),
+  }
+}
+
+data NewCollection is Json { name: CollectionName, key: List<Text>, facts: List<Text> }
+
+fn create(caller: SignedIn<Text>, request: Request, id: Str, new: NewCollection) -> Response {
+  database.write(request, caller, (state, _) => {
+    table = state.catalog.open(caller, id, :manage)
+    split = Split {
+      name: new.name,
+      dependency: wire.dependency_of(table.header, new.key, new.facts),
+    }
+
+    layout = state.contents.layout(table).with_split(split) catch refusal {
+      fail error.conflict("{explain(refusal)}", code: "{refusal}")
+    }
+
+    if not state.contents.rearrange(table, layout) {
+      return contradicted(state, table, split.dependency)
+    }
+
+    Created(view(table, split)).respond()
+  })
+}
+
+table explain(refusal: Refusal) -> Literal {
+  :name_taken         => "The table already has a collection of that name."
+  :empties_collection => "That would leave another collection with no facts."
+  :circular           => "Those facts already determine that key, through another collection."
+}
+
+data Contradicted is Json { error: Text, message: Text, disagreements: List<VersionView> }
+
+fn contradicted(state: State, table: Table, dependency: Dependency) -> Response {
+  versions = disagreements.find(dependency, state.contents.all_rows(table))
+  body = Contradicted {
+    error: "contradicted",
+    message: "{versions.sum(version => version.rows.size)} rows disagree. Settle them first.",
+    disagreements: wire.version_views(
+      table.header,
+      dependency,
+      versions.first_items(wire.sample_size),
+    ),
+  }
+
+  http.json(409, json.encode(body))
+}

@@ -1,0 +1,30 @@
+import server/scenarios { power_loss, start }
+import ../scenes { sign_up, split_customers, upload_orders, with_server }
+
+test "a split leaves the flat table as it was, even after a power loss" with scenarios {
+  with_server(() => {
+    dev = sign_up("dev")
+    orders = upload_orders(dev)
+    before = dev.get("{orders}/rows").body
+    expect split_customers(dev, orders).status() == 201
+    power_loss()
+    start([])
+    expect dev.get("{orders}/rows").body == before
+  })
+}
+
+test "a split is refused until the row that contradicts it is mended" with scenarios {
+  with_server(() => {
+    dev = sign_up("dev")
+    orders = upload_orders(dev)
+    _ = dev.patch("{orders}/rows/4", `{"cells":{"address":null}}`)
+    refused = split_customers(dev, orders)
+    expect refused.status() == 409 and refused.text_at("error") == "contradicted"
+    expect refused.json_at("disagreements.1")
+      == `{"key":{"customer":"ann"},"facts":{"address":null},"rows":[4]}`
+
+    _ = dev.patch("{orders}/rows/4", `{"cells":{"address":"1 Elm"}}`)
+    expect split_customers(dev, orders).status() == 201
+    expect split_customers(dev, orders).text_at("error") == "name_taken"
+  })
+}
