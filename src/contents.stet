@@ -4,6 +4,7 @@
 // it's read. A function that fails may have made some of its edits, which the store then discards.
 part contents/writes
 
+import codec
 import error
 import json
 import sha256
@@ -163,6 +164,6 @@ pub fn Contents.guard_changes(self, before: Contents, edit tx: Tx) {
   tx.guard_rule("a record is kept just while a row links to it", links_hold and records_hold)
 }
 
-fn Contents.is_kept_if_used(self, record: Id) -> Bool {
-  @records.has(record) == (@rows.count_by(it => it.record, record) > 0)
-}
+fn Contents.is_kept_if_used(self, record: Id) -> Bool { @records.has(record) == @is_used(record) }
+
+fn Contents.is_used(self, record: Id) -> Bool { @rows.count_by(it => it.record, record) > 0 }

@@ -35,3 +35,9 @@ pub fn upload_orders(owner: TestClient) -> Text {
 pub fn split_customers(owner: TestClient, orders: Str) -> scenarios.Reply {
   owner.post("{orders}/collections", `{"name":"customers","key":["customer"],"facts":["address"]}`)
 }
+
+pub fn split_orders(owner: TestClient) -> Text {
+  orders = upload_orders(owner)
+  expect split_customers(owner, orders).status() == 201
+  orders
+}

@@ -1,23 +1,114 @@
 // Writes in the flat shape.
 part of contents
 
-// Edits the row `id`, or adds a row if that's none. Returns the row's id.
-pub fn Contents.write_row(edit self, table: Table, id: Int?, edits: Edits) -> Int {
-  if not @layout(table).splits.is_empty() {
-    fail error.conflict("A table that has been split can't be written yet.")
-  }
+// A write's change to a record that other rows show too.
+pub data SharedChange { split: Split, key: Row, before: Row, after: Row, other_rows: List<Int> }
 
+// The write wasn't made. Repeating it with `confirmation` allows just these changes.
+pub data NeedsConfirmation { changes: List<SharedChange>, confirmation: Text }
+
+// It stops matching if the facts, or the rows that show them, change after the caller was told.
+fn confirmation_of(table: Table, changes: [SharedChange]) -> Text {
+  told = changes.map(
+    each => (
+      each.split.name,
+      each.split.dependency.columns(),
+      each.key + each.before + each.after,
+      each.other_rows,
+    )
+  )
+  codec.hex(sha256.sha256(table.id + json.encode(told)))
+}
+
+pub fn affected_rows(changes: [SharedChange]) -> List<Int> {
+  Set.of(changes.flat_map(change => change.other_rows)).keys().sorted()
+}
+
+pub data Written { row: FlatRow, changes: List<SharedChange> }
+
+// Edits the row `id`, or adds a row if that's none.
+pub fn Contents.write_row(
+  edit self,
+  table: Table,
+  id: Int?,
+  edits: Edits,
+  confirmation: Str?,
+) -> Written {
+  original = copy self
   before = if id is some(known) {
     @row(table, known).cells
   } else {
     flat.blank_row(table.header.size)
   }
 
-  cells = flat.edited(before, edits)
   row_id = id else @change_usage(table, usage => usage.last_row_id += 1).last_row_id
-  @rows.put((table.id, row_id), StoredRow { cells, links: [] })
-  @count_growth(table, flat.text_bytes(cells) - flat.text_bytes(before))
-  row_id
+  row = FlatRow { id: row_id, cells: @following_keys(table, before, edits) }
+  changes = @put_row(table, row)
+  var growth = flat.text_bytes(row.cells) - flat.text_bytes(before)
+
+  if not changes.is_empty() {
+    needed = confirmation_of(table, changes)
+    if confirmation != needed { fail NeedsConfirmation { changes, confirmation: needed } }
+    for other in affected_rows(changes) {
+      growth += flat.text_bytes(@relink(table, other))
+        - flat.text_bytes(original.row(table, other).cells)
+    }
+  }
+
+  @count_growth(table, growth)
+  Written { row, changes }
+}
+
+// Makes the edits, and takes each fact that they don't name from the record for the row's key. So
+// an order that's moved to another customer gets that customer's address, and doesn't overwrite it.
+fn Contents.following_keys(self, table: Table, take cells: Row, edits: Edits) -> Row {
+  var row = flat.edited(cells, edits)
+  for split in @layout(table).splits {
+    (_, record) = @find_record(table, split.name, pick(row, split.dependency.key)) else continue
+    for at, column in split.dependency.facts {
+      if not edits.has(column) { row[column] = record.facts[at] }
+    }
+  }
+
+  row
+}
+
+// Stores the row's parts, and returns what that changed for other rows.
+fn Contents.put_row(edit self, table: Table, row: FlatRow) -> List<SharedChange> {
+  layout = @layout(table)
+  old_links: List<Int> = @rows.get((table.id, row.id))?.links else []
+
+  // With this row out of the way, any row that links to a record is another one.
+  @rows.remove((table.id, row.id))
+
+  var links = List<Int>(), changes = List<SharedChange>()
+  for split in layout.splits {
+    (key, facts) = (pick(row.cells, split.dependency.key), pick(row.cells, split.dependency.facts))
+    if @shared_change(table, split, key, facts) is some(change) { changes.push(change) }
+    links.push(@put_record(table, StoredRecord { collection: split.name, key, facts }))
+  }
+
+  @rows.insert((table.id, row.id), StoredRow { cells: pick(row.cells, layout.base), links })
+  @remove_unused(table, old_links)
+  changes
+}
+
+fn Contents.shared_change(self, table: Table, split: Split, key: Row, facts: Row) -> SharedChange? {
+  (id, saved) = try @find_record(table, split.name, key)
+  if saved.facts == facts or not @is_used(id) { return none }
+  other_rows = @rows.all_with_key(it => it.record, id).keys().map(row => row.1)
+  SharedChange { split, key, before: saved.facts, after: facts, other_rows }
+}
+
+// A fact that has changed for this row may be a key of another collection, as when its customer
+// moves to another zip code. Returns what the row now shows.
+fn Contents.relink(edit self, table: Table, id: Int) -> Row {
+  cells = @following_keys(table, @row(table, id).cells, Map())
+  if not @put_row(table, FlatRow { id, cells }).is_empty() {
+    panic("the facts came from their records")
+  }
+
+  cells
 }
 
 pub fn Contents.remove_row(edit self, table: Table, id: Int) {
@@ -29,9 +120,7 @@ pub fn Contents.remove_row(edit self, table: Table, id: Int) {
 
 fn Contents.remove_unused(edit self, table: Table, records: [Int]) {
   for number in records {
-    if @rows.count_by(it => it.record, (table.id, number)) == 0 {
-      @records.remove((table.id, number))
-    }
+    if not @is_used((table.id, number)) { @records.remove((table.id, number)) }
   }
 }
 

@@ -3,6 +3,7 @@ import json { Json }
 import server/http { Request, Response, SignedIn }
 import server/verbs { Verbs }
 import ../access { Table }
+import ../contents { NeedsConfirmation, SharedChange }
 import ../flat { FlatRow }
 import ../state { database }
 import ./wire { NamedCells, Paging }
@@ -11,8 +12,12 @@ pub fn add_routes(edit router: http.Router<Text>) {
   router.read("GET /tables/:id/rows", list)
   router.read("GET /tables/:id/rows/:row", show)
   router.write("DELETE /tables/:id/rows/:row", delete)
-  router.write("POST /tables/:id/rows", create)
-  router.write("PATCH /tables/:id/rows/:row", update)
+
+  // Every row of a table may show the fact that one of these changes.
+  router.with(wire.whole_table, group => {
+    group.write("POST /tables/:id/rows", create)
+    group.write("PATCH /tables/:id/rows/:row", update)
+  })
 }
 
 data RowView is Json { id: Int, cells: NamedCells }
@@ -38,7 +43,8 @@ fn show(caller: SignedIn<Text>, request: Request, id: Str, row: Int) -> RowView 
   })
 }
 
-data RowWrite is Json { cells: NamedCells }
+data RowWrite is Json { cells: NamedCells, confirm: Text? = none }
+data WrittenView is Json { id: Int, cells: NamedCells, affected_rows: List<Int> }
 
 fn create(caller: SignedIn<Text>, request: Request, id: Str, body: RowWrite) -> Response {
   write(caller, request, id, none, body)
@@ -51,12 +57,56 @@ fn update(caller: SignedIn<Text>, request: Request, id: Str, row: Int, body: Row
 fn write(caller: SignedIn<Text>, request: Request, id: Str, row: Int?, body: RowWrite) -> Response {
   database.write(request, caller, (state, _) => {
     table = state.catalog.open(caller, id, :use_data)
-    row_id = state.contents.write_row(table, row, wire.edits_of(table.header, body.cells))
-    http.json_of(
-      if row is none { 201 } else { 200 },
-      view(table, state.contents.row(table, row_id)),
-    )
+    edits = wire.edits_of(table.header, body.cells)
+    written = state.contents.write_row(
+      table, row, edits, body.confirm,
+    ) catch NeedsConfirmation(refusal) {
+      return ask_to_confirm(table, refusal)
+    }
+
+    reply = WrittenView {
+      id: written.row.id,
+      cells: wire.named(table.header, written.row.cells),
+      affected_rows: contents.affected_rows(written.changes),
+    }
+
+    http.json_of(if row is none { 201 } else { 200 }, reply)
   })
+}
+
+data ChangeView is Json { collection: Text, key: NamedCells, before: NamedCells, after: NamedCells }
+
+fn change_view(table: Table, change: SharedChange) -> ChangeView {
+  facts = wire.names_of(table.header, change.split.dependency.facts)
+  ChangeView {
+    collection: change.split.name,
+    key: wire.named(wire.names_of(table.header, change.split.dependency.key), change.key),
+    before: wire.named(facts, change.before),
+    after: wire.named(facts, change.after),
+  }
+}
+
+data Warning is Json {
+  error: Text,
+  message: Text,
+  changes: List<ChangeView>,
+  affected_rows: List<Int>,
+  confirm: Text,
+}
+
+// The store saves nothing of a write whose response is a 4xx.
+fn ask_to_confirm(table: Table, refusal: NeedsConfirmation) -> Response {
+  affected_rows = contents.affected_rows(refusal.changes)
+  others = affected_rows.size.with_noun("other row", "other rows")
+  warning = Warning {
+    error: "needs_confirmation",
+    message: "This would also change {others}. To go ahead, send it again with `confirm`.",
+    changes: refusal.changes.map(change => change_view(table, change)),
+    affected_rows,
+    confirm: refusal.confirmation,
+  }
+
+  http.json(409, json.encode(warning))
 }
 
 fn delete(caller: SignedIn<Text>, request: Request, id: Str, row: Int) -> Response {

@@ -1,5 +1,6 @@
+import tasks
 import server/scenarios
-import ../scenes { sign_up, upload_orders, with_server }
+import ../scenes { sign_up, split_orders, upload_orders, with_server }
 
 test "rows are read in pages, in the order that they came" with scenarios {
   with_server(() => {
@@ -40,5 +41,87 @@ test "a write to an unknown column is refused, and names it" with scenarios {
     dev = sign_up("dev")
     refused = dev.patch("{upload_orders(dev)}/rows/1", `{"cells":{"adress":"x"}}`)
     expect refused.status() == 400 and refused.text_at("field") == "adress"
+  })
+}
+
+fn write_of(cells: Str) -> Text { `{"cells":` + cells + "}" }
+
+fn confirming(warning: scenarios.Reply, cells: Str) -> Text {
+  `{"cells":` + cells + `,"confirm":` + warning.json_at("confirm") + "}"
+}
+
+test "an edit of a shared fact changes nothing until it's confirmed" with scenarios {
+  with_server(() => {
+    dev = sign_up("dev")
+    orders = split_orders(dev)
+    before = dev.get("{orders}/csv").body
+    moved = `{"item":"ham","address":"9 Ash"}`
+    warning = dev.patch("{orders}/rows/1", write_of(moved))
+    expect warning.status() == 409 and warning.json_at("affected_rows") == "[2,4]"
+    expect warning.text_at("changes.0.key.customer") == "ann"
+    expect warning.text_at("changes.0.before.address") == "1 Elm"
+    expect warning.text_at("changes.0.after.address") == "9 Ash"
+    expect dev.get("{orders}/csv").body == before
+
+    done = dev.patch("{orders}/rows/1", confirming(warning, moved))
+    expect done.status() == 200 and done.json_at("affected_rows") == "[2,4]"
+    expect dev.get("{orders}/rows/2").json_at("cells")
+      == `{"item":"tea","customer":"ann","address":"9 Ash"}`
+  })
+}
+
+test "a new row can't overwrite or blank a shared fact either" with scenarios {
+  with_server(() => {
+    dev = sign_up("dev")
+    orders = split_orders(dev)
+    blanked = `{"customer":"bo","address":null}`
+    warning = dev.post("{orders}/rows", write_of(blanked))
+    expect warning.status() == 409 and warning.json_at("affected_rows") == "[3]"
+    expect dev.post("{orders}/rows", confirming(warning, blanked)).int_at("id") == 7
+    expect dev.get("{orders}/rows/3").json_at("cells.address") == "null"
+  })
+}
+
+test "a write that affects no other row needs no confirmation" with scenarios {
+  with_server(() => {
+    dev = sign_up("dev")
+    rows = "{split_orders(dev)}/rows"
+    expect dev.patch("{rows}/3", write_of(`{"address":"3 Oak"}`)).status() == 200
+    expect dev.patch("{rows}/1", write_of(`{"address":"1 Elm"}`)).status() == 200
+    expect dev.patch("{rows}/1", write_of(`{"customer":"bo"}`)).text_at("cells.address") == "3 Oak"
+    expect dev.patch("{rows}/2", write_of(`{"customer":"cy"}`)).text_at("cells.address") == "1 Elm"
+    expect dev.post(rows, write_of(`{"customer":"ann"}`)).text_at("cells.address") == "1 Elm"
+    expect dev.delete("{rows}/4").status() == 204
+    expect dev.get("{rows}/7").text_at("cells.address") == "1 Elm"
+  })
+}
+
+test "a confirmation doesn't cover another value, or a row that came after the warning"
+    with scenarios {
+  with_server(() => {
+    dev = sign_up("dev")
+    rows = "{split_orders(dev)}/rows"
+    warning = dev.patch("{rows}/1", write_of(`{"address":"9 Ash"}`))
+    expect dev.patch("{rows}/1", confirming(warning, `{"address":"8 Ash"}`)).status() == 409
+
+    _ = dev.post(rows, write_of(`{"customer":"ann"}`))
+    again = dev.patch("{rows}/1", confirming(warning, `{"address":"9 Ash"}`))
+    expect again.status() == 409 and again.json_at("affected_rows") == "[2,4,7]"
+  })
+}
+
+test "when two people confirm different addresses at once, one is warned again" with scenarios {
+  with_server(() => {
+    dev = sign_up("dev")
+    rows = "{split_orders(dev)}/rows"
+    moves = [`{"address":"0 Ash"}`, `{"address":"1 Ash"}`]
+    warnings = moves.map(cells => dev.patch("{rows}/1", write_of(cells)))
+    statuses = simulate(only: [], () => {
+      tasks.map_index(2, i => dev.patch("{rows}/1", confirming(warnings[i], moves[i])).status())
+    })
+
+    expect statuses.sorted() == [200, 409]
+    expect dev.get("{rows}/4").text_at("cells.address")
+      == if statuses[0] == 200 { "0 Ash" } else { "1 Ash" }
   })
 }
