@@ -2,7 +2,7 @@
 //
 // A fact that has been split out is stored once, in a record, and a flat row is joined whenever
 // it's read. A function that fails may have made some of its edits, which the store then discards.
-part contents/writes
+part contents/collections, contents/writes
 
 import codec
 import error

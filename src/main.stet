@@ -12,6 +12,7 @@ import server/members
 import server/saved_state
 import ./routes/accounts
 import ./routes/collections
+import ./routes/records
 import ./routes/review
 import ./routes/rows
 import ./routes/staff
@@ -25,6 +26,7 @@ fn add_routes(edit router: http.Router<Text>) {
   staff.add_routes(edit router)
   review.add_routes(edit router)
   collections.add_routes(edit router)
+  records.add_routes(edit router)
   router.health("/healthz", () => true)
 }
 

@@ -3,28 +3,34 @@ import server/access_test { Customer }
 import server/request_search
 import server/scenarios { anonymous }
 import server/two_worlds
-import ./scenes { id_of, log_in, sign_up, split_customers, upload, with_server }
+import ./scenes { id_of, log_in, sign_up, upload, with_server }
+
+// A leak is recognized by the customer's name, so it goes in place of each # of a request's body.
+fn marked(body: Str, name: Str) -> Text { body.replace("#", name) }
 
 // The tests that take this find every route by themselves, and copy these requests.
 fn set_up_customer(name: Str) -> Customer {
   (owner, spare) = (sign_up(name), log_in(name))
-  file =
-    "item,customer,address\n{name} tea,{name} ann,{name} elm\n{name} jam,{name} ann,{name} elm\n"
-  orders = "/tables/" + owner.post("/tables/csv?name={name}", file, :text).text_at("id")
-  _ = upload(owner, `["a","b"]`, `[["NAME a","NAME b"],["NAME c",null]]`.replace("NAME", name))
-  pie = `{"cells":{"item":"NAME pie","customer":"NAME bo"}}`.replace("NAME", name)
-  _ = owner.post("{orders}/rows", pie)
-  _ = owner.patch("{orders}/rows/3", pie)
-  _ = owner.post(
-    "{orders}/rows",
-    `{"cells":{"customer":"NAME bo","address":"NAME oak"}}`.replace("NAME", name),
-  )
-  _ = owner.get("{orders}/disagreements?key=customer&facts=address&facts=item")
-  _ = owner.delete("{orders}/rows/4")
-  _ = split_customers(owner, orders)
+  file = "item,customer,address,zip\n# tea,# ann,# elm,# n1\n# jam,# ann,# elm,# n1\n"
+  orders =
+    "/tables/" + owner.post("/tables/csv?name={name}", marked(file, name), :text).text_at("id")
+  _ = upload(owner, `["a","b"]`, marked(`[["# a","# b"],["# c",null]]`, name))
 
   (clerk, leaver) = (sign_up("{name}_clerk"), sign_up("{name}_leaver"))
   for member in [clerk, leaver] { _ = owner.put("{orders}/staff/{id_of(member)}", "") }
+
+  for (method, path, body) in [
+    ("POST", "rows", `{"cells":{"customer":"# bo","address":"# ash"}}`),
+    ("POST", "rows", `{"cells":{"customer":"# bo","address":"# oak"}}`),
+    ("PATCH", "rows/3", `{"cells":{"item":"# pie","customer":"# bo"}}`),
+    ("GET", "disagreements?key=customer&key=zip&facts=address&facts=item", ""),
+    ("DELETE", "rows/4", ""),
+    ("POST", "collections", `{"name":"#","key":["customer"],"facts":["address","zip"]}`),
+    ("PATCH", "collections/#/1", `{"cells":{"address":"# fir","zip":"# n2"}}`),
+  ] {
+    expect owner.call(method, marked("{orders}/{path}", name), marked(body, name)).status() < 300
+  }
+
   Customer {
     people: [owner, clerk],
     refused: [
@@ -54,8 +60,12 @@ test "no sequence of requests breaks a rule" (seed: request_search.Seed) with sc
 }
 
 test "nobody else can tell that Ann has a table" with scenarios {
+  set_time_limit(5m)
   two_worlds.run(with_server, worlds => {
-    (ann, bo) = (set_up_customer("ann").people[0], set_up_customer("bo").people[0])
+    // Every word of the scene is tried in each input of each route, so this set-up is kept short.
+    (ann, bo) = (sign_up("ann"), sign_up("bo"))
+    own = upload(bo, `["a","b"]`, `[["a","b"]]`)
+    _ = bo.post("{own}/collections", `{"name":"a","key":["a"],"facts":["b"]}`)
     _ = worlds.secretly(
       owner: ann,
       outsiders: [bo, anonymous()],

@@ -34,6 +34,19 @@ pub fn Contents.write_row(
   edits: Edits,
   confirmation: Str?,
 ) -> Written {
+  written = @write_through(table, id, edits)
+  if not written.changes.is_empty() {
+    needed = confirmation_of(table, written.changes)
+    if confirmation != needed {
+      fail NeedsConfirmation { changes: written.changes, confirmation: needed }
+    }
+  }
+
+  written
+}
+
+// Makes the write, whichever other rows it changes.
+fn Contents.write_through(edit self, table: Table, id: Int?, edits: Edits) -> Written {
   original = copy self
   before = if id is some(known) {
     @row(table, known).cells
@@ -44,18 +57,17 @@ pub fn Contents.write_row(
   row_id = id else @change_usage(table, usage => usage.last_row_id += 1).last_row_id
   row = FlatRow { id: row_id, cells: @following_keys(table, before, edits) }
   changes = @put_row(table, row)
-  var growth = flat.text_bytes(row.cells) - flat.text_bytes(before)
 
-  if not changes.is_empty() {
-    needed = confirmation_of(table, changes)
-    if confirmation != needed { fail NeedsConfirmation { changes, confirmation: needed } }
-    for other in affected_rows(changes) {
-      growth += flat.text_bytes(@relink(table, other))
-        - flat.text_bytes(original.row(table, other).cells)
-    }
+  var old_bytes = flat.text_bytes(before), new_bytes = flat.text_bytes(row.cells)
+  for other in affected_rows(changes) {
+    old_bytes += flat.text_bytes(original.row(table, other).cells)
+    new_bytes += flat.text_bytes(@relink(table, other))
+
+    // Stop early, since a long fact on every row could come to many gigabytes.
+    quota.check_size(rows: 0, width: table.header.size, text_bytes: new_bytes)
   }
 
-  @count_growth(table, growth)
+  @count_growth(table, new_bytes - old_bytes)
   Written { row, changes }
 }
 

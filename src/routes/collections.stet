@@ -1,4 +1,4 @@
-// Splitting a table, and the endpoints that a split creates.
+// Splitting a table into collections.
 import error
 import json { Json }
 import server/http { Created, Reply, Request, Response, SignedIn }
@@ -11,17 +11,39 @@ import ../state { database, State }
 import ./wire { VersionView }
 
 pub fn add_routes(edit router: http.Router<Text>) {
+  router.read("GET /tables/:id/collections", list)
   router.with(wire.whole_table, group => { group.write("POST /tables/:id/collections", create) })
 }
 
-data CollectionView is Json { name: Text, key: List<Name>, facts: List<Name> }
+data CollectionView is Json {
+  name: Text,
+  key: List<Name>,
+  facts: List<Name>,
+  record_count: Int,
+  path: Text,
+}
 
-fn view(table: Table, split: Split) -> CollectionView {
+fn view(state: State, table: Table, split: Split) -> CollectionView {
   CollectionView {
     name: split.name,
     key: wire.names_of(table.header, split.dependency.key),
     facts: wire.names_of(table.header, split.dependency.facts),
+    record_count: state.contents.record_count(table, split),
+    path: "/tables/{table.id}/collections/{split.name}",
   }
+}
+
+data CollectionList is Json { base_columns: List<Name>, collections: List<CollectionView> }
+
+fn list(caller: SignedIn<Text>, request: Request, id: Str) -> CollectionList {
+  database.read(request, state => {
+    table = state.catalog.open(caller, id, :use_data)
+    layout = state.contents.layout(table)
+    CollectionList {
+      base_columns: wire.names_of(table.header, layout.base),
+      collections: layout.splits.map(split => view(state, table, split)),
+    }
+  })
 }
 
 data NewCollection is Json { name: CollectionName, key: List<Text>, facts: List<Text> }
@@ -42,7 +64,7 @@ fn create(caller: SignedIn<Text>, request: Request, id: Str, new: NewCollection)
       return contradicted(state, table, split.dependency)
     }
 
-    Created(view(table, split)).respond()
+    Created(view(state, table, split)).respond()
   })
 }
 

@@ -1,0 +1,66 @@
+// A split table as it's stored: the base rows, and the records that they link to.
+part of contents
+
+// `cells` has the layout's base columns, and `links` has the row's record for each of its splits.
+pub data BaseRow { id: Int, cells: Row, links: List<Int> }
+
+pub fn Contents.base_page(self, table: Table, cursor: Str, limit: Int) -> store.Page<BaseRow> {
+  rows = @rows.all().under(table.id)
+  rows.page(cursor, limit, ((_, id), row) => BaseRow { id, cells: row.cells, links: row.links })
+}
+
+pub fn Contents.split_named(self, table: Table, name: Str) -> Split {
+  layout = @layout(table)
+  layout.splits[error.found(layout.position_of(name))]
+}
+
+// `cells` has the key and then the facts.
+pub data Record { id: Int, cells: Row, row_count: Int }
+
+fn Contents.counted(self, id: Id, stored: StoredRecord) -> Record {
+  Record {
+    id: id.1,
+    cells: stored.key + stored.facts,
+    row_count: @rows.count_by(it => it.record, id),
+  }
+}
+
+pub fn Contents.record_count(self, table: Table, split: Split) -> Int {
+  @records.count_by(it => it.collection, (table.id, split.name))
+}
+
+pub fn Contents.record_page(
+  self,
+  table: Table,
+  split: Split,
+  cursor: Str,
+  limit: Int,
+) -> store.Page<Record> {
+  records = @records.all_with_key(it => it.collection, (table.id, split.name))
+  records.page(cursor, limit, (id, stored) => @counted(id, stored))
+}
+
+pub fn Contents.record(self, table: Table, split: Split, number: Int) -> Record {
+  stored = error.found(@records.get((table.id, number)))
+  if stored.collection != split.name { fail error.not_found() }
+  @counted((table.id, number), stored)
+}
+
+// Whoever edits a record means to change it for all its rows, so there's nothing to confirm. The
+// edits may repeat its key.
+pub fn Contents.edit_record(edit self, table: Table, split: Split, number: Int, edits: Edits) {
+  record = @record(table, split, number)
+  var facts = Map<Size, Cell>()
+  for column, cell in edits {
+    if split.dependency.key.find(column) is some(at) and record.cells[at] == cell { continue }
+    if not split.dependency.facts.has(column) {
+      fail error.bad_request("Only a record's facts can be edited here.", code: "not_a_fact")
+    }
+
+    facts[column] = cell
+  }
+
+  // Every record has a row, and writing through any of them reaches the rest.
+  (_, row) = @rows.all_with_key(it => it.record, (table.id, number)).limit(1).keys()[0]
+  _ = @write_through(table, row, facts)
+}
