@@ -12,7 +12,7 @@ import server/saved_state { Tx }
 import server/store
 import ./access { Table }
 import ./flat { Cell, Edits, FlatRow, Row, pick }
-import ./layout { Layout, Split }
+import ./layout { Dependency, Layout, Split }
 import ./quota
 import ./splitting
 

@@ -6,27 +6,30 @@ import server/two_worlds
 import ./scenes { id_of, log_in, sign_up, upload, with_server }
 
 // A leak is recognized by the customer's name, so it goes in place of each # of a request's body.
+// No cell begins with it: the access test pastes one customer's CSV download into the other's
+// cells, and takes its own text for a leak if the name comes back right after an escaped line
+// break.
 fn marked(body: Str, name: Str) -> Text { body.replace("#", name) }
 
 // The tests that take this find every route by themselves, and copy these requests.
 fn set_up_customer(name: Str) -> Customer {
   (owner, spare) = (sign_up(name), log_in(name))
-  file = "item,customer,address,zip\n# tea,# ann,# elm,# n1\n# jam,# ann,# elm,# n1\n"
+  file = "item,customer,address,zip\ntea #,ann #,elm #,n1 #\njam #,ann #,elm #,n1 #\n"
   orders =
     "/tables/" + owner.post("/tables/csv?name={name}", marked(file, name), :text).text_at("id")
-  _ = upload(owner, `["a","b"]`, marked(`[["# a","# b"],["# c",null]]`, name))
+  _ = upload(owner, `["a","b"]`, marked(`[["a #","b #"],["c #",null]]`, name))
 
   (clerk, leaver) = (sign_up("{name}_clerk"), sign_up("{name}_leaver"))
   for member in [clerk, leaver] { _ = owner.put("{orders}/staff/{id_of(member)}", "") }
 
   for (method, path, body) in [
-    ("POST", "rows", `{"cells":{"customer":"# bo","address":"# ash"}}`),
-    ("POST", "rows", `{"cells":{"customer":"# bo","address":"# oak"}}`),
-    ("PATCH", "rows/3", `{"cells":{"item":"# pie","customer":"# bo"}}`),
+    ("POST", "rows", `{"cells":{"customer":"bo #","address":"ash #"}}`),
+    ("POST", "rows", `{"cells":{"customer":"bo #","address":"oak #"}}`),
+    ("PATCH", "rows/3", `{"cells":{"item":"pie #","customer":"bo #"}}`),
     ("GET", "disagreements?key=customer&key=zip&facts=address&facts=item", ""),
-    ("DELETE", "rows/4", ""),
+    ("POST", "settle", `{"key":{"customer":"bo #"},"facts":{"address":"oak #","zip":null}}`),
     ("POST", "collections", `{"name":"#","key":["customer"],"facts":["address","zip"]}`),
-    ("PATCH", "collections/#/1", `{"cells":{"address":"# fir","zip":"# n2"}}`),
+    ("PATCH", "collections/#/1", `{"cells":{"address":"fir #","zip":"n2 #"}}`),
   ] {
     expect owner.call(method, marked("{orders}/{path}", name), marked(body, name)).status() < 300
   }
@@ -37,6 +40,7 @@ fn set_up_customer(name: Str) -> Customer {
       (clerk, "DELETE /tables/:id"),
       (clerk, "/tables/:id/staff/*"),
       (clerk, "/tables/:id/disagreements"),
+      (clerk, "/tables/:id/settle"),
       (clerk, "POST /tables/:id/collections"),
     ],
     leavers: [
@@ -66,6 +70,7 @@ test "nobody else can tell that Ann has a table" with scenarios {
     (ann, bo) = (sign_up("ann"), sign_up("bo"))
     own = upload(bo, `["a","b"]`, `[["a","b"]]`)
     _ = bo.post("{own}/collections", `{"name":"a","key":["a"],"facts":["b"]}`)
+    _ = bo.patch("{own}/collections/a/1", `{"cells":{"b":"a"}}`)
     _ = worlds.secretly(
       owner: ann,
       outsiders: [bo, anonymous()],

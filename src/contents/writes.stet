@@ -123,6 +123,37 @@ fn Contents.relink(edit self, table: Table, id: Int) -> Row {
   cells
 }
 
+// Gives these facts to every row that has this key, and returns the rows that had others.
+pub fn Contents.settle(
+  edit self,
+  table: Table,
+  dependency: Dependency,
+  key: Row,
+  facts: Row,
+) -> List<Int> {
+  group = @all_rows(table).filter(row => pick(row.cells, dependency.key) == key)
+  if group.is_empty() {
+    fail error.conflict("No row has that key.", code: "no_such_key")
+  }
+
+  dissenters =
+    Set.of(group.filter(row => pick(row.cells, dependency.facts) != facts).map(row => row.id))
+  var edits = Map<Size, Cell>()
+  for at, column in dependency.facts { edits[column] = facts[at] }
+
+  for id in dissenters {
+    written = @write_through(table, id, edits)
+    if not affected_rows(written.changes).all(other => dissenters.has(other)) {
+      fail error.conflict(
+        "Row {id} shares one of those facts with rows that have another key. Edit that row instead.",
+        code: "affects_other_rows",
+      )
+    }
+  }
+
+  dissenters.keys()
+}
+
 pub fn Contents.remove_row(edit self, table: Table, id: Int) {
   stored = error.found(@rows.get((table.id, id)))
   @count_growth(table, -flat.text_bytes(@joined(table, id, stored).cells))

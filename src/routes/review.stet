@@ -1,14 +1,15 @@
 // The routes by which a developer gets a table ready to split.
 import json { Json }
-import server/http { Request, SignedIn }
+import server/http { Request, Response, SignedIn }
 import server/verbs { Verbs }
 import ../disagreements
 import ../state { database }
-import ./wire { PageSize, VersionView }
+import ./wire { NamedCells, PageSize, VersionView }
 
 pub fn add_routes(edit router: http.Router<Text>) {
   router.with(wire.whole_table, group => {
     group.read("GET /tables/:id/disagreements", list_disagreements)
+    group.write("POST /tables/:id/settle", settle)
   })
 }
 
@@ -38,5 +39,18 @@ fn list_disagreements(
       disagreements: wire.version_views(table.header, dependency, page),
       next: if end < versions.size { end } else { none },
     }
+  })
+}
+
+data Settlement is Json { key: NamedCells, facts: NamedCells }
+data Settled is Json { changed_rows: List<Int> }
+
+fn settle(caller: SignedIn<Text>, request: Request, id: Str, chosen: Settlement) -> Response {
+  database.write(request, caller, (state, _) => {
+    table = state.catalog.open(caller, id, :manage)
+    dependency = wire.dependency_of(table.header, chosen.key.keys(), chosen.facts.keys())
+    changed_rows =
+      state.contents.settle(table, dependency, chosen.key.values(), chosen.facts.values())
+    http.json_of(200, Settled { changed_rows })
   })
 }

@@ -1,5 +1,5 @@
 import server/scenarios
-import ../scenes { sign_up, upload_orders, with_server }
+import ../scenes { sign_up, split_customers, split_orders, upload_orders, with_server }
 
 test "the rows that disagree are listed in pages, commonest version first" with scenarios {
   with_server(() => {
@@ -33,5 +33,30 @@ test "a key is one or two columns, and its facts are others" with scenarios {
     ] {
       expect dev.get("{orders}/disagreements?{query}").status() == 400
     }
+  })
+}
+
+test "settling a key changes the rows that disagree, and lets the split through" with scenarios {
+  with_server(() => {
+    dev = sign_up("dev")
+    orders = upload_orders(dev)
+    _ = dev.patch("{orders}/rows/4", `{"cells":{"address":"9 Ash"}}`)
+    before = dev.get("{orders}/csv").body
+    settled = dev.post("{orders}/settle", `{"key":{"customer":"ann"},"facts":{"address":"9 Ash"}}`)
+    expect settled.json_at("changed_rows") == "[1,2]"
+    expect dev.get("{orders}/csv").body == before.replace("1 Elm", "9 Ash")
+    expect split_customers(dev, orders).status() == 201
+  })
+}
+
+test "settling never reaches a row with another key" with scenarios {
+  with_server(() => {
+    dev = sign_up("dev")
+    orders = split_orders(dev)
+    before = dev.get("{orders}/csv").body
+    jam = `{"key":{"item":"jam"},"facts":{"address":"9 Ash"}}`
+    expect dev.post("{orders}/settle", jam).text_at("error") == "affects_other_rows"
+    expect dev.post("{orders}/settle", jam.replace("jam", "ham")).text_at("error") == "no_such_key"
+    expect dev.get("{orders}/csv").body == before
   })
 }
