@@ -43,11 +43,25 @@ fn arranged(width: Width, take splits: List<Split>) -> Layout {
   Layout { width, base, splits }
 }
 
-pub type Refusal = name_taken | empties_collection | circular
+// Each row stores a link for each collection, so this is part of a table's quota.
+const max_splits = 16
+
+pub type Refusal = name_taken | too_many_collections | empties_collection | circular
 
 // Moves the new split's facts out of the base, or out of whichever collection has them now.
 pub fn Layout.with_split(self, new: Split) -> Layout {
   if @position_of(new.name) is not none { fail Refusal.name_taken }
+  arranged(@width, @splits_with(new))
+}
+
+// Whether `with_split` would accept this, under a name that's free.
+pub fn Layout.has_room_for(self, dependency: Dependency) -> Bool {
+  _ = @splits_with(Split { name: "proposed", dependency }) catch _ { return false }
+  true
+}
+
+fn Layout.splits_with(self, new: Split) -> List<Split> {
+  if @splits.size >= max_splits { fail Refusal.too_many_collections }
 
   var splits = copy @splits
   for edit split in splits {
@@ -56,7 +70,7 @@ pub fn Layout.with_split(self, new: Split) -> Layout {
   }
 
   splits.push(new)
-  arranged(@width, in_link_order(splits))
+  in_link_order(splits)
 }
 
 pub fn Layout.position_of(self, name: Str) -> Size? {

@@ -18,3 +18,15 @@ test "a split can't reuse a name, empty a collection or close a circle" {
   cities = Split { name: "cities", dependency: Dependency { key: [3], facts: [2] } }
   expect layout.with_split(cities) fails :circular
 }
+
+test "a table has at most 16 collections" {
+  var layout = Layout.unsplit(20)
+  for column in 1..=16 {
+    layout = layout.with_split(Split {
+      name: "c{column}",
+      dependency: Dependency { key: [0], facts: [column] },
+    })
+  }
+
+  expect not layout.has_room_for(Dependency { key: [0], facts: [17] })
+}

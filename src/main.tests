@@ -27,7 +27,11 @@ fn set_up_customer(name: Str) -> Customer {
     ("POST", "rows", `{"cells":{"customer":"bo #","address":"oak #"}}`),
     ("PATCH", "rows/3", `{"cells":{"item":"pie #","customer":"bo #"}}`),
     ("GET", "disagreements?key=customer&key=zip&facts=address&facts=item", ""),
-    ("POST", "settle", `{"key":{"customer":"bo #"},"facts":{"address":"oak #","zip":null}}`),
+    (
+      "POST",
+      "settle",
+      `{"key":{"customer":"bo #","zip":null},"facts":{"address":"oak #","item":"pie #"}}`,
+    ),
     ("POST", "collections", `{"name":"#","key":["customer"],"facts":["address","zip"]}`),
     ("PATCH", "collections/#/1", `{"cells":{"address":"fir #","zip":"n2 #"}}`),
   ] {
@@ -40,6 +44,7 @@ fn set_up_customer(name: Str) -> Customer {
       (clerk, "DELETE /tables/:id"),
       (clerk, "/tables/:id/staff/*"),
       (clerk, "/tables/:id/disagreements"),
+      (clerk, "/tables/:id/proposals"),
       (clerk, "/tables/:id/settle"),
       (clerk, "POST /tables/:id/collections"),
     ],

@@ -69,9 +69,10 @@ fn create(caller: SignedIn<Text>, request: Request, id: Str, new: NewCollection)
 }
 
 table explain(refusal: Refusal) -> Literal {
-  :name_taken         => "The table already has a collection of that name."
-  :empties_collection => "That would leave another collection with no facts."
-  :circular           => "Those facts already determine that key, through another collection."
+  :name_taken           => "The table already has a collection of that name."
+  :too_many_collections => "The table has as many collections as it may."
+  :empties_collection   => "That would leave another collection with no facts."
+  :circular             => "Those facts already determine that key, through another collection."
 }
 
 data Contradicted is Json { error: Text, message: Text, disagreements: List<VersionView> }

@@ -3,13 +3,67 @@ import json { Json }
 import server/http { Request, Response, SignedIn }
 import server/verbs { Verbs }
 import ../disagreements
+import ../discovery { Finding, Percent }
+import ../flat { FlatRow, Header, Name }
+import ../proposals
 import ../state { database }
 import ./wire { NamedCells, PageSize, VersionView }
 
 pub fn add_routes(edit router: http.Router<Text>) {
   router.with(wire.whole_table, group => {
+    group.read("GET /tables/:id/proposals", list_proposals)
     group.read("GET /tables/:id/disagreements", list_disagreements)
     group.write("POST /tables/:id/settle", settle)
+  })
+}
+
+type ProposalCount = Int where 1 <= it <= 100
+data Search is http.Query { tolerance: Percent = 20, limit: ProposalCount = 10 }
+
+// `rows_to_settle` has, for each fact, the fewest rows that have to change before it can be split
+// out.
+data Proposal is Json {
+  key: List<Name>,
+  facts: List<Name>,
+  repeated_cells: Int,
+  rows_to_settle: Map<Name, Int>,
+  disagreements: List<VersionView>,
+  has_more_disagreements: Bool,
+}
+
+data ProposalList is Json { proposals: List<Proposal> }
+
+fn proposal(header: Header, rows: [FlatRow], finding: Finding) -> Proposal {
+  dependency = finding.dependency()
+  versions = disagreements.find(dependency, rows)
+  Proposal {
+    key: wire.names_of(header, dependency.key),
+    facts: wire.names_of(header, dependency.facts),
+    repeated_cells: finding.repeated_cells,
+    rows_to_settle: Map.of(finding.fits, fit => (header[fit.column], fit.dissenters)),
+    disagreements: wire.version_views(header, dependency, versions.first_items(wire.sample_size)),
+    has_more_disagreements: versions.size > wire.sample_size,
+  }
+}
+
+fn list_proposals(
+  caller: SignedIn<Text>,
+  request: Request,
+  id: Str,
+  search: Search,
+) -> ProposalList {
+  database.read(request, state => {
+    table = state.catalog.open(caller, id, :manage)
+    rows = state.contents.all_rows(table)
+    findings = proposals.propose(
+      state.contents.layout(table).value,
+      rows.map(row => row.cells),
+      search.tolerance,
+    )
+    ProposalList {
+      proposals: findings.first_items(search.limit)
+        .map(finding => proposal(table.header, rows, finding)),
+    }
   })
 }
 

@@ -1,5 +1,5 @@
 import server/scenarios
-import ../scenes { sign_up, split_customers, split_orders, upload_orders, with_server }
+import ../scenes { sign_up, split_customers, split_orders, upload, upload_orders, with_server }
 
 test "the rows that disagree are listed in pages, commonest version first" with scenarios {
   with_server(() => {
@@ -58,5 +58,22 @@ test "settling never reaches a row with another key" with scenarios {
     expect dev.post("{orders}/settle", jam).text_at("error") == "affects_other_rows"
     expect dev.post("{orders}/settle", jam.replace("jam", "ham")).text_at("error") == "no_such_key"
     expect dev.get("{orders}/csv").body == before
+  })
+}
+
+test "a proposal shows the rows that disagree, and is gone once it's applied" with scenarios {
+  with_server(() => {
+    dev = sign_up("dev")
+    rows = `[["ann","Elm"],["bo","Oak"],["ann","Elm St"],["bo","Oak"],["ann","Elm"]]`
+    orders = upload(dev, `["customer","address"]`, rows)
+    found = dev.get("{orders}/proposals")
+    expect found.json_at("proposals.0.key") == `["customer"]`
+    expect found.json_at("proposals.0.rows_to_settle") == `{"address":1}`
+    expect found.json_at("proposals.0.disagreements.0.rows") == "[1,5]"
+    expect found.json_at("proposals.0.disagreements.1.rows") == "[3]"
+
+    _ = dev.patch("{orders}/rows/3", `{"cells":{"address":"Elm"}}`)
+    expect split_customers(dev, orders).status() == 201
+    expect dev.get("{orders}/proposals").int_at("proposals.size") == 0
   })
 }
