@@ -130,6 +130,12 @@ pub fn Contents.rearrange(edit self, table: Table, layout: Layout) -> Bool {
   }
 
   for at, row in take stored { @rows.put((table.id, rows[at].id), row) }
+  for split in @layout(table).splits {
+    if layout.position_of(split.name) is none {
+      _ = @records.remove_range_by(it => it.collection, :exactly((table.id, split.name)))
+    }
+  }
+
   @layouts.put(table.id, Frozen.of(layout))
   true
 }

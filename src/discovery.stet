@@ -40,7 +40,7 @@ pub fn search(rows: [Row], keys: [Size], facts: [Size], tolerance: Percent) -> L
       if groups.ends.is_empty() { break }
       pair_groups = groups.divided_by(columns[keys[at]])
       rest = others.filter(baseline => baseline.column != keys[at])
-      pair_fits = judge.fits(pair_groups, rest, rivals: fits + earlier_fits)
+      pair_fits = judge.fits(pair_groups, rest, rivals: copy fits + earlier_fits)
       if not pair_fits.is_empty() {
         findings.push(finding([keys[at], key], pair_groups, pair_fits))
       }

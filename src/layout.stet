@@ -73,12 +73,26 @@ fn Layout.splits_with(self, new: Split) -> List<Split> {
   in_link_order(splits)
 }
 
+// Undoes a split. Its facts go to the collection that has its key, or else to the base.
+pub fn Layout.without_split(self, undone: Split) -> Layout {
+  var splits = @splits.filter(split => split.name != undone.name)
+  if edit splits.first_where(split => split.is_parent_of(undone)) is some(parent) {
+    parent.dependency.facts.extend(undone.dependency.facts)
+  }
+
+  arranged(@width, splits)
+}
+
 pub fn Layout.position_of(self, name: Str) -> Size? {
   @splits.find_where(split => split.name == name)
 }
 
 fn Split.leads_to(self, other: Split) -> Bool {
   other.dependency.key.any(column => @dependency.facts.has(column))
+}
+
+fn Split.is_parent_of(self, other: Split) -> Bool {
+  @leads_to(other) and other.dependency.key.all(column => @dependency.columns().has(column))
 }
 
 fn in_link_order(take waiting: List<Split>) -> List<Split> {

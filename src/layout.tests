@@ -30,3 +30,9 @@ test "a table has at most 16 collections" {
 
   expect not layout.has_room_for(Dependency { key: [0], facts: [17] })
 }
+
+test "an undone split's facts go back to where its key is" {
+  nested = Layout.unsplit(4).with_split(customers).with_split(zips)
+  expect nested.without_split(zips) == Layout.unsplit(4).with_split(customers)
+  expect nested.without_split(customer_zips) == Layout.unsplit(4).with_split(zips)
+}

@@ -46,6 +46,7 @@ fn set_up_customer(name: Str) -> Customer {
       (clerk, "/tables/:id/disagreements"),
       (clerk, "/tables/:id/proposals"),
       (clerk, "/tables/:id/settle"),
+      (clerk, "DELETE /tables/:id/collections/:name"),
       (clerk, "POST /tables/:id/collections"),
     ],
     leavers: [

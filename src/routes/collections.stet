@@ -1,4 +1,4 @@
-// Splitting a table into collections.
+// Splitting a table into collections, and undoing that.
 import error
 import json { Json }
 import server/http { Created, Reply, Request, Response, SignedIn }
@@ -12,7 +12,10 @@ import ./wire { VersionView }
 
 pub fn add_routes(edit router: http.Router<Text>) {
   router.read("GET /tables/:id/collections", list)
-  router.with(wire.whole_table, group => { group.write("POST /tables/:id/collections", create) })
+  router.with(wire.whole_table, group => {
+    group.write("POST /tables/:id/collections", create)
+    group.write("DELETE /tables/:id/collections/:name", undo)
+  })
 }
 
 data CollectionView is Json {
@@ -90,4 +93,17 @@ fn contradicted(state: State, table: Table, dependency: Dependency) -> Response 
   }
 
   http.json(409, json.encode(body))
+}
+
+// A dependency may have held by chance. This lets its rows differ again, and loses no cell.
+fn undo(caller: SignedIn<Text>, request: Request, id: Str, name: Str) -> Response {
+  database.write(request, caller, (state, _) => {
+    table = state.catalog.open(caller, id, :manage)
+    layout = state.contents.layout(table).without_split(state.contents.split_named(table, name))
+    if not state.contents.rearrange(table, layout) {
+      panic("the new layout follows from the old one")
+    }
+
+    http.empty(204)
+  })
 }

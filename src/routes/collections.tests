@@ -1,5 +1,5 @@
 import server/scenarios { power_loss, start }
-import ../scenes { sign_up, split_customers, upload_orders, with_server }
+import ../scenes { sign_up, split_customers, split_orders, upload_orders, with_server }
 
 test "a split leaves the flat table as it was, even after a power loss" with scenarios {
   with_server(() => {
@@ -26,5 +26,18 @@ test "a split is refused until the row that contradicts it is mended" with scena
     _ = dev.patch("{orders}/rows/4", `{"cells":{"address":"1 Elm"}}`)
     expect split_customers(dev, orders).status() == 201
     expect split_customers(dev, orders).text_at("error") == "name_taken"
+  })
+}
+
+test "undoing a split loses nothing, and lets the rows differ again" with scenarios {
+  with_server(() => {
+    dev = sign_up("dev")
+    orders = split_orders(dev)
+    before = dev.get("{orders}/rows").body
+    expect dev.delete("{orders}/collections/customers").status() == 204
+    expect dev.get("{orders}/collections/customers").status() == 404
+    expect dev.get("{orders}/rows").body == before
+    expect dev.patch("{orders}/rows/1", `{"cells":{"address":"9 Ash"}}`).status() == 200
+    expect dev.get("{orders}/rows/2").text_at("cells.address") == "1 Elm"
   })
 }
