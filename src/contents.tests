@@ -1,0 +1,191 @@
+// Takes a table through generated steps, and judges each by the flat rows before and after it.
+import server/saved_state
+import ./access { Catalog }
+import ./samples { Value }
+
+type Column = Int where 0 <= it <= 4
+
+// A u8 chooses among the rows, records or splits that there are at the time.
+type Step =
+  | add(List<(Column, Value)>)
+  | change(u8, List<(Column, Value)>)
+  | remove(u8)
+  | split(Column, Column, List<Column>)
+  | undo(u8)
+  | edit_record(u8, u8, Value)
+
+fn new_tx() -> Tx { saved_state.fake_tx("dev", Moment.epoch()) }
+
+fn new_table(rows: [Row]) -> (Table, Contents) {
+  var catalog = Catalog(), tx = new_tx(), stored = Contents()
+  table = catalog.add(edit tx, "orders", ["item", "customer", "zip", "city", "tax"])
+  stored.add_table(table, rows)
+  (table, stored)
+}
+
+fn is_contradicted(rows: [FlatRow], dependency: Dependency) -> Bool {
+  rows.any(a => rows.any(b => {
+    dependency.key.all(column => a.cells[column] == b.cells[column])
+      and dependency.facts.any(column => a.cells[column] != b.cells[column])
+  }))
+}
+
+fn Contents.try_split(edit self, table: Table, key: [Size], facts: [Size]) {
+  dependency = Dependency { key, facts }
+  before = @all_rows(table)
+  layout = @layout(table).with_split(Split { name: "c{key[0]}{facts[0]}", dependency }) catch _ {
+    return
+  }
+
+  expect @rearrange(table, layout) == not is_contradicted(before, dependency)
+  expect @all_rows(table) == before
+}
+
+// Writes as a client would, confirming if it's asked to.
+fn Contents.try_write(edit self, table: Table, id: Int?, edits: Edits) {
+  saved = copy self
+  before = @all_rows(table)
+  var warned_of = List<Int>()
+  written = @write_row(table, id, edits, none) catch NeedsConfirmation(warning) {
+    self = saved
+    warned_of = affected_rows(warning.changes)
+    expect not warned_of.is_empty()
+    @write_row(table, id, edits, warning.confirmation)
+  }
+
+  others = before.filter(row => row.id != id)
+  expect others.filter(row => @row(table, row.id) != row).map(row => row.id) == warned_of
+  expect @row_count(table) == others.size + 1
+  expect @row(table, written.row.id) == written.row
+  expect edits.all((column, cell) => written.row.cells[column] == cell)
+
+  // A cell that the write doesn't name stays as it was, unless its key has a value for it.
+  was = before.first_where(row => row.id == id)?.cells else flat.blank_row(5)
+  for column, cell in written.row.cells {
+    if edits.has(column) { continue }
+    key = @layout(table).splits
+      .first_where(split => split.dependency.facts.has(column))?.dependency.key
+    source = before.first_where(
+      row => key is some(columns) and columns.all(at => row.cells[at] == written.row.cells[at])
+    )
+    expect cell == (source?.cells else was)[column]
+  }
+}
+
+fn Contents.take_step(edit self, table: Table, step: Step) {
+  rows = @all_rows(table)
+  splits = copy @layout(table).splits
+  match step {
+    :add(values) => @try_write(table, none, edits_of(values))
+    :change(row, values) if rows.size > 0 =>
+      @try_write(table, rows[row % rows.size].id, edits_of(values))
+    :remove(row) if rows.size > 0 => {
+      id = rows[row % rows.size].id
+      @remove_row(table, id)
+      expect @all_rows(table) == rows.filter(each => each.id != id)
+    }
+    :split(first, second, columns) => {
+      key = Set<Size>.of([first, second]).keys()
+      facts =
+        Set.of(columns).keys().map<Size>(column => column).filter(column => not key.has(column))
+      if not facts.is_empty() { @try_split(table, key, facts) }
+    }
+    :undo(split) if splits.size > 0 => {
+      expect @rearrange(table, @layout(table).without_split(splits[split % splits.size]))
+      expect @all_rows(table) == rows
+    }
+    :edit_record(which, number, value) if splits.size > 0 and rows.size > 0 => {
+      split = splits[which % splits.size]
+      records = @record_page(table, split, "", 1_000).items
+      record = records[number % records.size]
+      (key, column) = (split.dependency.key, split.dependency.facts[0])
+      @edit_record(table, split, record.id, Map.of_pairs([(column, value.cell())]))
+      for row in rows {
+        now = @row(table, row.id)
+        is_its_row = pick(row.cells, key) == record.cells[..key.size]
+        expect if is_its_row { now.cells[column] == value.cell() } else { now == row }
+      }
+    }
+    else => {}
+  }
+}
+
+fn edits_of(values: [(Column, Value)]) -> Edits {
+  var edits = Map<Size, Cell>()
+  for (column, value) in values { edits[column] = value.cell() }
+  edits
+}
+
+// A join by the key columns finds just the record that the link does, and the quota's count is
+// right.
+fn Contents.expect_consistent(self, table: Table) {
+  rows = @all_rows(table)
+  for split in @layout(table).splits {
+    records = @record_page(table, split, "", 1_000).items.map(record => record.cells)
+    for row in rows {
+      key = pick(row.cells, split.dependency.key)
+      expect records.filter(cells => cells[..key.size] == key)
+        == [pick(row.cells, split.dependency.columns())]
+    }
+  }
+
+  expect @usage.get(table.id)?.text_bytes == rows.sum(row => flat.text_bytes(row.cells))
+}
+
+fn keeps_rules(before: Contents, after: Contents) -> Bool {
+  var tx = new_tx()
+  after.guard_changes(before, edit tx)
+  tx.broken_rule is none
+}
+
+// A customer has a zip code, which gives the city, and with the item gives the tax.
+fn Contents.split_nested(edit self, table: Table) {
+  @try_split(table, [1], [2, 3])
+  @try_split(table, [2], [3])
+  @try_split(table, [0, 2], [4])
+  expect @layout(table).splits.size == 3
+}
+
+test "no step changes a row that it shouldn't" (is_nested: Bool, steps: List<Step>) {
+  (table, empty) = new_table([])
+  var stored = copy empty
+  if is_nested { stored.split_nested(table) }
+  for step in steps {
+    before = copy stored
+    stored.take_step(table, step)
+    stored.expect_consistent(table)
+    expect keeps_rules(before, stored)
+  }
+
+  stored.remove_table(table)
+  expect stored.rows.size() + stored.records.size() + stored.layouts.size() + stored.usage.size()
+    == 0
+}
+
+fn nested_orders() -> (Table, Contents) {
+  (table, unsplit) = new_table([
+    ["tea", "ann", "N1", "Rye", "5"],
+    ["jam", "ann", "N1", "Rye", "6"],
+    ["jam", "bo", "N2", "Ely", "7"],
+  ])
+
+  var stored = unsplit
+  stored.split_nested(table)
+  (table, stored)
+}
+
+test "when a customer's zip code changes, the city and the tax follow on all their rows" {
+  (table, start) = nested_orders()
+  var stored = copy start
+  stored.try_write(table, 1, Map<Size, Cell>.of_pairs([(2, "N2")]))
+  expect stored.row(table, 1).cells == ["tea", "ann", "N2", "Ely", "5"]
+  expect stored.row(table, 2).cells == ["jam", "ann", "N2", "Ely", "7"]
+}
+
+test "the rule refuses a link with no record, and a record with no row" {
+  (table, before) = nested_orders()
+  var dangling = copy before, orphaned = copy before
+  dangling.records.remove((table.id, 1))
+  orphaned.rows.remove((table.id, 3))
+  expect not keeps_rules(before, dangling) and not keeps_rules(before, orphaned)
+}
