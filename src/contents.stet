@@ -48,8 +48,9 @@ RecordIndexes is store.Indexes<Id, StoredRecord> {
   }
 }
 
-// Rows and records are numbered from 1, and a number is never used again.
-data Usage { last_row_id: Int, last_record_id: Int = 0, text_bytes: Int }
+// Rows and records are numbered from 1, and a number is never used again. The rows are counted
+// here, since the store's own counts are slow in a change that has made many edits.
+data Usage { rows: Int, last_row_id: Int, last_record_id: Int = 0, text_bytes: Int }
 
 pub type Contents {
   layouts: store.Table<Text, Frozen<Layout>> = store.Table(),
@@ -68,7 +69,7 @@ pub fn Contents.add_table(edit self, table: Table, rows: [Row]) {
   text_bytes = rows.sum(row => flat.text_bytes(row))
   quota.check_size(rows.size, table.header.size, text_bytes)
   @layouts.insert(table.id, Frozen.of(Layout.unsplit(table.header.size)))
-  @usage.insert(table.id, Usage { last_row_id: rows.size, text_bytes })
+  @usage.insert(table.id, Usage { rows: rows.size, last_row_id: rows.size, text_bytes })
   for index, cells in rows {
     @rows.insert((table.id, index + 1), StoredRow { cells, links: [] })
   }
@@ -161,15 +162,23 @@ fn Contents.change_usage(edit self, table: Table, change: fn(edit Usage)) -> Usa
 
 pub fn Contents.guard_changes(self, before: Contents, edit tx: Tx) {
   links_hold = @rows.all_changes(before.rows, (id, was, now) => {
-    [was, now].all(
-      version => version is not some(row) or row.links.all(link => @is_kept_if_used((id.0, link)))
-    )
+    @new_links_hold(id.0, was, now) and @new_links_hold(id.0, now, was)
   })
 
   records_hold = @records.all_changes(before.records, (id, _, _) => @is_kept_if_used(id))
   tx.guard_rule("a record is kept just while a row links to it", links_hold and records_hold)
 }
 
+// Tests the rule for each link that `to` has and `from` doesn't.
+fn Contents.new_links_hold(self, table_id: Str, from: StoredRow?, to: StoredRow?) -> Bool {
+  row = to else return true
+  row.links.all(
+    link => (from is some(other) and other.links.has(link)) or @is_kept_if_used((table_id, link))
+  )
+}
+
 fn Contents.is_kept_if_used(self, record: Id) -> Bool { @records.has(record) == @is_used(record) }
 
-fn Contents.is_used(self, record: Id) -> Bool { @rows.count_by(it => it.record, record) > 0 }
+fn Contents.is_used(self, record: Id) -> Bool {
+  not @rows.all_with_key(it => it.record, record).limit(1).keys().is_empty()
+}

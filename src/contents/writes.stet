@@ -4,6 +4,21 @@ part of contents
 // A write's change to a record that other rows show too.
 pub data SharedChange { split: Split, key: Row, before: Row, after: Row, other_rows: List<Int> }
 
+// How much more text the other rows now show.
+fn SharedChange.growth(self) -> Int { growth(@before, @after) * @other_rows.size }
+
+fn growth(before: [Cell], after: [Cell]) -> Int { flat.text_bytes(after) - flat.text_bytes(before) }
+
+// A fact may be a key of another collection, as when a customer moves to another zip code.
+fn SharedChange.alters_a_key(self, layout: Layout) -> Bool {
+  for at, column in @split.dependency.facts {
+    is_key = layout.splits.any(split => split.dependency.key.has(column))
+    if is_key and @before[at] != @after[at] { return true }
+  }
+
+  false
+}
+
 // The write wasn't made. Repeating it with `confirmation` allows just these changes.
 pub data NeedsConfirmation { changes: List<SharedChange>, confirmation: Text }
 
@@ -47,7 +62,6 @@ pub fn Contents.write_row(
 
 // Makes the write, whichever other rows it changes.
 fn Contents.write_through(edit self, table: Table, id: Int?, edits: Edits) -> Written {
-  original = copy self
   before = if id is some(known) {
     @row(table, known).cells
   } else {
@@ -58,16 +72,10 @@ fn Contents.write_through(edit self, table: Table, id: Int?, edits: Edits) -> Wr
   row = FlatRow { id: row_id, cells: @following_keys(table, before, edits) }
   changes = @put_row(table, row)
 
-  var old_bytes = flat.text_bytes(before), new_bytes = flat.text_bytes(row.cells)
-  for other in affected_rows(changes) {
-    old_bytes += flat.text_bytes(original.row(table, other).cells)
-    new_bytes += flat.text_bytes(@relink(table, other))
-
-    // Stop early, since a long fact on every row could come to many gigabytes.
-    quota.check_size(rows: 0, width: table.header.size, text_bytes: new_bytes)
-  }
-
-  @count_growth(table, new_bytes - old_bytes)
+  layout = @layout(table)
+  moved = affected_rows(changes.filter(change => change.alters_a_key(layout.value)))
+  bytes = growth(before, row.cells) + changes.sum(change => change.growth()) + @relink(table, moved)
+  @count_growth(table, rows: if id is none { 1 } else { 0 }, bytes: bytes)
   Written { row, changes }
 }
 
@@ -89,38 +97,50 @@ fn Contents.following_keys(self, table: Table, take cells: Row, edits: Edits) ->
 fn Contents.put_row(edit self, table: Table, row: FlatRow) -> List<SharedChange> {
   layout = @layout(table)
   old_links: List<Int> = @rows.get((table.id, row.id))?.links else []
-
-  // With this row out of the way, any row that links to a record is another one.
-  @rows.remove((table.id, row.id))
-
   var links = List<Int>(), changes = List<SharedChange>()
   for split in layout.splits {
     (key, facts) = (pick(row.cells, split.dependency.key), pick(row.cells, split.dependency.facts))
-    if @shared_change(table, split, key, facts) is some(change) { changes.push(change) }
+    if @shared_change(table, row.id, split, key, facts) is some(change) { changes.push(change) }
     links.push(@put_record(table, StoredRecord { collection: split.name, key, facts }))
   }
 
-  @rows.insert((table.id, row.id), StoredRow { cells: pick(row.cells, layout.base), links })
-  @remove_unused(table, old_links)
+  @rows.put((table.id, row.id), StoredRow { cells: pick(row.cells, layout.base), links })
+  @remove_unused(table, old_links.filter(link => not links.has(link)))
   changes
 }
 
-fn Contents.shared_change(self, table: Table, split: Split, key: Row, facts: Row) -> SharedChange? {
+fn Contents.shared_change(
+  self,
+  table: Table,
+  writer: Int,
+  split: Split,
+  key: Row,
+  facts: Row,
+) -> SharedChange? {
   (id, saved) = try @find_record(table, split.name, key)
-  if saved.facts == facts or not @is_used(id) { return none }
-  other_rows = @rows.all_with_key(it => it.record, id).keys().map(row => row.1)
+  if saved.facts == facts { return none }
+  other_rows =
+    @rows.all_with_key(it => it.record, id).keys().map(row => row.1).filter(row => row != writer)
+  if other_rows.is_empty() { return none }
   SharedChange { split, key, before: saved.facts, after: facts, other_rows }
 }
 
-// A fact that has changed for this row may be a key of another collection, as when its customer
-// moves to another zip code. Returns what the row now shows.
-fn Contents.relink(edit self, table: Table, id: Int) -> Row {
-  cells = @following_keys(table, @row(table, id).cells, Map())
-  if not @put_row(table, FlatRow { id, cells }).is_empty() {
-    panic("the facts came from their records")
+// Links these rows to the records for the keys that they now show. Returns how much their text
+// grows.
+fn Contents.relink(edit self, table: Table, ids: [Int]) -> Int {
+  var old_bytes = 0, new_bytes = 0
+  for id in ids {
+    before = @row(table, id).cells
+    row = FlatRow { id, cells: @following_keys(table, before, Map()) }
+    if not @put_row(table, row).is_empty() { panic("the facts came from their records") }
+    old_bytes += flat.text_bytes(before)
+    new_bytes += flat.text_bytes(row.cells)
+
+    // Stop early, since a long cell on every row could come to many gigabytes.
+    quota.check_size(ids.size, table.header.size, new_bytes)
   }
 
-  cells
+  new_bytes - old_bytes
 }
 
 // Gives these facts to every row that has this key, and returns the rows that had others.
@@ -156,7 +176,7 @@ pub fn Contents.settle(
 
 pub fn Contents.remove_row(edit self, table: Table, id: Int) {
   stored = error.found(@rows.get((table.id, id)))
-  @count_growth(table, -flat.text_bytes(@joined(table, id, stored).cells))
+  @count_growth(table, rows: -1, bytes: -flat.text_bytes(@joined(table, id, stored).cells))
   @rows.remove((table.id, id))
   @remove_unused(table, stored.links)
 }
@@ -168,7 +188,11 @@ fn Contents.remove_unused(edit self, table: Table, records: [Int]) {
 }
 
 // Fails if the table is now too large.
-fn Contents.count_growth(edit self, table: Table, bytes: Int) {
-  text_bytes = @change_usage(table, usage => usage.text_bytes += bytes).text_bytes
-  quota.check_size(@row_count(table), table.header.size, text_bytes)
+fn Contents.count_growth(edit self, table: Table, rows: Int, bytes: Int) {
+  now = @change_usage(table, usage => {
+    usage.rows += rows
+    usage.text_bytes += bytes
+  })
+
+  quota.check_size(now.rows, table.header.size, now.text_bytes)
 }
