@@ -23,7 +23,8 @@ pub fn search(rows: [Row], keys: [Size], facts: [Size], tolerance: Percent) -> L
   if rows.size < 2 { return [] }
 
   columns = List.filled_by(rows[0].size, column => encode(rows, column))
-  var judge = Judge { columns, tolerance, tallies: List.filled(rows.size, u32(0)) }
+  by_row = List.filled_by(rows.size, row => columns.map(codes => codes[row]))
+  var judge = Judge { columns, by_row, tolerance, tallies: List.filled(rows.size, u32(0)) }
   whole = Groups { rows: List.filled_by(rows.size, row => u32(row)), ends: [rows.size] }
   baselines = facts.map(
     column => judge.fit(whole, column, rows.size) else panic("no more can dissent than there are")
@@ -82,13 +83,15 @@ fn Groups.divided_by(self, codes: [u32]) -> Groups {
   divided
 }
 
-// `tallies` has a count for each code, and is all zeros between groups.
-type Judge { columns: [List<u32>], tolerance: Percent, tallies: List<u32> }
+// `columns` and `by_row` have the same codes. `tallies` has a count for each code, and is all zeros
+// between groups.
+type Judge { columns: [List<u32>], by_row: [List<u32>], tolerance: Percent, tallies: List<u32> }
 
 // A baseline is how a column fits with no key at all. A rival is a fit that one of a pair of key
 // columns has by itself.
 fn Judge.fits(edit self, groups: Groups, baselines: [Fit], rivals: [Fit] = []) -> List<Fit> {
   rows = groups.rows.size
+  at_least = @fewest_dissenters(groups)
   baselines.filter_map(baseline => {
     // Any key seems to fit a column that's nearly all one value, so a key has to leave less than
     // half of the dissent that there is without it.
@@ -102,14 +105,33 @@ fn Judge.fits(edit self, groups: Groups, baselines: [Fit], rivals: [Fit] = []) -
       }
     }
 
-    if allowed < 0 { none } else { @fit(groups, baseline.column, allowed) }
+    if at_least[baseline.column] > allowed { none } else { @fit(groups, baseline.column, allowed) }
   })
+}
+
+// A lower bound for each column, which rules most out far more cheaply than counting would. It
+// takes a group's rows two at a time, since where two differ, at least one of them dissents.
+fn Judge.fewest_dissenters(self, groups: Groups) -> List<u32> {
+  var counts = List.filled(@columns.size, u32(0)), start = 0
+  for end in groups.ends {
+    for at in start..end - 1 by 2 {
+      (a, b) =
+        (@by_row[groups.rows[at]][..counts.size], @by_row[groups.rows[at + 1]][..counts.size])
+      for column in 0..counts.size {
+        counts[column] += if a[column] == b[column] { 0 } else { 1 }
+      }
+    }
+
+    start = end
+  }
+
+  counts
 }
 
 // The most dissenters among so many rows that are at less than half of this fit's rate, or -1.
 fn Fit.under_half_among(self, rows: Int) -> Int { (@dissenters * rows).ceil_div(2 * @rows) - 1 }
 
-// Gives up once more than `allowed` rows dissent, which most columns soon do.
+// Gives up once more than `allowed` rows dissent.
 fn Judge.fit(edit self, groups: Groups, column: Size, allowed: Int) -> Fit? {
   codes = @columns[column][..]
   var dissenters = 0, start = 0
