@@ -48,9 +48,15 @@ RecordIndexes is store.Indexes<Id, StoredRecord> {
   }
 }
 
-// Rows and records are numbered from 1, and a number is never used again. The rows are counted
+// Rows and records are numbered from 1, and a number is never used again. They're counted
 // here, since the store's own counts are slow in a change that has made many edits.
-data Usage { rows: Int, last_row_id: Int, last_record_id: Int = 0, text_bytes: Int }
+data Usage {
+  rows: Int,
+  records: Int = 0,
+  last_row_id: Int,
+  last_record_id: Int = 0,
+  text_bytes: Int,
+}
 
 pub type Contents {
   layouts: store.Table<Text, Frozen<Layout>> = store.Table(),
@@ -119,6 +125,8 @@ fn Contents.find_record(self, table: Table, collection: Str, key: [Cell]) -> (Id
 pub fn Contents.rearrange(edit self, table: Table, layout: Layout) -> Bool {
   rows = @all_rows(table)
   parts = splitting.divide(layout, rows.map(row => row.cells)) else return false
+  records = parts.collections.sum(collection => collection.records.size)
+  quota.check_records(records)
 
   var stored = parts.base_rows.map(cells => StoredRow { cells, links: [] })
   for position, collection in parts.collections {
@@ -138,6 +146,7 @@ pub fn Contents.rearrange(edit self, table: Table, layout: Layout) -> Bool {
   }
 
   @layouts.put(table.id, Frozen.of(layout))
+  _ = @change_usage(table, usage => usage.records = records)
   true
 }
 
@@ -148,9 +157,13 @@ fn Contents.put_record(edit self, table: Table, take record: StoredRecord) -> In
     return id.1
   }
 
-  number = @change_usage(table, usage => usage.last_record_id += 1).last_record_id
-  @records.insert((table.id, number), record)
-  number
+  now = @change_usage(table, usage => {
+    usage.records += 1
+    usage.last_record_id += 1
+  })
+
+  @records.insert((table.id, now.last_record_id), record)
+  now.last_record_id
 }
 
 fn Contents.change_usage(edit self, table: Table, change: fn(edit Usage)) -> Usage {

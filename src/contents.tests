@@ -130,6 +130,7 @@ fn Contents.expect_consistent(self, table: Table) {
   }
 
   expect @usage.get(table.id)?.rows == rows.size
+  expect @usage.get(table.id)?.records == @records.size()
   expect @usage.get(table.id)?.text_bytes == rows.sum(row => flat.text_bytes(row.cells))
 }
 

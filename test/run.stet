@@ -1,5 +1,4 @@
-// Runs the built server, for what a simulation can't show: real sockets and files, speed and
-// memory.
+// Takes the largest table that's allowed through the built server, from its upload to its deletion.
 import exec
 import json { Json }
 import settings
@@ -8,6 +7,37 @@ import web
 
 data Login is Json { name: Text, password: Text }
 data Joined is Json { token: Text }
+
+const row_count = 200_000
+
+// 20 columns of 8 bytes. c0 is a customer, who has c1 to c9, and c1 is a zip code, which has c2.
+// Every row but the last has the same zip code.
+fn orders(zip: Int) -> Text {
+  var file = List.filled_by(20, column => "c{column}").join(",") + "\n"
+  for row in 1..=row_count {
+    customer = if row == row_count { 5_000 } else { row % 5_000 }
+    cells = List.filled_by(20, column => match column {
+      1 => if row == row_count { 9 } else { zip }
+      2 => row / row_count
+      0 | 3..=9 => customer
+      else => row
+    })
+
+    file.add(cells.map(cell => cell.zero_pad(8)).join(",") + "\n")
+  }
+
+  file
+}
+
+fn call(api: web.Client, method: Str, path: Url, body: Str, status: u16) -> Text {
+  content: web.Body = if body.is_empty() { :empty } else { :bytes("application/json", body.bytes) }
+  request = web.Request { method, body: content, timeout: 130s, max_body: 64 << 20 }
+  :response(response) = api.send(path, request) else panic("there was no response")
+  if response.status != status { panic("expected {status}, but got {response.status}") }
+  response.lossy_text()
+}
+
+fn field(reply: Str, name: Str) -> Text { json.parse(reply).at(name).text() }
 
 // Starts the server, and waits until it says that it's ready.
 fn start() -> exec.Child {
@@ -24,12 +54,49 @@ fn main() {
   login = Login { name: "ann", password: "a long password" }
   token = api.post_json<Joined>("/join", json.encode(login)).token
   api.auth = web.bearer_from_secret(copy token, url)
-  _ = api.post("/tables", :json(`{"name":"orders","columns":["a"]}`))
+  upload = web.Request {
+    method: "POST",
+    body: :bytes("text/csv", orders(zip: 1).bytes),
+    timeout: 130s,
+  }
 
-  // The table is really on the disk.
+  id = field(api.request("/tables/csv?name=orders", upload).text(), "id")
+
+  proposals = json.parse(call(api, "GET", "/tables/{id}/proposals", "", 200))
+  best = proposals.at("proposals").item(0)
+  if best.at("key").item(0).text() != "c0" { panic("the customers weren't proposed first") }
+  customers = `{"name":"customers","key":["c0"],"facts":` + best.at("facts").json().text() + "}"
+  _ = call(api, "POST", "/tables/{id}/collections", customers, 201)
+  _ = call(
+    api,
+    "POST",
+    "/tables/{id}/collections",
+    `{"name":"zips","key":["c1"],"facts":["c2"]}`,
+    201,
+  )
+
+  // One more byte in a fact counts on every row that shows it.
+  _ = call(api, "PATCH", "/tables/{id}/rows/1", `{"cells":{"c2":"nine long"}}`, 413)
+  _ = call(api, "POST", "/tables/{id}/rows", `{"cells":{}}`, 413)
+  warning = call(api, "PATCH", "/tables/{id}/rows/1", `{"cells":{"c2":"x"}}`, 409)
+  if not field(warning, "message").contains("199,998 other rows") { panic("the warning is wrong") }
+  _ = call(
+    api,
+    "POST",
+    "/tables/{id}/settle",
+    `{"key":{"c2":"00000000"},"facts":{"c1":"00000002"}}`,
+    200,
+  )
+
+  // All of that is really on the disk.
   _ = exec.stop(server, :kill, 0s)
   server = start()
-  if not api.get("/tables").text().contains("orders") { panic("the table is lost") }
+  expected = orders(zip: 2)
+  if call(api, "GET", "/tables/{id}/csv", "", 200) != expected { panic("the join is wrong") }
+
+  _ = call(api, "DELETE", "/tables/{id}/collections/customers", "", 204)
+  if call(api, "GET", "/tables/{id}/csv", "", 200) != expected { panic("the undo lost something") }
+  _ = call(api, "DELETE", "/tables/{id}", "", 204)
 
   // On Windows, :term is a kill.
   stopped = exec.stop(server, :term, 10s)

@@ -183,7 +183,9 @@ pub fn Contents.remove_row(edit self, table: Table, id: Int) {
 
 fn Contents.remove_unused(edit self, table: Table, records: [Int]) {
   for number in records {
-    if not @is_used((table.id, number)) { @records.remove((table.id, number)) }
+    if @is_used((table.id, number)) { continue }
+    @records.remove((table.id, number))
+    _ = @change_usage(table, usage => usage.records -= 1)
   }
 }
 
@@ -195,4 +197,5 @@ fn Contents.count_growth(edit self, table: Table, rows: Int, bytes: Int) {
   })
 
   quota.check_size(now.rows, table.header.size, now.text_bytes)
+  quota.check_records(now.records)
 }
