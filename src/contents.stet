@@ -2,7 +2,7 @@
 //
 // A fact that has been split out is stored once, in a record, and a flat row is joined whenever
 // it's read. A function that fails may have made some of its edits, which the store then discards.
-part contents/collections, contents/writes
+part contents/collections, contents/erasing, contents/writes
 
 import codec
 import error
@@ -63,6 +63,7 @@ pub type Contents {
   usage: store.Table<Text, Usage> = store.Table(),
   rows: store.Table<Id, StoredRow, store.InMemory, RowIndexes> = store.Table(),
   records: store.Table<Id, StoredRecord, store.InMemory, RecordIndexes> = store.Table(),
+  erasures: store.Table<Text, Moment, store.InMemory, ErasureIndexes> = store.Table(),
 }
 
 pub Contents is store.Tables { may edit }
@@ -79,15 +80,6 @@ pub fn Contents.add_table(edit self, table: Table, rows: [Row]) {
   for index, cells in rows {
     @rows.insert((table.id, index + 1), StoredRow { cells, links: [] })
   }
-}
-
-pub fn Contents.remove_table(edit self, table: Table) {
-  // A new field won't compile until it's listed here.
-  Contents { layouts: _, usage: _, rows: _, records: _ } = self
-  @layouts.remove(table.id)
-  @usage.remove(table.id)
-  _ = @rows.remove_range(:under(table.id))
-  _ = @records.remove_range(:under(table.id))
 }
 
 pub fn Contents.layout(self, table: Table) -> Frozen<Layout> {

@@ -159,7 +159,8 @@ test "no step changes a row that it shouldn't" (is_nested: Bool, steps: List<Ste
     expect keeps_rules(before, stored)
   }
 
-  stored.remove_table(table)
+  stored.remove_table(table, Moment.epoch())
+  stored.erase_some(table.id)
   expect stored.rows.size() + stored.records.size() + stored.layouts.size() + stored.usage.size()
     == 0
 }

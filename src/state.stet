@@ -13,7 +13,7 @@ pub const database = saved_state.Database<State>.new()
 // Deletes a removed member's tables. The library calls it as that member.
 pub fn State.remove_member(edit self, edit tx: Tx, _member_id: Str) {
   State { catalog: _, contents: _ } = self  // A new field won't compile until it's listed here.
-  for table in @catalog.remove_member(tx) { @contents.remove_table(table) }
+  for table in @catalog.remove_member(tx) { @contents.remove_table(table, tx.now) }
 }
 
 pub State is saved_state.Stored {

@@ -2,6 +2,8 @@
 import error
 import json { Json }
 import server/http { Created, Reply, Request, Response, SignedIn }
+import server/jobs
+import server/saved_state { Tx }
 import server/verbs { Verbs }
 import ../access { Table }
 import ../csv_file
@@ -20,6 +22,10 @@ pub fn add_routes(edit router: http.Router<Text>) {
       uploads.write("POST /tables/csv", create_from_csv)
     })
   })
+
+  router.background(
+    () => jobs.when_due(database, state => state.contents.erasure_times(), erase_some)
+  )
 }
 
 data TableView is Json { id: Text, name: Text, columns: Header, row_count: Int }
@@ -87,10 +93,13 @@ fn download(caller: SignedIn<Text>, request: Request, id: Str) -> Response {
 }
 
 fn delete(caller: SignedIn<Text>, request: Request, id: Str) -> Response {
-  database.write(request, caller, (state, _) => {
+  database.write(request, caller, (state, tx) => {
+    tx.allow_when_full()  // This is how room is made.
     table = state.catalog.open(caller, id, :manage)
-    state.contents.remove_table(table)
+    state.contents.remove_table(table, tx.now)
     state.catalog.remove(table)
     http.empty(204)
   })
 }
+
+fn erase_some(edit state: State, edit _tx: Tx, id: Str) { state.contents.erase_some(id) }

@@ -1,5 +1,5 @@
-import server/scenarios { kill, start }
-import ../scenes { sign_up, upload_orders, with_server }
+import server/scenarios { kill, start, stored_rows, wait }
+import ../scenes { sign_up, split_customers, split_orders, upload, upload_orders, with_server }
 
 test "a table is saved once for each idempotency key, and survives a crash" with scenarios {
   with_server(() => {
@@ -58,5 +58,21 @@ test "a CSV file comes back as it was sent" with scenarios {
 
     refused = dev.post("/tables/csv?name=zips", "a,b\n1,2\n3\n", :text)
     expect refused.status() == 400 and refused.contains("Line 3")
+  })
+}
+
+test "a deleted table is erased in steps, despite a crash, and no other is" with scenarios {
+  with_server(() => {
+    dev = sign_up("dev")
+    large =
+      upload(dev, `["customer","address"]`, "[" + `["ann","Elm"],`.repeat(1_000) + `["bo","Oak"]]`)
+    _ = split_customers(dev, large)
+    _ = split_orders(dev)
+    expect dev.delete(large).status() == 204
+    kill()
+    start([])
+    wait(10s)
+    expect stored_rows("contents.rows").size == 6 and stored_rows("contents.records").size == 4
+    expect stored_rows("contents.erasures").is_empty()
   })
 }
