@@ -11,23 +11,28 @@ data Joined is Json { token: Text }
 const row_count = 200_000
 
 // 20 columns of 8 bytes. c0 is a customer, who has c1 to c9, and c1 is a zip code, which has c2.
-// Every row but the last has the same zip code.
-fn orders(zip: Int) -> Text {
+// Every row but the last has the same zip code, until customer 0 moves.
+fn orders(moved_to: Int) -> Text {
   var file = List.filled_by(20, column => "c{column}").join(",") + "\n"
-  for row in 1..=row_count {
-    customer = if row == row_count { 5_000 } else { row % 5_000 }
-    cells = List.filled_by(20, column => match column {
-      1 => if row == row_count { 9 } else { zip }
-      2 => row / row_count
-      0 | 3..=9 => customer
-      else => row
-    })
-
-    file.add(cells.map(cell => cell.zero_pad(8)).join(",") + "\n")
+  for row in 1..row_count {
+    file.add(
+      line(row, customer: row % 5_000, zip: if row % 5_000 == 0 { moved_to } else { 1 }, city: 0)
+    )
   }
 
-  file
+  file + line(row_count, customer: 5_000, zip: 9, city: 1)
 }
+
+fn line(row: Int, customer: Int, zip: Int, city: Int) -> Text {
+  customer.zero_pad(8)
+    + cell(zip)
+    + cell(city)
+    + cell(customer).repeat(7)
+    + cell(row).repeat(10)
+    + "\n"
+}
+
+fn cell(number: Int) -> Text { "," + number.zero_pad(8) }
 
 fn call(api: web.Client, method: Str, path: Url, body: Str, status: u16) -> Text {
   content: web.Body = if body.is_empty() { :empty } else { :bytes("application/json", body.bytes) }
@@ -56,7 +61,7 @@ fn main() {
   api.auth = web.bearer_from_secret(copy token, url)
   upload = web.Request {
     method: "POST",
-    body: :bytes("text/csv", orders(zip: 1).bytes),
+    body: :bytes("text/csv", orders(moved_to: 1).bytes),
     timeout: 130s,
   }
 
@@ -84,14 +89,14 @@ fn main() {
     api,
     "POST",
     "/tables/{id}/settle",
-    `{"key":{"c2":"00000000"},"facts":{"c1":"00000002"}}`,
+    `{"key":{"c0":"00000000"},"facts":{"c1":"00000002"}}`,
     200,
   )
 
   // All of that is really on the disk.
   _ = exec.stop(server, :kill, 0s)
   server = start()
-  expected = orders(zip: 2)
+  expected = orders(moved_to: 2)
   if call(api, "GET", "/tables/{id}/csv", "", 200) != expected { panic("the join is wrong") }
 
   _ = call(api, "DELETE", "/tables/{id}/collections/customers", "", 204)
