@@ -26,6 +26,10 @@ data RowIndexes { record: store.Index<Id> }
 
 RowIndexes is store.Indexes<Id, StoredRow> {
   fn add_keys(edit self, id: Id, row: StoredRow) {
+    claim every key: Id {
+      @record.has(key) == ((old @record).has(key) or (key.0 == id.0 and row.links.has(key.1)))
+    }
+
     for link in row.links { @record.add((id.0, link)) }
   }
 }

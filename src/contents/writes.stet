@@ -39,6 +39,20 @@ pub fn affected_rows(changes: [SharedChange]) -> List<Int> {
   Set.of(changes.flat_map(change => change.other_rows)).keys().sorted()
 }
 
+// Whether every row but `written`, in any table, is still stored as it was, and links to the same
+// facts.
+spec fn Contents.spares_other_rows(self, before: Contents, written: Id) -> Bool {
+  every id: Id {
+    if id != written and before.rows.row(id) is some(row) {
+      @rows.row(id) == row and every link in row.links {
+        if before.records.row((id.0, link)) is some(record) {
+          @records.row((id.0, link))?.facts == record.facts
+        }
+      }
+    }
+  }
+}
+
 pub data Written { row: FlatRow, changes: List<SharedChange> }
 
 // Edits the row `id`, or adds a row if that's none.
@@ -49,6 +63,12 @@ pub fn Contents.write_row(
   edits: Edits,
   confirmation: Str?,
 ) -> Written {
+  claim if succeeds and confirmation is none {
+    @spares_other_rows(old self, (table.id, result.row.id))
+  }
+
+  claim if succeeds and id is some(asked) { result.row.id == asked }
+
   written = @write_through(table, id, edits)
   if not written.changes.is_empty() {
     needed = confirmation_of(table, written.changes)
@@ -62,6 +82,12 @@ pub fn Contents.write_row(
 
 // Makes the write, whichever other rows it changes.
 fn Contents.write_through(edit self, table: Table, id: Int?, edits: Edits) -> Written {
+  claim if succeeds and result.changes.is_empty() {
+    @spares_other_rows(old self, (table.id, result.row.id))
+  }
+
+  claim if succeeds and id is some(asked) { result.row.id == asked }
+
   before = if id is some(known) {
     @row(table, known).cells
   } else {
@@ -95,10 +121,15 @@ fn Contents.following_keys(self, table: Table, take cells: Row, edits: Edits) ->
 
 // Stores the row's parts, and returns what that changed for other rows.
 fn Contents.put_row(edit self, table: Table, row: FlatRow) -> List<SharedChange> {
+  claim if result.is_empty() { @spares_other_rows(old self, (table.id, row.id)) }
+
   layout = @layout(table)
   old_links: List<Int> = @rows.get((table.id, row.id))?.links else []
   var links = List<Int>(), changes = List<SharedChange>()
   for split in layout.splits {
+    invariant identical(@rows, old @rows)
+    invariant if changes.is_empty() { @spares_other_rows(old self, (table.id, row.id)) }
+
     (key, facts) = (pick(row.cells, split.dependency.key), pick(row.cells, split.dependency.facts))
     if @shared_change(table, row.id, split, key, facts) is some(change) { changes.push(change) }
     links.push(@put_record(table, StoredRecord { collection: split.name, key, facts }))
@@ -117,6 +148,16 @@ fn Contents.shared_change(
   key: Row,
   facts: Row,
 ) -> SharedChange? {
+  claim if result is none
+      and @find_record(table, split.name, key) is some((found, record))
+      and record.facts != facts {
+    every other: Id {
+      if @rows.row(other) is some(row) and other.0 == found.0 and row.links.has(found.1) {
+        other.1 == writer
+      }
+    }
+  }
+
   (id, saved) = try @find_record(table, split.name, key)
   if saved.facts == facts { return none }
   other_rows =
@@ -128,6 +169,8 @@ fn Contents.shared_change(
 // Links these rows to the records for the keys that they now show. Returns how much their text
 // grows.
 fn Contents.relink(edit self, table: Table, ids: [Int]) -> Int {
+  claim if ids.is_empty() { identical(self, old self) }
+
   var old_bytes = 0, new_bytes = 0
   for id in ids {
     before = @row(table, id).cells
@@ -182,6 +225,15 @@ pub fn Contents.remove_row(edit self, table: Table, id: Int) {
 }
 
 fn Contents.remove_unused(edit self, table: Table, records: [Int]) {
+  claim identical(@rows, old @rows)
+  claim every id: Id {
+    if @rows.row(id) is some(row) {
+      every link in row.links {
+        @records.row((id.0, link)) == (old @records).row((id.0, link))
+      }
+    }
+  }
+
   for number in records {
     if @is_used((table.id, number)) { continue }
     @records.remove((table.id, number))
