@@ -1,3 +1,4 @@
+import tasks
 import server/scenarios { power_loss, start }
 import ../scenes { sign_up, split_customers, split_orders, upload_orders, with_server }
 
@@ -39,5 +40,38 @@ test "undoing a split loses nothing, and lets the rows differ again" with scenar
     expect dev.get("{orders}/rows").body == before
     expect dev.patch("{orders}/rows/1", `{"cells":{"address":"9 Ash"}}`).status() == 200
     expect dev.get("{orders}/rows/2").text_at("cells.address") == "1 Elm"
+  })
+}
+
+test "a split and an edit that contradicts it can't both get through" with scenarios {
+  with_server(() => {
+    dev = sign_up("dev")
+    orders = upload_orders(dev)
+    statuses = simulate(
+      only: [],
+      () => tasks.all(
+        () => split_customers(dev, orders).status(),
+        () => dev.patch("{orders}/rows/1", `{"cells":{"address":"9 Ash"}}`).status(),
+      ),
+    )
+
+    expect statuses is (201, 409) | (409, 200)
+    expect dev.get("{orders}/rows/2").text_at("cells.address") == "1 Elm"
+  })
+}
+
+test "whatever fails, a split is whole or absent, and is kept if it was acknowledged"
+    with scenarios {
+  with_server(() => {
+    dev = sign_up("dev")
+    orders = upload_orders(dev)
+    before = dev.get("{orders}/rows").body
+    reply = simulate(() => split_customers(dev, orders))
+    expect dev.get("{orders}/rows").body == before
+
+    customers = dev.get("{orders}/collections/customers")
+    if reply.end is :status(201) or customers.status() != 404 {
+      expect customers.int_at("records.size") == 4
+    }
   })
 }

@@ -125,3 +125,23 @@ test "when two people confirm different addresses at once, one is warned again" 
       == if statuses[0] == 200 { "0 Ash" } else { "1 Ash" }
   })
 }
+
+fn add_order(client: scenarios.TestClient, rows: Str, number: Int) -> scenarios.Reply {
+  client.with_header("idempotency-key", "order-{number}")
+    .post(rows, write_of(`{"customer":"cy","address":"5 Fir"}`))
+}
+
+test "whatever fails, an acknowledged row is kept and a retry doesn't add it twice" with scenarios {
+  with_server(() => {
+    dev = sign_up("dev")
+    rows = "{split_orders(dev)}/rows"
+    for reply in simulate(() => tasks.map_index(2, i => add_order(dev, rows, i))) {
+      if reply.end is :status(201) {
+        expect dev.get("{rows}/{reply.int_at("id")}").json_at("cells") == reply.json_at("cells")
+      }
+    }
+
+    for i in 0..2 { expect add_order(dev, rows, i).status() == 201 }
+    expect dev.get(rows).int_at("rows.size") == 8
+  })
+}
