@@ -17,7 +17,10 @@ fn set_up_customer(name: Str) -> Customer {
   file = "item,customer,address,zip\ntea #,ann #,elm #,n1 #\njam #,ann #,elm #,n1 #\n"
   orders =
     "/tables/" + owner.post("/tables/csv?name={name}", marked(file, name), :text).text_at("id")
-  _ = upload(owner, `["a","b"]`, marked(`[["a #","b #"],["c #",null]]`, name))
+
+  // This table is left unsplit, so that it has something to propose.
+  zips = `[["n1 #","rye #"],["n1 #","rye #"],["n2 #",null]]`
+  _ = upload(owner, marked(`["zip #","city #"]`, name), marked(zips, name))
 
   (clerk, leaver) = (sign_up("{name}_clerk"), sign_up("{name}_leaver"))
   for member in [clerk, leaver] { _ = owner.put("{orders}/staff/{id_of(member)}", "") }
@@ -32,8 +35,10 @@ fn set_up_customer(name: Str) -> Customer {
       "settle",
       `{"key":{"customer":"bo #","zip":null},"facts":{"address":"oak #","item":"pie #"}}`,
     ),
-    ("POST", "collections", `{"name":"#","key":["customer"],"facts":["address","zip"]}`),
-    ("PATCH", "collections/#/1", `{"cells":{"address":"fir #","zip":"n2 #"}}`),
+    ("POST", "collections", `{"name":"of-#","key":["customer"],"facts":["address","zip"]}`),
+    ("POST", "collections", `{"name":"zips-#","key":["address"],"facts":["zip"]}`),
+    ("DELETE", "collections/zips-#", ""),
+    ("PATCH", "collections/of-#/1", `{"cells":{"address":"fir #","zip":"n2 #"}}`),
   ] {
     expect owner.call(method, marked("{orders}/{path}", name), marked(body, name)).status() < 300
   }

@@ -13,6 +13,7 @@ test "staff use a table's rows from when they're added until they're removed" wi
     expect clerk.get("/tables").int_at("tables.size") == 1
     expect clerk.patch("{orders}/rows/1", `{"cells":{"item":"ham"}}`).status() == 200
     expect clerk.get("{other_client}/rows").status() == 404
+    expect clerk.get("{other_client}/staff").status() == 404
     expect clerk.delete(orders).status() == 403
 
     expect dev.delete("{orders}/staff/{id}").status() == 204
