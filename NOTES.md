@@ -16,3 +16,27 @@
    change.
 4. Only I and the staff I name can see or change my table, and only I can restructure it.
 5. A write that was acknowledged is never lost, and a split is never left half done.
+
+## Other rules that a user would notice
+- A cell is text or null. A JSON number is refused, so that 1.50 and 007 stay as they were written.
+- Cells are compared exactly: case and spaces count, and null isn't "".
+- In CSV, an empty cell is null unless it's in quotes. A blank line is skipped, unless the table has
+  one column. A download is exact, so it doesn't defuse spreadsheet formulas.
+- Columns need different names of 1 to 200 bytes, and are fixed at upload.
+- Rows are numbered from 1 in the order that they came, and a number is never used again.
+- A fact that a flat write doesn't name follows the row's key. So an order that's moved to a known
+  customer gets their address, and one that's moved to a new customer keeps its own. In a new row,
+  any other cell that's left out is null.
+- If a confirmed fact is itself a key, such as a zip code, what it determines follows on every
+  affected row. The warning lists those rows, and shows only the fact that was edited.
+- A confirmation lapses if the record or the set of affected rows has changed since the warning. The
+  caller then gets a new warning.
+- Editing a record in its collection needs no confirmation. Its key can't be changed there.
+- Settling needs no confirmation, and is refused if it would change a row with another key.
+- A proposal never has a key that doesn't repeat, or a column that's the same in every row. A key has
+  to remove over half of a column's variation, and a pair has to do clearly better than either of its
+  columns alone. Proposals are alternatives, so ask again after applying one.
+- A split may take its facts from an existing collection, but can't empty it or make a circle.
+  Undoing a split returns its facts to the collection that has its key, or else to the base.
+- Anyone can sign up. An account can't be deleted while it owns tables.
+- A deleted table is out of reach at once, and its rows are erased in the background.
