@@ -33,15 +33,17 @@ spec fn Collection.describes(self, rows: [Row], dependency: Dependency) -> Bool 
   }
 }
 
+// No key has two records, so a join by key can't multiply rows.
+spec fn Collection.has_unique_keys(self) -> Bool {
+  every i, a in @records {
+    every j, b in @records { i == j or a.key != b.key }
+  }
+}
+
 fn extract(dependency: Dependency, rows: [Row]) -> Collection? {
   claim (result is not none) == holds(dependency, rows)
-  claim if result is some(collection) { collection.describes(rows, dependency) }
-
-  // No key has two records, so a join by key can't multiply rows.
   claim if result is some(collection) {
-    every i, a in collection.records {
-      every j, b in collection.records { i == j or a.key != b.key }
-    }
+    collection.describes(rows, dependency) and collection.has_unique_keys()
   }
 
   var records = List<Record>(), links = List<Size>(), positions = Map<Row, Size>()
@@ -80,6 +82,7 @@ pub fn divide(layout: Layout, rows: [Row]) -> Parts? {
   claim if result is some(parts) {
     parts.collections.size == layout.splits.size and every at, split in layout.splits {
       parts.collections[at].describes(rows, split.dependency)
+        and parts.collections[at].has_unique_keys()
     }
   }
 
