@@ -1,7 +1,8 @@
 // What the tables hold. Each function takes a `Table`, which only access.stet gives out.
 //
 // A fact that has been split out is stored once, in a record, and a flat row is joined whenever
-// it's read. A function that fails may have made some of its edits, which the store then discards.
+// it's read. Unless it claims otherwise, a function that fails may have made some of its edits,
+// which the store then discards.
 part contents/collections, contents/erasing, contents/writes
 
 import codec

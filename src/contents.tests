@@ -43,11 +43,10 @@ fn Contents.try_split(edit self, table: Table, key: [Size], facts: [Size]) {
 
 // Writes as a client would, confirming if it's asked to.
 fn Contents.try_write(edit self, table: Table, id: Int?, edits: Edits) {
-  saved = copy self
   before = @all_rows(table)
   var warned_of = List<Int>()
   written = @write_row(table, id, edits, none) catch NeedsConfirmation(warning) {
-    self = saved
+    expect @all_rows(table) == before
     warned_of = affected_rows(warning.changes)
     expect not warned_of.is_empty()
     @write_row(table, id, edits, warning.confirmation)

@@ -68,8 +68,10 @@ pub fn Contents.write_row(
   }
 
   claim if succeeds and id is some(asked) { result.row.id == asked }
+  claim if fails { identical(self, old self) }
 
-  written = @write_through(table, id, edits)
+  var draft = copy self
+  written = draft.write_through(table, id, edits)
   if not written.changes.is_empty() {
     needed = confirmation_of(table, written.changes)
     if confirmation != needed {
@@ -77,6 +79,7 @@ pub fn Contents.write_row(
     }
   }
 
+  self = draft
   written
 }
 
@@ -194,6 +197,8 @@ pub fn Contents.settle(
   key: Row,
   facts: Row,
 ) -> List<Int> {
+  claim if fails { identical(self, old self) }
+
   group = @all_rows(table).filter(row => pick(row.cells, dependency.key) == key)
   if group.is_empty() {
     fail error.conflict("No row has that key.", code: "no_such_key")
@@ -204,8 +209,9 @@ pub fn Contents.settle(
   var edits = Map<Size, Cell>()
   for at, column in dependency.facts { edits[column] = facts[at] }
 
+  var draft = copy self
   for id in dissenters {
-    written = @write_through(table, id, edits)
+    written = draft.write_through(table, id, edits)
     if not affected_rows(written.changes).all(other => dissenters.has(other)) {
       fail error.conflict(
         "Row {id} shares one of those facts with rows that have another key. Edit that row instead.",
@@ -214,6 +220,7 @@ pub fn Contents.settle(
     }
   }
 
+  self = draft
   dissenters.keys()
 }
 

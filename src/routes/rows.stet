@@ -94,7 +94,6 @@ data Warning is Json {
   confirm: Text,
 }
 
-// The store saves nothing of a write whose response is a 4xx.
 fn ask_to_confirm(table: Table, refusal: NeedsConfirmation) -> Response {
   affected_rows = contents.affected_rows(refusal.changes)
   others = affected_rows.size.with_noun("other row", "other rows")
