@@ -13,6 +13,7 @@ type Step =
   | split(Column, Column, List<Column>)
   | undo(u8)
   | edit_record(u8, u8, Value)
+  | settle(u8, Column, Column, List<(Column, Value)>)
 
 fn new_tx() -> Tx { saved_state.fake_tx("dev", Moment.epoch()) }
 
@@ -71,6 +72,33 @@ fn Contents.try_write(edit self, table: Table, id: Int?, edits: Edits) {
   }
 }
 
+// Settling does what editing each row that disagrees would do, unless that reaches another key's.
+fn Contents.try_settle(edit self, table: Table, columns: [Size], key: Row, edits: Edits) {
+  before = @all_rows(table)
+  outsiders = before.filter(row => pick(row.cells, columns) != key)
+  dissenters = before
+    .filter(row => not outsiders.has(row) and edits.any((at, cell) => row.cells[at] != cell))
+    .map(row => row.id)
+  var by_hand = copy self
+  for id in dissenters { by_hand.try_write(table, id, edits) }
+  spares_outsiders = outsiders.all(row => by_hand.row(table, row.id) == row)
+
+  dependency = Dependency { key: columns, facts: edits.keys() }
+  changed = @settle(table, dependency, key, edits.values()) catch refusal {
+    expect refusal.code == "affects_other_rows" and not spares_outsiders
+    expect @all_rows(table) == before
+    return
+  }
+
+  after = @all_rows(table)
+  expect spares_outsiders and after == by_hand.all_rows(table)
+  expect changed == dissenters
+  for at, row in before {
+    expect (after[at] != row) == dissenters.has(row.id)
+    expect outsiders.has(row) or edits.all((column, cell) => after[at].cells[column] == cell)
+  }
+}
+
 fn Contents.take_step(edit self, table: Table, step: Step) {
   rows = @all_rows(table)
   splits = copy @layout(table).splits
@@ -103,6 +131,13 @@ fn Contents.take_step(edit self, table: Table, step: Step) {
         now = @row(table, row.id)
         is_its_row = pick(row.cells, key) == record.cells[..key.size]
         expect if is_its_row { now.cells[column] == value.cell() } else { now == row }
+      }
+    }
+    :settle(row, first, second, values) if rows.size > 0 => {
+      key = Set<Size>.of([first, second]).keys()
+      edits = edits_of(values.filter(((column, _)) => not key.has(column)))
+      if not edits.is_empty() {
+        @try_settle(table, key, pick(rows[row % rows.size].cells, key), edits)
       }
     }
     else => {}
@@ -147,9 +182,22 @@ fn Contents.split_nested(edit self, table: Table) {
   expect @layout(table).splits.size == 3
 }
 
-test "no step changes a row that it shouldn't" (is_nested: Bool, steps: List<Step>) {
-  (table, empty) = new_table([])
-  var stored = copy empty
+// These fit `split_nested`. Each collection has a record that rows share, and one that they don't.
+const crowded_rows: List<Row> = [
+  ["a", "a", "a", "a", "a"],
+  ["", "a", "a", "a", none],
+  ["a", "", "a", "a", "a"],
+  ["", "", "a", "a", none],
+  ["", none, "", none, ""],
+]
+
+test "no step changes a row that it shouldn't" (
+  is_crowded: Bool,
+  is_nested: Bool,
+  steps: List<Step>,
+) {
+  (table, start) = new_table(if is_crowded { crowded_rows } else { [] })
+  var stored = copy start
   if is_nested { stored.split_nested(table) }
   for step in steps {
     before = copy stored
@@ -164,16 +212,47 @@ test "no step changes a row that it shouldn't" (is_nested: Bool, steps: List<Ste
     == 0
 }
 
+fn nested(rows: [Row]) -> (Table, Contents) {
+  (table, unsplit) = new_table(rows)
+  var stored = unsplit
+  stored.split_nested(table)
+  (table, stored)
+}
+
+// Each edit of one cell or two.
+fn small_edits() -> List<Edits> {
+  var cells = List<(Column, Value)>(), all = List<Edits>()
+  for column in 0..=4 {
+    earlier = copy cells
+    for value in Value.all {
+      cells.push((column, value))
+      all.push(edits_of([(column, value)]))
+      for other in earlier { all.push(edits_of([other, (column, value)])) }
+    }
+  }
+
+  all
+}
+
+test "any key of nested collections is settled, or refused with nothing changed" {
+  (table, start) = nested(crowded_rows)
+  column: Size = each(0..5)
+  for key in Set.of(crowded_rows.map(row => pick(row, [column]))) {
+    for edits in small_edits().filter(edits => not edits.has(column)) {
+      var stored = copy start
+      stored.try_settle(table, [column], key, edits)
+      stored.expect_consistent(table)
+      expect keeps_rules(start, stored)
+    }
+  }
+}
+
 fn nested_orders() -> (Table, Contents) {
-  (table, unsplit) = new_table([
+  nested([
     ["tea", "ann", "N1", "Rye", "5"],
     ["jam", "ann", "N1", "Rye", "6"],
     ["jam", "bo", "N2", "Ely", "7"],
   ])
-
-  var stored = unsplit
-  stored.split_nested(table)
-  (table, stored)
 }
 
 test "when a customer's zip code changes, the city and the tax follow on all their rows" {
