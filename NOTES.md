@@ -29,8 +29,9 @@
   any other cell that's left out is null.
 - If a confirmed fact is itself a key, such as a zip code, what it determines follows on every
   affected row. The warning lists those rows, and shows only the fact that was edited.
-- A confirmation lapses if the record or the set of affected rows has changed since the warning. The
-  caller then gets a new warning.
+- A confirmation lapses if the record, the set of affected rows, or anything that would follow on
+  those rows through another collection has changed since the warning. The caller then gets a new
+  warning.
 - Editing a record in its collection needs no confirmation. Its key can't be changed there.
 - Settling needs no confirmation, and is refused if it would change a row with another key.
 - A proposal never has a key that doesn't repeat, or a column that's the same in every row. A key has

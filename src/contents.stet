@@ -5,6 +5,7 @@
 // which the store then discards.
 part contents/collections, contents/erasing, contents/writes
 
+import bytes { Bytes }
 import codec
 import error
 import json

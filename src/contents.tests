@@ -48,7 +48,7 @@ fn Contents.try_write(edit self, table: Table, id: Int?, edits: Edits) {
   var warned_of = List<Int>()
   written = @write_row(table, id, edits, none) catch NeedsConfirmation(warning) {
     expect @all_rows(table) == before
-    warned_of = affected_rows(warning.changes)
+    warned_of = affected_rows(warning.effects.changes)
     expect not warned_of.is_empty()
     @write_row(table, id, edits, warning.confirmation)
   }
@@ -243,6 +243,45 @@ test "any key of nested collections is settled, or refused with nothing changed"
       stored.try_settle(table, [column], key, edits)
       stored.expect_consistent(table)
       expect keeps_rules(start, stored)
+    }
+  }
+}
+
+// A cell of another row that a write changed: its row, its column, and what it was and is.
+type Difference = (Int, Size, Cell, Cell)
+
+fn Contents.differences(self, before: Contents, table: Table, written: Int) -> List<Difference> {
+  var found = List<Difference>()
+  for was in before.all_rows(table).filter(row => row.id != written) {
+    for column, cell in @row(table, was.id).cells {
+      if cell != was.cells[column] { found.push((was.id, column, was.cells[column], cell)) }
+    }
+  }
+
+  found
+}
+
+// The code that an edit of row 1 asks for, and what it then does to the other rows.
+fn Contents.warning_for(self, table: Table, edits: Edits) -> (Text, List<Difference>)? {
+  var stored = copy self
+  _ = stored.write_row(table, 1, edits, none) catch NeedsConfirmation(warning) {
+    _ = stored.write_row(table, 1, edits, warning.confirmation)
+    return (warning.confirmation, stored.differences(self, table, 1))
+  }
+
+  none
+}
+
+test "a code means one change to the other rows, whatever is edited before it's used" {
+  (table, start) = nested(crowded_rows)
+  edited_row = each(1..=crowded_rows.size)
+  var meanings = Map<Text, List<Difference>>()
+  for meanwhile in [Map<Size, Cell>()] + small_edits().filter(edits => edits.size == 1) {
+    var stored = copy start
+    stored.try_write(table, edited_row, meanwhile)
+    for edits in small_edits() {
+      (code, differences) = stored.warning_for(table, edits) else continue
+      expect meanings.get_or_insert(code, differences) == differences
     }
   }
 }

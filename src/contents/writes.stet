@@ -19,21 +19,30 @@ fn SharedChange.alters_a_key(self, layout: Layout) -> Bool {
   false
 }
 
-// The write wasn't made. Repeating it with `confirmation` allows just these changes.
-pub data NeedsConfirmation { changes: List<SharedChange>, confirmation: Text }
+// The cells that change in a row because one of its keys does, as its city follows its zip code.
+pub data RelinkedRow { id: Int, columns: List<Size>, before: Row, after: Row }
 
-// It stops matching if the facts, or the rows that show them, change after the caller was told.
-fn confirmation_of(table: Table, changes: [SharedChange]) -> Text {
-  told = changes.map(
-    each => (
-      each.split.name,
-      each.split.dependency.columns(),
-      each.key + each.before + each.after,
-      each.other_rows,
-    )
-  )
-  codec.hex(sha256.sha256(table.id + json.encode(told)))
+fn relinked_row(id: Int, before: [Cell], after: [Cell]) -> RelinkedRow {
+  var columns = List<Size>()
+  for column, cell in before {
+    if cell != after[column] { columns.push(column) }
+  }
+
+  RelinkedRow { id, before: pick(before, columns), after: pick(after, columns), columns }
 }
+
+// All that a write does to other rows.
+pub data Effects is Bytes {
+  table_id: Text,
+  changes: List<SharedChange>,
+  relinked: List<RelinkedRow>,
+}
+
+// It stops matching if any part of the effects is different when the caller confirms them.
+fn Effects.confirmation(self) -> Text { codec.hex(sha256.sha256(bytes.encode(self))) }
+
+// The write wasn't made. Repeating it with `confirmation` allows just these effects.
+pub data NeedsConfirmation { effects: Effects, confirmation: Text }
 
 pub fn affected_rows(changes: [SharedChange]) -> List<Int> {
   Set.of(changes.flat_map(change => change.other_rows)).keys().sorted()
@@ -53,7 +62,8 @@ spec fn Contents.spares_other_rows(self, before: Contents, written: Id) -> Bool 
   }
 }
 
-pub data Written { row: FlatRow, changes: List<SharedChange> }
+// `relinked` has the other rows whose keys changed.
+pub data Written { row: FlatRow, changes: List<SharedChange>, relinked: List<Int> }
 
 // Edits the row `id`, or adds a row if that's none.
 pub fn Contents.write_row(
@@ -73,14 +83,23 @@ pub fn Contents.write_row(
   var draft = copy self
   written = draft.write_through(table, id, edits)
   if not written.changes.is_empty() {
-    needed = confirmation_of(table, written.changes)
-    if confirmation != needed {
-      fail NeedsConfirmation { changes: written.changes, confirmation: needed }
-    }
+    effects = draft.effects_since(self, table, written)
+    needed = effects.confirmation()
+    if confirmation != needed { fail NeedsConfirmation { effects, confirmation: needed } }
   }
 
   self = draft
   written
+}
+
+fn Contents.effects_since(self, before: Contents, table: Table, written: Written) -> Effects {
+  relinked =
+    written.relinked.map(id => relinked_row(id, before.cells_of(table, id), @cells_of(table, id)))
+  Effects { table_id: table.id, changes: written.changes, relinked }
+}
+
+fn Contents.cells_of(self, table: Table, id: Int) -> Row {
+  @joined(table, id, @rows.get((table.id, id)) else panic("the row was found by its link")).cells
 }
 
 // Makes the write, whichever other rows it changes.
@@ -103,9 +122,9 @@ fn Contents.write_through(edit self, table: Table, id: Int?, edits: Edits) -> Wr
 
   layout = @layout(table)
   moved = affected_rows(changes.filter(change => change.alters_a_key(layout.value)))
-  bytes = growth(before, row.cells) + changes.sum(change => change.growth()) + @relink(table, moved)
-  @count_growth(table, rows: if id is none { 1 } else { 0 }, bytes: bytes)
-  Written { row, changes }
+  grown = growth(before, row.cells) + changes.sum(change => change.growth()) + @relink(table, moved)
+  @count_growth(table, rows: if id is none { 1 } else { 0 }, text_bytes: grown)
+  Written { row, changes, relinked: moved }
 }
 
 // Makes the edits, and takes each fact that they don't name from the record for the row's key. So
@@ -176,7 +195,7 @@ fn Contents.relink(edit self, table: Table, ids: [Int]) -> Int {
 
   var old_bytes = 0, new_bytes = 0
   for id in ids {
-    before = @row(table, id).cells
+    before = @cells_of(table, id)
     row = FlatRow { id, cells: @following_keys(table, before, Map()) }
     if not @put_row(table, row).is_empty() { panic("the facts came from their records") }
     old_bytes += flat.text_bytes(before)
@@ -226,7 +245,7 @@ pub fn Contents.settle(
 
 pub fn Contents.remove_row(edit self, table: Table, id: Int) {
   stored = error.found(@rows.get((table.id, id)))
-  @count_growth(table, rows: -1, bytes: -flat.text_bytes(@joined(table, id, stored).cells))
+  @count_growth(table, rows: -1, text_bytes: -flat.text_bytes(@joined(table, id, stored).cells))
   @rows.remove((table.id, id))
   @remove_unused(table, stored.links)
 }
@@ -249,10 +268,10 @@ fn Contents.remove_unused(edit self, table: Table, records: [Int]) {
 }
 
 // Fails if the table is now too large.
-fn Contents.count_growth(edit self, table: Table, rows: Int, bytes: Int) {
+fn Contents.count_growth(edit self, table: Table, rows: Int, text_bytes: Int) {
   now = @change_usage(table, usage => {
     usage.rows += rows
-    usage.text_bytes += bytes
+    usage.text_bytes += text_bytes
   })
 
   quota.check_size(now.rows, table.header.size, now.text_bytes)

@@ -95,12 +95,12 @@ data Warning is Json {
 }
 
 fn ask_to_confirm(table: Table, refusal: NeedsConfirmation) -> Response {
-  affected_rows = contents.affected_rows(refusal.changes)
+  affected_rows = contents.affected_rows(refusal.effects.changes)
   others = affected_rows.size.with_noun("other row", "other rows")
   warning = Warning {
     error: "needs_confirmation",
     message: "This would also change {others}. To go ahead, send it again with `confirm`.",
-    changes: refusal.changes.map(change => change_view(table, change)),
+    changes: refusal.effects.changes.map(change => change_view(table, change)),
     affected_rows,
     confirm: refusal.confirmation,
   }

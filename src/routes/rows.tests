@@ -1,6 +1,6 @@
 import tasks
 import server/scenarios
-import ../scenes { sign_up, split_orders, upload_orders, with_server }
+import ../scenes { sign_up, split_orders, upload, upload_orders, with_server }
 
 test "rows are read in pages, in the order that they came" with scenarios {
   with_server(() => {
@@ -107,6 +107,53 @@ test "a confirmation doesn't cover another value, or a row that came after the w
     _ = dev.post(rows, write_of(`{"customer":"ann"}`))
     again = dev.patch("{rows}/1", confirming(warning, `{"address":"9 Ash"}`))
     expect again.status() == 409 and again.json_at("affected_rows") == "[2,4,7]"
+  })
+}
+
+// Ann has rows 1 and 2, and Bo has row 3. A customer has a zip code, which has a city.
+fn nested_orders(owner: scenarios.TestClient) -> Text {
+  orders = upload(
+    owner,
+    `["item","customer","zip","city"]`,
+    `[["tea","ann","N1","Rye"],["jam","ann","N1","Rye"],["pie","bo","N2","Ely"]]`,
+  )
+  for split in [
+    `{"name":"customers","key":["customer"],"facts":["zip"]}`,
+    `{"name":"zips","key":["zip"],"facts":["city"]}`,
+  ] {
+    expect owner.post("{orders}/collections", split).status() == 201
+  }
+
+  orders
+}
+
+test "a confirmed move to a zip code doesn't cover a city that it got after the warning"
+    with scenarios {
+  with_server(() => {
+    dev = sign_up("dev")
+    rows = "{nested_orders(dev)}/rows"
+    move = `{"zip":"N2"}`
+    warning = dev.patch("{rows}/1", write_of(move))
+    expect dev.patch("{rows}/3", write_of(`{"city":"Diss"}`)).status() == 200
+
+    before = dev.get(rows).body
+    again = dev.patch("{rows}/1", confirming(warning, move))
+    expect again.status() == 409 and dev.get(rows).body == before
+
+    // The move does nothing to an item, so this code outlasts an edit of one.
+    expect dev.patch("{rows}/2", write_of(`{"item":"ham"}`)).status() == 200
+    expect dev.patch("{rows}/1", confirming(again, move)).status() == 200
+    expect dev.get("{rows}/2").text_at("cells.city") == "Diss"
+  })
+}
+
+test "a confirmed move to a new zip code doesn't cover another city for it" with scenarios {
+  with_server(() => {
+    dev = sign_up("dev")
+    rows = "{nested_orders(dev)}/rows"
+    warning = dev.patch("{rows}/1", write_of(`{"zip":"N9","city":"Diss"}`))
+    expect dev.patch("{rows}/1", confirming(warning, `{"zip":"N9","city":"Eye"}`)).status() == 409
+    expect dev.get("{rows}/2").text_at("cells.city") == "Rye"
   })
 }
 
