@@ -28,7 +28,8 @@
   customer gets their address, and one that's moved to a new customer keeps its own. In a new row,
   any other cell that's left out is null.
 - If a confirmed fact is itself a key, such as a zip code, what it determines follows on every
-  affected row. The warning lists those rows, and shows only the fact that was edited.
+  affected row. The warning lists all those rows, and its `relinked_rows` shows each cell that would
+  change in the first 20.
 - A confirmation lapses if the record, the set of affected rows, or anything that would follow on
   those rows through another collection has changed since the warning. The caller then gets a new
   warning.

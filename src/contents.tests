@@ -42,19 +42,54 @@ fn Contents.try_split(edit self, table: Table, key: [Size], facts: [Size]) {
   expect @all_rows(table) == before
 }
 
+// A cell of another row that a write changed: its row, its column, and what it was and is.
+type Difference = (Int, Size, Cell, Cell)
+
+fn Contents.differences(self, before: Contents, table: Table, written: Int) -> List<Difference> {
+  var found = List<Difference>()
+  for was in before.all_rows(table).filter(row => row.id != written) {
+    for column, cell in @row(table, was.id).cells {
+      if cell != was.cells[column] { found.push((was.id, column, was.cells[column], cell)) }
+    }
+  }
+
+  found
+}
+
+// What a client learns from a warning about one of the rows that it lists.
+fn Effects.announced(self, id: Int) -> List<Difference> {
+  if @relinked.first_where(row => row.id == id) is some(row) {
+    return differing(id, row.columns, row.before, row.after)
+  }
+
+  @changes
+    .filter(change => change.other_rows.has(id))
+    .flat_map(change => differing(id, change.split.dependency.facts, change.before, change.after))
+    .sorted_by(difference => difference.1)
+}
+
+fn differing(id: Int, columns: [Size], before: [Cell], after: [Cell]) -> List<Difference> {
+  List<Difference>
+    .filled_by(columns.size, at => (id, columns[at], before[at], after[at]))
+    .filter(difference => difference.2 != difference.3)
+}
+
 // Writes as a client would, confirming if it's asked to.
 fn Contents.try_write(edit self, table: Table, id: Int?, edits: Edits) {
+  saved = copy self
   before = @all_rows(table)
-  var warned_of = List<Int>()
+  var warned_of = List<Int>(), announced = List<Difference>()
   written = @write_row(table, id, edits, none) catch NeedsConfirmation(warning) {
     expect @all_rows(table) == before
     warned_of = affected_rows(warning.effects.changes)
+    announced = warned_of.flat_map(other => warning.effects.announced(other))
     expect not warned_of.is_empty()
     @write_row(table, id, edits, warning.confirmation)
   }
 
   others = before.filter(row => row.id != id)
   expect others.filter(row => @row(table, row.id) != row).map(row => row.id) == warned_of
+  expect @differences(saved, table, written.row.id) == announced
   expect @row_count(table) == others.size + 1
   expect @row(table, written.row.id) == written.row
   expect edits.all((column, cell) => written.row.cells[column] == cell)
@@ -245,20 +280,6 @@ test "any key of nested collections is settled, or refused with nothing changed"
       expect keeps_rules(start, stored)
     }
   }
-}
-
-// A cell of another row that a write changed: its row, its column, and what it was and is.
-type Difference = (Int, Size, Cell, Cell)
-
-fn Contents.differences(self, before: Contents, table: Table, written: Int) -> List<Difference> {
-  var found = List<Difference>()
-  for was in before.all_rows(table).filter(row => row.id != written) {
-    for column, cell in @row(table, was.id).cells {
-      if cell != was.cells[column] { found.push((was.id, column, was.cells[column], cell)) }
-    }
-  }
-
-  found
 }
 
 // The code that an edit of row 1 asks for, and what it then does to the other rows.

@@ -3,7 +3,7 @@ import json { Json }
 import server/http { Request, Response, SignedIn }
 import server/verbs { Verbs }
 import ../access { Table }
-import ../contents { NeedsConfirmation, SharedChange }
+import ../contents { NeedsConfirmation, RelinkedRow, SharedChange }
 import ../flat { FlatRow }
 import ../state { database }
 import ./wire { NamedCells, Paging }
@@ -86,21 +86,38 @@ fn change_view(table: Table, change: SharedChange) -> ChangeView {
   }
 }
 
+data RelinkedView is Json { id: Int, before: NamedCells, after: NamedCells }
+
+fn relinked_view(table: Table, row: RelinkedRow) -> RelinkedView {
+  names = wire.names_of(table.header, row.columns)
+  RelinkedView {
+    id: row.id,
+    before: wire.named(names, row.before),
+    after: wire.named(names, row.after),
+  }
+}
+
 data Warning is Json {
   error: Text,
   message: Text,
   changes: List<ChangeView>,
+  relinked_rows: List<RelinkedView>,
+  has_more_relinked_rows: Bool,
   affected_rows: List<Int>,
   confirm: Text,
 }
 
 fn ask_to_confirm(table: Table, refusal: NeedsConfirmation) -> Response {
-  affected_rows = contents.affected_rows(refusal.effects.changes)
+  effects = refusal.effects
+  affected_rows = contents.affected_rows(effects.changes)
   others = affected_rows.size.with_noun("other row", "other rows")
   warning = Warning {
     error: "needs_confirmation",
     message: "This would also change {others}. To go ahead, send it again with `confirm`.",
-    changes: refusal.effects.changes.map(change => change_view(table, change)),
+    changes: effects.changes.map(change => change_view(table, change)),
+    relinked_rows: effects.relinked.first_items(wire.sample_size)
+      .map(row => relinked_view(table, row)),
+    has_more_relinked_rows: effects.relinked.size > wire.sample_size,
     affected_rows,
     confirm: refusal.confirmation,
   }

@@ -134,11 +134,14 @@ test "a confirmed move to a zip code doesn't cover a city that it got after the 
     rows = "{nested_orders(dev)}/rows"
     move = `{"zip":"N2"}`
     warning = dev.patch("{rows}/1", write_of(move))
+    expect warning.json_at("relinked_rows")
+      == `[{"id":2,"before":{"zip":"N1","city":"Rye"},"after":{"zip":"N2","city":"Ely"}}]`
     expect dev.patch("{rows}/3", write_of(`{"city":"Diss"}`)).status() == 200
 
     before = dev.get(rows).body
     again = dev.patch("{rows}/1", confirming(warning, move))
     expect again.status() == 409 and dev.get(rows).body == before
+    expect again.text_at("relinked_rows.0.after.city") == "Diss"
 
     // The move does nothing to an item, so this code outlasts an edit of one.
     expect dev.patch("{rows}/2", write_of(`{"item":"ham"}`)).status() == 200
@@ -154,6 +157,19 @@ test "a confirmed move to a new zip code doesn't cover another city for it" with
     warning = dev.patch("{rows}/1", write_of(`{"zip":"N9","city":"Diss"}`))
     expect dev.patch("{rows}/1", confirming(warning, `{"zip":"N9","city":"Eye"}`)).status() == 409
     expect dev.get("{rows}/2").text_at("cells.city") == "Rye"
+  })
+}
+
+test "a warning lists every affected row, and shows the first 20 that are relinked" with scenarios {
+  with_server(() => {
+    dev = sign_up("dev")
+    rows = "{nested_orders(dev)}/rows"
+    others = each(20, 21)
+    for _ in 1..others { _ = dev.post(rows, write_of(`{"customer":"ann"}`)) }
+    warning = dev.patch("{rows}/1", write_of(`{"zip":"N2"}`))
+    expect warning.int_at("affected_rows.size") == others
+    expect warning.int_at("relinked_rows.size") == 20
+    expect warning.json_at("has_more_relinked_rows") == "{others > 20}"
   })
 }
 

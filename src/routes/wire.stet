@@ -53,7 +53,7 @@ pub fn dependency_of(header: Header, key: [Text], facts: [Text]) -> Dependency {
   dependency
 }
 
-// How many versions a reply shows, if it isn't the full list of disagreements.
+// How many items a reply shows of a list that comes with it, such as a proposal's disagreements.
 pub const sample_size = 20
 
 pub data VersionView is Json { key: NamedCells, facts: NamedCells, rows: List<Int> }
