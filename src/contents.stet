@@ -5,10 +5,9 @@
 // which the store then discards.
 part contents/collections, contents/erasing, contents/writes
 
-import bytes { Bytes }
 import codec
 import error
-import json
+import json { Json }
 import sha256
 import server/saved_state { Tx }
 import server/store
@@ -94,11 +93,44 @@ pub fn Contents.layout(self, table: Table) -> Frozen<Layout> {
 
 pub fn Contents.row_count(self, table: Table) -> Int { @rows.count_under(table.id) }
 
+// What a row shows in the flat shape, or none if it or one of its parts isn't stored. Flat
+// reads claim to give this, and each write says what it does to it.
+spec fn Contents.shown(self, id: Id) -> [Cell]? {
+  row = try @rows.row(id)
+  layout = try @layouts.row(id.0)
+  if any link in row.links { @records.row((id.0, link)) is none } { return none }
+  layout.joined(row.cells, @facts_of(id, row))
+}
+
+spec fn Contents.facts_of(self, id: Id, row: StoredRow) -> [Row] {
+  opaque
+
+  claim result.size == row.links.size
+  claim every at, link in row.links { result[at] == @facts_in((id.0, link)) }
+
+  row.links.map(link => @facts_in((id.0, link)))
+}
+
+spec fn Contents.facts_in(self, record: Id) -> Row {
+  opaque
+  @records.row(record)?.facts else []
+}
+
 pub fn Contents.row(self, table: Table, id: Int) -> FlatRow {
+  claim succeeds == (@rows.row((table.id, id)) is not none)
+  claim if succeeds { result.id == id and @shown((table.id, id)) == result.cells }
+
   @joined(table, id, error.found(@rows.get((table.id, id))))
 }
 
 pub fn Contents.all_rows(self, table: Table) -> List<FlatRow> {
+  claim every row in result { @shown((table.id, row.id)) == row.cells }
+  claim every id: Int {
+    if @rows.row((table.id, id)) is not none {
+      any row in result { row.id == id }
+    }
+  }
+
   @rows.all().under(table.id).map(row => @joined(table, row.key().1, row.value()))
 }
 
@@ -107,6 +139,9 @@ pub fn Contents.row_page(self, table: Table, cursor: Str, limit: Int) -> store.P
 }
 
 fn Contents.joined(self, table: Table, id: Int, stored: StoredRow) -> FlatRow {
+  claim result.id == id
+  claim if @rows.row((table.id, id)) == stored { @shown((table.id, id)) == result.cells }
+
   facts = stored.links.map(link => {
     @records.read((table.id, link), record => record.facts) else panic("every link has its record")
   })

@@ -113,9 +113,29 @@ pub spec fn Layout.are_parts(self, base_cells: [Cell], facts: [Row], row: [Cell]
     and every at, split in @splits { is_part(facts[at], row, split.dependency.facts) }
 }
 
+// The row that these parts make. Each column is read from wherever it's kept.
+pub spec fn Layout.joined(self, base_cells: [Cell], facts: [Row]) -> [Cell] {
+  opaque
+
+  claim result.size == @width
+  claim every row: Row {
+    if @are_parts(base_cells, facts, row) { result == row }
+  }
+
+  range_list(0, @width).map(column => @cell_of(column, base_cells, facts))
+}
+
+spec fn Layout.cell_of(self, column: Int, base_cells: [Cell], facts: [Row]) -> Cell {
+  if @base.find_where(each => each == column) is some(at) { return try base_cells.get(at) }
+  position = try @splits.find_where(split => split.dependency.facts.any(each => each == column))
+  at = try @splits[position].dependency.facts.find_where(each => each == column)
+  try (try facts.get(position)).get(at)
+}
+
 pub fn Layout.join(self, base_cells: [Cell], facts: [Row]) -> Row {
   require base_cells.size == @base.size and facts.size == @splits.size
   require every at, split in @splits { facts[at].size == split.dependency.facts.size }
+  claim result == @joined(base_cells, facts)
   claim every row: Row {
     if @are_parts(base_cells, facts, row) { result == row }
   }
@@ -124,6 +144,8 @@ pub fn Layout.join(self, base_cells: [Cell], facts: [Row]) -> Row {
 }
 
 fn Layout.cell_in(self, column: Size, base_cells: [Cell], facts: [Row]) -> Cell {
+  claim result == @cell_of(column, base_cells, facts)
+
   if @base.find(column) is some(at) { return base_cells[at] }
   for position, split in @splits {
     if split.dependency.facts.find(column) is some(at) { return facts[position][at] }

@@ -32,14 +32,14 @@ fn relinked_row(id: Int, before: [Cell], after: [Cell]) -> RelinkedRow {
 }
 
 // All that a write does to other rows.
-pub data Effects is Bytes {
+pub data Effects is Json {
   table_id: Text,
   changes: List<SharedChange>,
   relinked: List<RelinkedRow>,
 }
 
 // It stops matching if any part of the effects is different when the caller confirms them.
-fn Effects.confirmation(self) -> Text { codec.hex(sha256.sha256(bytes.encode(self))) }
+fn Effects.confirmation(self) -> Text { codec.hex(sha256.sha256(json.encode(self))) }
 
 // The write wasn't made. Repeating it with `confirmation` allows just these effects.
 pub data NeedsConfirmation { effects: Effects, confirmation: Text }
