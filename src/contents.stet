@@ -3,7 +3,7 @@
 // A fact that has been split out is stored once, in a record, and a flat row is joined whenever
 // it's read. Unless it claims otherwise, a function that fails may have made some of its edits,
 // which the store then discards.
-part contents/collections, contents/erasing, contents/writes
+part contents/collections, contents/erasing, contents/rearranging, contents/shown, contents/writes
 
 import codec
 import error
@@ -15,7 +15,7 @@ import ./access { Table }
 import ./flat { Cell, Edits, FlatRow, Row, pick }
 import ./layout { Dependency, Layout, Split }
 import ./quota
-import ./splitting
+import ./splitting { Collection, Parts }
 
 // A table's id, and the number of one of its rows or records.
 type Id = (Text, Int)
@@ -93,29 +93,6 @@ pub fn Contents.layout(self, table: Table) -> Frozen<Layout> {
 
 pub fn Contents.row_count(self, table: Table) -> Int { @rows.count_under(table.id) }
 
-// What a row shows in the flat shape, or none if it or one of its parts isn't stored. Flat
-// reads claim to give this, and each write says what it does to it.
-spec fn Contents.shown(self, id: Id) -> [Cell]? {
-  row = try @rows.row(id)
-  layout = try @layouts.row(id.0)
-  if any link in row.links { @records.row((id.0, link)) is none } { return none }
-  layout.joined(row.cells, @facts_of(id, row))
-}
-
-spec fn Contents.facts_of(self, id: Id, row: StoredRow) -> [Row] {
-  opaque
-
-  claim result.size == row.links.size
-  claim every at, link in row.links { result[at] == @facts_in((id.0, link)) }
-
-  row.links.map(link => @facts_in((id.0, link)))
-}
-
-spec fn Contents.facts_in(self, record: Id) -> Row {
-  opaque
-  @records.row(record)?.facts else []
-}
-
 pub fn Contents.row(self, table: Table, id: Int) -> FlatRow {
   claim succeeds == (@rows.row((table.id, id)) is not none)
   claim if succeeds { result.id == id and @shown((table.id, id)) == result.cells }
@@ -150,41 +127,31 @@ fn Contents.joined(self, table: Table, id: Int, stored: StoredRow) -> FlatRow {
 }
 
 fn Contents.find_record(self, table: Table, collection: Str, key: [Cell]) -> (Id, StoredRecord)? {
-  @records.find(it => it.key, key_lookup(table.id, collection, key))
-}
-
-// Stores the same flat table in another layout, and keeps the ids of its rows and records. Returns
-// false, and changes nothing, if a row contradicts the layout.
-pub fn Contents.rearrange(edit self, table: Table, layout: Layout) -> Bool {
-  rows = @all_rows(table)
-  parts = splitting.divide(layout, rows.map(row => row.cells)) else return false
-  records = parts.collections.sum(collection => collection.records.size)
-  quota.check_records(records)
-
-  var stored = parts.base_rows.map(cells => StoredRow { cells, links: [] })
-  for position, collection in parts.collections {
-    name = layout.splits[position].name
-    ids = collection.records.map(record => {
-      @put_record(table, StoredRecord { collection: name, key: record.key, facts: record.facts })
-    })
-
-    for at, link in collection.links { stored[at].links.push(ids[link]) }
+  claim if result is some((id, record)) {
+    id.0 == table.id
+      and @records.row(id) == record
+      and record.collection == collection
+      and record.key == key
   }
 
-  for at, row in take stored { @rows.put((table.id, rows[at].id), row) }
-  for split in @layout(table).splits {
-    if layout.position_of(split.name) is none {
-      _ = @records.remove_range_by(it => it.collection, :exactly((table.id, split.name)))
-    }
-  }
-
-  @layouts.put(table.id, Frozen.of(layout))
-  _ = @change_usage(table, usage => usage.records = records)
-  true
+  found = try @records.find(it => it.key, key_lookup(table.id, collection, key))
+  if found.1.key != key { panic("no two keys have the same hash") }
+  found
 }
 
 // Saves the record in place of any other with its key, and returns its number.
 fn Contents.put_record(edit self, table: Table, take record: StoredRecord) -> Int {
+  claim @records.row((table.id, result)) == old record
+  claim every id: Id {
+    id == (table.id, result) or @records.row(id) == (old @records).row(id)
+  }
+
+  claim if (old @records).row((table.id, result)) is some(was) {
+    was.collection == old record.collection and was.key == old record.key
+  }
+
+  claim identical(@rows, old @rows) and identical(@layouts, old @layouts)
+
   if @find_record(table, record.collection, record.key) is some((id, saved)) {
     if saved != record { @records.put(id, record) }
     return id.1

@@ -83,6 +83,14 @@ pub fn Layout.without_split(self, undone: Split) -> Layout {
   arranged(@width, splits)
 }
 
+// `with_split` keeps this true. It isn't a claim of the type, since saved layouts are older than
+// it.
+pub fn Layout.has_different_names(self) -> Bool {
+  every j in 0..@splits.size {
+    every i in 0..j { @splits[i].name != @splits[j].name }
+  }
+}
+
 pub fn Layout.position_of(self, name: Str) -> Size? {
   @splits.find_where(split => split.name == name)
 }

@@ -13,12 +13,14 @@ spec fn agree(a: [Cell], b: [Cell], columns: [Size]) -> Bool {
   every column in columns { a.get(column) == b.get(column) }
 }
 
+pub spec fn contradict(a: [Cell], b: [Cell], dependency: Dependency) -> Bool {
+  agree(a, b, dependency.key) and not agree(a, b, dependency.facts)
+}
+
 // Whether no two rows contradict the dependency.
 spec fn holds(dependency: Dependency, rows: [Row]) -> Bool {
   every a in rows {
-    every b in rows {
-      if agree(a, b, dependency.key) { agree(a, b, dependency.facts) }
-    }
+    every b in rows { not contradict(a, b, dependency) }
   }
 }
 
@@ -34,7 +36,7 @@ spec fn Collection.describes(self, rows: [Row], dependency: Dependency) -> Bool 
 }
 
 // No key has two records, so a join by key can't multiply rows.
-spec fn Collection.has_unique_keys(self) -> Bool {
+pub spec fn Collection.has_unique_keys(self) -> Bool {
   every i, a in @records {
     every j, b in @records { i == j or a.key != b.key }
   }
@@ -76,20 +78,20 @@ fn extract(dependency: Dependency, rows: [Row]) -> Collection? {
   Collection { records, links }
 }
 
+// Whether these are the rows' base cells, and a collection of their facts for each split.
+pub spec fn Parts.divides(self, layout: Layout, rows: [Row]) -> Bool {
+  @base_rows.size == rows.size
+    and (every at, row in rows { is_part(@base_rows[at], row, layout.base) })
+    and @collections.size == layout.splits.size
+    and every at, split in layout.splits {
+      @collections[at].describes(rows, split.dependency) and @collections[at].has_unique_keys()
+    }
+}
+
 // Returns none if a row contradicts one of the layout's splits.
 pub fn divide(layout: Layout, rows: [Row]) -> Parts? {
   claim (result is not none) == every split in layout.splits { holds(split.dependency, rows) }
-  claim if result is some(parts) {
-    parts.collections.size == layout.splits.size and every at, split in layout.splits {
-      parts.collections[at].describes(rows, split.dependency)
-        and parts.collections[at].has_unique_keys()
-    }
-  }
-
-  claim if result is some(parts) {
-    parts.base_rows.size == rows.size
-      and every at, row in rows { is_part(parts.base_rows[at], row, layout.base) }
-  }
+  claim if result is some(parts) { parts.divides(layout, rows) }
 
   var collections = List<Collection>()
   for split in layout.splits { collections.push(try extract(split.dependency, rows)) }
