@@ -3,7 +3,12 @@
 // A fact that has been split out is stored once, in a record, and a flat row is joined whenever
 // it's read. Unless it claims otherwise, a function that fails may have made some of its edits,
 // which the store then discards.
-part contents/collections, contents/erasing, contents/rearranging, contents/shown, contents/writes
+part contents/collections
+part contents/confirming
+part contents/erasing
+part contents/rearranging
+part contents/shown
+part contents/writes
 
 import codec
 import error

@@ -11,6 +11,8 @@ const max_records = 500_000
 pub const max_change_bytes = 256 << 20
 
 pub fn check_size(rows: Int, width: Int, text_bytes: Int) {
+  claim succeeds == (rows <= 200_000 and rows * width <= 4_000_000 and text_bytes <= 32_000_000)
+
   if rows > max_rows or rows * width > max_cells or text_bytes > max_text_bytes {
     fail error.new(
       413,
@@ -21,6 +23,8 @@ pub fn check_size(rows: Int, width: Int, text_bytes: Int) {
 }
 
 pub fn check_records(records: Int) {
+  claim succeeds == (records <= 500_000)
+
   if records > max_records {
     fail error.new(
       413,

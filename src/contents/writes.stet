@@ -19,31 +19,6 @@ fn SharedChange.alters_a_key(self, layout: Layout) -> Bool {
   false
 }
 
-// The cells that change in a row because one of its keys does, as its city follows its zip code.
-pub data RelinkedRow { id: Int, columns: List<Size>, before: Row, after: Row }
-
-fn relinked_row(id: Int, before: [Cell], after: [Cell]) -> RelinkedRow {
-  var columns = List<Size>()
-  for column, cell in before {
-    if cell != after[column] { columns.push(column) }
-  }
-
-  RelinkedRow { id, before: pick(before, columns), after: pick(after, columns), columns }
-}
-
-// All that a write does to other rows.
-pub data Effects is Json {
-  table_id: Text,
-  changes: List<SharedChange>,
-  relinked: List<RelinkedRow>,
-}
-
-// It stops matching if any part of the effects is different when the caller confirms them.
-fn Effects.confirmation(self) -> Text { codec.hex(sha256.sha256(json.encode(self))) }
-
-// The write wasn't made. Repeating it with `confirmation` allows just these effects.
-pub data NeedsConfirmation { effects: Effects, confirmation: Text }
-
 pub fn affected_rows(changes: [SharedChange]) -> List<Int> {
   Set.of(changes.flat_map(change => change.other_rows)).keys().sorted()
 }
@@ -62,48 +37,15 @@ spec fn Contents.spares_other_rows(self, before: Contents, written: Id) -> Bool 
   }
 }
 
-// `relinked` has the other rows whose keys changed.
-pub data Written { row: FlatRow, changes: List<SharedChange>, relinked: List<Int> }
-
-// Edits the row `id`, or adds a row if that's none.
-pub fn Contents.write_row(
-  edit self,
-  table: Table,
-  id: Int?,
-  edits: Edits,
-  confirmation: Str?,
-) -> Written {
-  claim if succeeds and confirmation is none {
-    @spares_other_rows(old self, (table.id, result.row.id))
-  }
-
-  claim if succeeds and id is some(asked) { result.row.id == asked }
-  claim if fails { identical(self, old self) }
-
-  var draft = copy self
-  written = draft.write_through(table, id, edits)
-  if not written.changes.is_empty() {
-    effects = draft.effects_since(self, table, written)
-    needed = effects.confirmation()
-    if confirmation != needed { fail NeedsConfirmation { effects, confirmation: needed } }
-  }
-
-  self = draft
-  written
-}
-
-fn Contents.effects_since(self, before: Contents, table: Table, written: Written) -> Effects {
-  relinked =
-    written.relinked.map(id => relinked_row(id, before.cells_of(table, id), @cells_of(table, id)))
-  Effects { table_id: table.id, changes: written.changes, relinked }
-}
-
 fn Contents.cells_of(self, table: Table, id: Int) -> Row {
   @joined(table, id, @rows.get((table.id, id)) else panic("the row was found by its link")).cells
 }
 
+// `relinked` has the other rows whose keys changed.
+data Applied { row: FlatRow, changes: List<SharedChange>, relinked: List<Int> }
+
 // Makes the write, whichever other rows it changes.
-fn Contents.write_through(edit self, table: Table, id: Int?, edits: Edits) -> Written {
+fn Contents.write_through(edit self, table: Table, id: Int?, edits: Edits) -> Applied {
   claim if succeeds and result.changes.is_empty() {
     @spares_other_rows(old self, (table.id, result.row.id))
   }
@@ -124,7 +66,7 @@ fn Contents.write_through(edit self, table: Table, id: Int?, edits: Edits) -> Wr
   moved = affected_rows(changes.filter(change => change.alters_a_key(layout.value)))
   grown = growth(before, row.cells) + changes.sum(change => change.growth()) + @relink(table, moved)
   @count_growth(table, rows: if id is none { 1 } else { 0 }, text_bytes: grown)
-  Written { row, changes, relinked: moved }
+  Applied { row, changes, relinked: moved }
 }
 
 // Makes the edits, and takes each fact that they don't name from the record for the row's key. So
@@ -230,8 +172,8 @@ pub fn Contents.settle(
 
   var draft = copy self
   for id in dissenters {
-    written = draft.write_through(table, id, edits)
-    if not affected_rows(written.changes).all(other => dissenters.has(other)) {
+    applied = draft.write_through(table, id, edits)
+    if not affected_rows(applied.changes).all(other => dissenters.has(other)) {
       fail error.conflict(
         "Row {id} shares one of those facts with rows that have another key. Edit that row instead.",
         code: "affects_other_rows",

@@ -67,7 +67,7 @@ fn write(caller: SignedIn<Text>, request: Request, id: Str, row: Int?, body: Row
     reply = WrittenView {
       id: written.row.id,
       cells: wire.named(table.header, written.row.cells),
-      affected_rows: contents.affected_rows(written.changes),
+      affected_rows: contents.affected_rows(written.effects.changes),
     }
 
     http.json_of(if row is none { 201 } else { 200 }, reply)
