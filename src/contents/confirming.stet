@@ -5,7 +5,16 @@ part of contents
 // The cells that change in a row because one of its keys does, as its city follows its zip code.
 pub data RelinkedRow { id: Int, columns: List<Size>, before: Row, after: Row }
 
+// Whether it has just the columns in which the two differ, with the cells that each has there.
+spec fn RelinkedRow.turns(self, was: [Cell], now: [Cell]) -> Bool {
+  flat.is_part(@before, was, @columns)
+    and flat.is_part(@after, now, @columns)
+    and every column, cell in was { (now.get(column) != some(cell)) == @columns.has(column) }
+}
+
 fn relinked_row(id: Int, before: [Cell], after: [Cell]) -> RelinkedRow {
+  claim result.id == id and result.turns(before, after)
+
   var columns = List<Size>()
   for column, cell in before {
     if cell != after[column] { columns.push(column) }
@@ -19,6 +28,23 @@ pub data Effects is Json {
   table_id: Text,
   changes: List<SharedChange>,
   relinked: List<RelinkedRow>,
+}
+
+spec fn Effects.lists(self, id: Id) -> Bool {
+  id.0 == @table_id and any change in @changes { change.other_rows.has(id.1) }
+}
+
+// Whether these are all the differences in the row `id`.
+spec fn Effects.explain(self, before: Contents, after: Contents, id: Id) -> Bool {
+  if id.0 == @table_id and @relinked.any(row => row.id == id.1) {
+    @lists(id) and every row in @relinked {
+      if row.id == id.1 {
+        before.shown(id) is some(was) and after.shown(id) is some(now) and row.turns(was, now)
+      }
+    }
+  } else {
+    after.differs_only_by(before, id, @table_id, @changes)
+  }
 }
 
 // It stops matching if any part of the effects is different when the caller confirms them.
@@ -50,8 +76,33 @@ pub fn Contents.write_row(
   edits: Edits,
   confirmation: Str?,
 ) -> Written {
+  // Without a confirmation, every other row of every table is stored and reads as it did.
   claim if succeeds and confirmation is none {
-    @spares_other_rows(old self, (table.id, result.row.id))
+    every other: Id {
+      other == (table.id, result.row.id)
+        or (@spares(old self, other) and @shows_the_same(old self, other))
+    }
+  }
+
+  // With one, that still holds of each row that isn't listed, and the effects have all that happens
+  // to the rest.
+  claim if succeeds {
+    every other: Id {
+      if other != (table.id, result.row.id) {
+        (@rows.row(other) is none) == ((old @rows).row(other) is none)
+          and result.effects.explain(old self, self, other)
+          and (result.effects.lists(other) or @shows_the_same(old self, other))
+      }
+    }
+  }
+
+  claim identical(@layouts, old @layouts)
+
+  // A warning is only given if other rows have facts that the write would change.
+  claim if fails NeedsConfirmation(warning) {
+    not warning.effects.changes.is_empty() and any writer: Int {
+      every change in warning.effects.changes { change.is_real(old self, (table.id, writer)) }
+    }
   }
 
   claim if succeeds and id is some(asked) { result.row.id == asked }
@@ -89,12 +140,38 @@ pub fn Contents.write_row(
     }
   }
 
+  prove every other: Id {
+    if other != (table.id, written.row.id) and not written.effects.lists(other) {
+      contents.spares(self, other) and contents.shows_the_same(self, other)
+    }
+  } by {
+    same_parts_show_the_same(contents, self, other)
+  }
+
   self = contents
   written
 }
 
 // The copy is cheap, since it shares the rows that it doesn't edit.
 fn Contents.draft(self, table: Table, id: Int?, edits: Edits) -> Draft {
+  claim if succeeds {
+    every other: Id {
+      if other != (table.id, result.written.row.id) {
+        (result.contents.rows.row(other) is none) == (@rows.row(other) is none)
+          and result.written.effects.explain(self, result.contents, other)
+      }
+    }
+  }
+
+  claim if succeeds {
+    every change in result.written.effects.changes {
+      change.is_real(self, (table.id, result.written.row.id))
+    }
+  }
+
+  claim if succeeds { identical(result.contents.layouts, @layouts) }
+  claim if succeeds and id is some(asked) { result.written.row.id == asked }
+
   var after = copy self
   applied = after.write_through(table, id, edits)
   relinked = applied.relinked.map(

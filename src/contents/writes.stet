@@ -20,24 +20,53 @@ fn SharedChange.alters_a_key(self, layout: Layout) -> Bool {
 }
 
 pub fn affected_rows(changes: [SharedChange]) -> List<Int> {
+  claim every id: Int {
+    result.has(id) == any change in changes { change.other_rows.has(id) }
+  }
+
   Set.of(changes.flat_map(change => change.other_rows)).keys().sorted()
 }
 
-// Whether every row but `written`, in any table, is still stored as it was, and links to the same
-// facts.
-spec fn Contents.spares_other_rows(self, before: Contents, written: Id) -> Bool {
-  every id: Id {
-    if id != written and before.rows.row(id) is some(row) {
-      @rows.row(id) == row and every link in row.links {
-        if before.records.row((id.0, link)) is some(record) {
-          @records.row((id.0, link))?.facts == record.facts
-        }
+// Whether the row `id` is stored as it was, and each of its records has the facts that it had,
+// unless one of the changes names that record and this row, and gives its old facts and its new
+// ones.
+spec fn Contents.differs_only_by(
+  self,
+  before: Contents,
+  id: Id,
+  table_id: Str,
+  changes: [SharedChange],
+) -> Bool {
+  if before.rows.row(id) is some(row) {
+    @rows.row(id) == row and every link in row.links {
+      if before.records.row((id.0, link)) is some(was) {
+        @records.row((id.0, link)) is some(now)
+          and (now.facts == was.facts
+            or (id.0 == table_id
+              and any change in changes { change.other_rows.has(id.1) and change.turns(was, now) }))
       }
     }
   }
 }
 
+spec fn SharedChange.turns(self, was: StoredRecord, now: StoredRecord) -> Bool {
+  @split.name == was.collection and @key == was.key and @before == was.facts and @after == now.facts
+}
+
+// Whether the change is to facts that each of its rows has, and that it makes different.
+spec fn SharedChange.is_real(self, before: Contents, written: Id) -> Bool {
+  @before != @after and not @other_rows.is_empty() and every other in @other_rows {
+    other != written.1
+      and before.rows.row((written.0, other)) is some(row)
+      and any link in row.links {
+        if before.records.row((written.0, link)) is some(record) { record.facts == @before }
+      }
+  }
+}
+
 fn Contents.cells_of(self, table: Table, id: Int) -> Row {
+  claim @shown((table.id, id)) == result
+
   @joined(table, id, @rows.get((table.id, id)) else panic("the row was found by its link")).cells
 }
 
@@ -46,11 +75,29 @@ data Applied { row: FlatRow, changes: List<SharedChange>, relinked: List<Int> }
 
 // Makes the write, whichever other rows it changes.
 fn Contents.write_through(edit self, table: Table, id: Int?, edits: Edits) -> Applied {
-  claim if succeeds and result.changes.is_empty() {
-    @spares_other_rows(old self, (table.id, result.row.id))
+  claim if succeeds {
+    written = (table.id, result.row.id)
+    every other: Id {
+      if other != written {
+        (@rows.row(other) is none) == ((old @rows).row(other) is none)
+          and ((other.0 == table.id and result.relinked.has(other.1))
+            or @differs_only_by(old self, other, table.id, result.changes))
+      }
+    }
+  }
+
+  claim if succeeds {
+    every change in result.changes { change.is_real(old self, (table.id, result.row.id)) }
+  }
+
+  claim if succeeds {
+    every other in result.relinked {
+      any change in result.changes { change.other_rows.has(other) }
+    }
   }
 
   claim if succeeds and id is some(asked) { result.row.id == asked }
+  claim identical(@layouts, old @layouts)
 
   before = if id is some(known) {
     @row(table, known).cells
@@ -85,23 +132,85 @@ fn Contents.following_keys(self, table: Table, take cells: Row, edits: Edits) ->
 
 // Stores the row's parts, and returns what that changed for other rows.
 fn Contents.put_row(edit self, table: Table, row: FlatRow) -> List<SharedChange> {
-  claim if result.is_empty() { @spares_other_rows(old self, (table.id, row.id)) }
+  require @layout(table).has_different_names()
+  claim every id: Id {
+    id == (table.id, row.id) or @differs_only_by(old self, id, table.id, result)
+  }
+
+  claim every change in result { change.is_real(old self, (table.id, row.id)) }
+  claim @rows.differs_only_at(old @rows, (table.id, row.id))
+    and @rows.row((table.id, row.id)) is not none
+  claim identical(@layouts, old @layouts)
 
   layout = @layout(table)
   old_links: List<Int> = @rows.get((table.id, row.id))?.links else []
   var links = List<Int>(), changes = List<SharedChange>()
-  for split in layout.splits {
-    invariant identical(@rows, old @rows)
-    invariant if changes.is_empty() { @spares_other_rows(old self, (table.id, row.id)) }
+  for done, split in layout.splits {
+    invariant identical(@rows, old @rows) and identical(@layouts, old @layouts)
+    invariant every id: Id {
+      id == (table.id, row.id) or @differs_only_by(old self, id, table.id, changes)
+    }
+
+    invariant every change in changes { change.is_real(old self, (table.id, row.id)) }
+    invariant every id: Id {
+      @records.row(id) == (old @records).row(id)
+        or (@records.row(id) is some(record)
+          and any at in 0..done { layout.splits[at].name == record.collection })
+    }
 
     (key, facts) = (pick(row.cells, split.dependency.key), pick(row.cells, split.dependency.facts))
-    if @shared_change(table, row.id, split, key, facts) is some(change) { changes.push(change) }
-    links.push(@put_record(table, StoredRecord { collection: split.name, key, facts }))
+    (link, change) = @put_facts(table, row.id, split, key, facts)
+    links.push(link)
+    if change is some(shared) { changes.push(shared) }
   }
 
   @rows.put((table.id, row.id), StoredRow { cells: pick(row.cells, layout.base), links })
   @remove_unused(table, old_links.filter(link => not links.has(link)))
   changes
+}
+
+// Saves one of the writer's records. Returns its number, and what that changed for other rows.
+fn Contents.put_facts(
+  edit self,
+  table: Table,
+  writer: Int,
+  split: Split,
+  key: Row,
+  facts: Row,
+) -> (Int, SharedChange?) {
+  claim @records.row((table.id, result.0)) is some(now)
+    and now.collection == split.name
+    and now.facts == facts
+  claim every id: Id {
+    id == (table.id, result.0) or @records.row(id) == (old @records).row(id)
+  }
+
+  claim identical(@rows, old @rows) and identical(@layouts, old @layouts)
+  claim if (old @records).row((table.id, result.0)) is some(was) {
+    was.collection == split.name
+      and was.key == key
+      and (was.facts == facts or every id: Int {
+        if id != writer and @rows.row((table.id, id)) is some(row) and row.links.has(result.0) {
+          result.1 is some(change) and change.other_rows.has(id)
+        }
+      })
+  }
+
+  claim if result.1 is some(change) {
+    (old @records).row((table.id, result.0)) is some(was)
+      and change.split.name == split.name
+      and change.key == key
+      and change.before == was.facts
+      and change.after == facts
+      and was.facts != facts
+      and not change.other_rows.is_empty()
+      and every id in change.other_rows {
+        id != writer and @rows.row((table.id, id)) is some(row) and row.links.has(result.0)
+      }
+  }
+
+  change = @shared_change(table, writer, split, key, facts)
+  (@put_record(table, StoredRecord { collection: split.name, key, facts }), change)
 }
 
 fn Contents.shared_change(
@@ -112,31 +221,48 @@ fn Contents.shared_change(
   key: Row,
   facts: Row,
 ) -> SharedChange? {
-  claim if result is none
-      and @find_record(table, split.name, key) is some((found, record))
-      and record.facts != facts {
-    every other: Id {
-      if @rows.row(other) is some(row) and other.0 == found.0 and row.links.has(found.1) {
-        other.1 == writer
-      }
-    }
-  }
-
   (id, saved) = try @find_record(table, split.name, key)
   if saved.facts == facts { return none }
-  other_rows =
-    @rows.all_with_key(it => it.record, id).keys().map(row => row.1).filter(row => row != writer)
+  other_rows = @rows_using(id).filter(row => row != writer)
   if other_rows.is_empty() { return none }
   SharedChange { split, key, before: saved.facts, after: facts, other_rows }
+}
+
+fn Contents.rows_using(self, record: Id) -> List<Int> {
+  claim every id: Int {
+    result.has(id) == (@rows.row((record.0, id)) is some(row) and row.links.has(record.1))
+  }
+
+  keys = @rows.all_with_key(it => it.record, record).keys()
+  prove every key in keys {
+    key.0 == record.0 and @rows.row(key) is some(row) and row.links.has(record.1)
+  }
+
+  keys.map(row => row.1)
 }
 
 // Links these rows to the records for the keys that they now show. Returns how much their text
 // grows.
 fn Contents.relink(edit self, table: Table, ids: [Int]) -> Int {
-  claim if ids.is_empty() { identical(self, old self) }
+  claim every id: Id {
+    (id.0 == table.id and ids.has(id.1)) or @spares(old self, id)
+  }
+
+  claim every id: Id { (@rows.row(id) is none) == ((old @rows).row(id) is none) }
+  claim identical(@layouts, old @layouts)
 
   var old_bytes = 0, new_bytes = 0
   for id in ids {
+    invariant every other: Id {
+      (other.0 == table.id and ids.has(other.1)) or @spares(old self, other)
+    }
+
+    invariant every other: Id {
+      (@rows.row(other) is none) == ((old @rows).row(other) is none)
+    }
+
+    invariant identical(@layouts, old @layouts)
+
     before = @cells_of(table, id)
     row = FlatRow { id, cells: @following_keys(table, before, Map()) }
     if not @put_row(table, row).is_empty() { panic("the facts came from their records") }
@@ -193,7 +319,7 @@ pub fn Contents.remove_row(edit self, table: Table, id: Int) {
 }
 
 fn Contents.remove_unused(edit self, table: Table, records: [Int]) {
-  claim identical(@rows, old @rows)
+  claim identical(@rows, old @rows) and identical(@layouts, old @layouts)
   claim every id: Id {
     if @rows.row(id) is some(row) {
       every link in row.links {
