@@ -23,7 +23,13 @@ pub type Edits = Map<Size, Cell>
 
 pub fn blank_row(width: Size) -> Row { List<Cell>.filled(width, none) }
 
+pub spec fn has_edits(row: [Cell], edits: Edits) -> Bool {
+  every column, cell in edits { column < row.size and row[column] == cell }
+}
+
 pub fn edited(take row: Row, edits: Edits) -> Row {
+  claim has_edits(result, edits)
+
   for column, cell in edits { row[column] = cell }
   row
 }

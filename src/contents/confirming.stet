@@ -105,6 +105,12 @@ pub fn Contents.write_row(
     }
   }
 
+  // The written row reads back as it's returned, with each cell that was sent.
+  claim if succeeds {
+    @shown((table.id, result.row.id)) == result.row.cells
+      and flat.has_edits(result.row.cells, edits)
+  }
+
   claim if succeeds and id is some(asked) { result.row.id == asked }
   claim if fails { identical(self, old self) }
 
@@ -167,6 +173,11 @@ fn Contents.draft(self, table: Table, id: Int?, edits: Edits) -> Draft {
     every change in result.written.effects.changes {
       change.is_real(self, (table.id, result.written.row.id))
     }
+  }
+
+  claim if succeeds {
+    row = result.written.row
+    result.contents.shown((table.id, row.id)) == row.cells and flat.has_edits(row.cells, edits)
   }
 
   claim if succeeds { identical(result.contents.layouts, @layouts) }

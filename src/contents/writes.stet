@@ -96,6 +96,11 @@ fn Contents.write_through(edit self, table: Table, id: Int?, edits: Edits) -> Ap
     }
   }
 
+  claim if succeeds {
+    @shown((table.id, result.row.id)) == result.row.cells
+      and flat.has_edits(result.row.cells, edits)
+  }
+
   claim if succeeds and id is some(asked) { result.row.id == asked }
   claim identical(@layouts, old @layouts)
 
@@ -113,14 +118,19 @@ fn Contents.write_through(edit self, table: Table, id: Int?, edits: Edits) -> Ap
   moved = affected_rows(changes.filter(change => change.alters_a_key(layout.value)))
   grown = growth(before, row.cells) + changes.sum(change => change.growth()) + @relink(table, moved)
   @count_growth(table, rows: if id is none { 1 } else { 0 }, text_bytes: grown)
+  proof parts_show_their_row(self, (table.id, row.id), row.cells)
   Applied { row, changes, relinked: moved }
 }
 
 // Makes the edits, and takes each fact that they don't name from the record for the row's key. So
 // an order that's moved to another customer gets that customer's address, and doesn't overwrite it.
 fn Contents.following_keys(self, table: Table, take cells: Row, edits: Edits) -> Row {
+  claim flat.has_edits(result, edits)
+
   var row = flat.edited(cells, edits)
   for split in @layout(table).splits {
+    invariant flat.has_edits(row, edits)
+
     (_, record) = @find_record(table, split.name, pick(row, split.dependency.key)) else continue
     for at, column in split.dependency.facts {
       if not edits.has(column) { row[column] = record.facts[at] }
@@ -132,7 +142,8 @@ fn Contents.following_keys(self, table: Table, take cells: Row, edits: Edits) ->
 
 // Stores the row's parts, and returns what that changed for other rows.
 fn Contents.put_row(edit self, table: Table, row: FlatRow) -> List<SharedChange> {
-  require @layout(table).has_different_names()
+  require @layout(table).has_different_names() and @layout(table).width == row.cells.size
+  claim @stores((table.id, row.id), row.cells)
   claim every id: Id {
     id == (table.id, row.id) or @differs_only_by(old self, id, table.id, result)
   }
@@ -149,6 +160,12 @@ fn Contents.put_row(edit self, table: Table, row: FlatRow) -> List<SharedChange>
     invariant identical(@rows, old @rows) and identical(@layouts, old @layouts)
     invariant every id: Id {
       id == (table.id, row.id) or @differs_only_by(old self, id, table.id, changes)
+    }
+
+    invariant links.size == done and every at, link in links {
+      @records.row((table.id, link)) is some(record)
+        and record.collection == layout.splits[at].name
+        and flat.is_part(record.facts, row.cells, layout.splits[at].dependency.facts)
     }
 
     invariant every change in changes { change.is_real(old self, (table.id, row.id)) }
@@ -286,18 +303,59 @@ pub fn Contents.settle(
 ) -> List<Int> {
   claim if fails { identical(self, old self) }
 
+  // Only the rows that it returns change, and each of them had this key and other facts.
+  claim if succeeds {
+    every id: Id {
+      (id.0 == table.id and result.has(id.1)) or @shows_the_same(old self, id)
+    }
+  }
+
+  claim if succeeds {
+    every id in result {
+      (old self).shown((table.id, id)) is some(cells)
+        and flat.is_part(key, cells, dependency.key)
+        and not flat.is_part(facts, cells, dependency.facts)
+    }
+  }
+
+  claim every id: Id { (@rows.row(id) is none) == ((old @rows).row(id) is none) }
+  claim identical(@layouts, old @layouts)
+
   group = @all_rows(table).filter(row => pick(row.cells, dependency.key) == key)
   if group.is_empty() {
     fail error.conflict("No row has that key.", code: "no_such_key")
   }
 
-  dissenters =
-    Set.of(group.filter(row => pick(row.cells, dependency.facts) != facts).map(row => row.id))
+  dissenting = group.filter(row => pick(row.cells, dependency.facts) != facts)
+  prove every row in group {
+    @shown((table.id, row.id)) == row.cells and flat.is_part(key, row.cells, dependency.key)
+  }
+
+  prove every row in dissenting {
+    @shown((table.id, row.id)) == row.cells and flat.is_part(key, row.cells, dependency.key)
+  }
+
+  prove every row in dissenting { not flat.is_part(facts, row.cells, dependency.facts) }
+  dissenters = Set.of(dissenting.map(row => row.id))
+  prove every id in dissenters {
+    any row in dissenting { row.id == id }
+  }
+
   var edits = Map<Size, Cell>()
   for at, column in dependency.facts { edits[column] = facts[at] }
 
   var draft = copy self
   for id in dissenters {
+    invariant every other: Id {
+      (other.0 == table.id and dissenters.has(other.1)) or draft.spares(self, other)
+    }
+
+    invariant every other: Id {
+      (draft.rows.row(other) is none) == (@rows.row(other) is none)
+    }
+
+    invariant identical(draft.layouts, @layouts)
+
     applied = draft.write_through(table, id, edits)
     if not affected_rows(applied.changes).all(other => dissenters.has(other)) {
       fail error.conflict(
@@ -307,15 +365,30 @@ pub fn Contents.settle(
     }
   }
 
+  prove every id: Id {
+    if not (id.0 == table.id and dissenters.has(id.1)) { draft.shows_the_same(self, id) }
+  } by {
+    same_parts_show_the_same(draft, self, id)
+  }
+
   self = draft
   dissenters.keys()
 }
 
 pub fn Contents.remove_row(edit self, table: Table, id: Int) {
+  claim if succeeds { @rows.row((table.id, id)) is none }
+  claim every other: Id { other == (table.id, id) or @shows_the_same(old self, other) }
+  claim @rows.differs_only_at(old @rows, (table.id, id)) and identical(@layouts, old @layouts)
+
   stored = error.found(@rows.get((table.id, id)))
   @count_growth(table, rows: -1, text_bytes: -flat.text_bytes(@joined(table, id, stored).cells))
   @rows.remove((table.id, id))
   @remove_unused(table, stored.links)
+  prove every other: Id {
+    if other != (table.id, id) { @shows_the_same(old self, other) }
+  } by {
+    same_parts_show_the_same(self, old self, other)
+  }
 }
 
 fn Contents.remove_unused(edit self, table: Table, records: [Int]) {
