@@ -32,11 +32,20 @@ pub type Layout {
 
 pub Layout is store.Row
 
-pub fn Layout.unsplit(width: Width) -> Layout { arranged(width, []) }
+pub fn Layout.unsplit(width: Width) -> Layout {
+  claim result.width == width and result.splits.is_empty()
+  claim result.base.size == width and every at, column in result.base { column == at }
+
+  arranged(width, [])
+}
 
 fn arranged(width: Width, take splits: List<Split>) -> Layout {
   var base = List<Size>()
   for column in 0..width {
+    invariant if splits.is_empty() {
+      base.size == column and every at, each in base { each == at }
+    }
+
     if not splits.any(split => split.dependency.facts.has(column)) { base.push(column) }
   }
 

@@ -12,6 +12,9 @@ ErasureIndexes is store.Indexes<Text, Moment> {
 }
 
 pub fn Contents.remove_table(edit self, table: Table, now: Moment) {
+  claim @spares_other_tables(old self, table.id)
+  claim @erasures.differs_only_at(old @erasures, table.id)
+
   // A new field won't compile until it's listed here.
   Contents { layouts: _, usage: _, rows: _, records: _, erasures: _ } = self
   @layouts.remove(table.id)
@@ -22,6 +25,8 @@ pub fn Contents.remove_table(edit self, table: Table, now: Moment) {
 pub fn Contents.erasure_times(self) -> store.Times<Text> { @erasures.times(it => it.due) }
 
 pub fn Contents.erase_some(edit self, table_id: Str) {
+  claim (old @erasures).row(table_id) is not none and @spares_other_tables(old self, table_id)
+
   due = @erasures.get(table_id) else panic("only a deleted table is erased")
   removed = @rows.remove_range(:under(table_id), limit: rows_per_step)
   for link in Set.of(removed.flat_map(((_, row)) => row.links)) {

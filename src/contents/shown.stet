@@ -69,3 +69,14 @@ proof fn same_parts_show_the_same(after: Contents, before: Contents, id: Id) {
     prove after.facts_of(id, row) == before.facts_of(id, row)
   }
 }
+
+// Whether every table but this one has the layout, rows and records that it had.
+spec fn Contents.spares_other_tables(self, before: Contents, table_id: Str) -> Bool {
+  every id: Id {
+    if id.0 != table_id {
+      @layouts.row(id.0) == before.layouts.row(id.0)
+        and @rows.row(id) == before.rows.row(id)
+        and @records.row(id) == before.records.row(id)
+    }
+  }
+}
