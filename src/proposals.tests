@@ -1,3 +1,6 @@
+import random
+import ./discovery { Fit }
+import ./flat { Cell }
 import ./layout { Dependency, Split }
 
 test "following the first proposal each time untangles customers, and then their zip codes" {
@@ -15,4 +18,125 @@ test "following the first proposal each time untangles customers, and then their
   }
 
   expect propose(layout, rows, 20) == []
+}
+
+// The rest of this file checks the search against a slow model of the rules in NOTES.md.
+
+// How many rows share their key, and how many of those lack its commonest value in the column.
+fn plain_fit(rows: [Row], key: [Size], column: Size) -> Fit {
+  var sharing = 0, dissenters = 0
+  for _, group in rows.group_by(row => key.map(at => row[at])) {
+    if group.size < 2 { continue }
+    agreeing = group.map(row => group.count(other => other[column] == row[column]))
+    sharing += group.size
+    dissenters += group.size - (agreeing.max() else panic("a group has a row"))
+  }
+
+  Fit { column, dissenters, rows: sharing }
+}
+
+// Whether it would have under half of the other's rate of dissent, even with `spare` more.
+fn halves(fit: Fit, other: Fit, spare: Int) -> Bool {
+  2 * (fit.dissenters + spare) * other.rows < other.dissenters * fit.rows
+}
+
+fn determines(rows: [Row], key: [Size], column: Size, tolerance: Percent) -> Bool {
+  fit = plain_fit(rows, key, column)
+  if key.has(column) or fit.dissenters * 100 > fit.rows * tolerance { return false }
+  if not halves(fit, plain_fit(rows, [], column), spare: 0) { return false }
+  key.size == 1 or key.all(alone => {
+    not determines(rows, [alone], column, tolerance)
+      or halves(fit, plain_fit(rows, [alone], column), spare: 1)
+  })
+}
+
+fn plain_search(rows: [Row], columns: [Size], facts: [Size], tolerance: Percent) -> List<Finding> {
+  var keys = List<List<Size>>()
+  for at, column in columns {
+    keys.push([column])
+    for earlier in columns[..at] { keys.push([earlier, column]) }
+  }
+
+  keys.filter_map(key => {
+    fits = facts
+      .filter(column => determines(rows, key, column, tolerance))
+      .map(column => plain_fit(rows, key, column))
+    repeats = rows.size - Set.of(rows.map(row => key.map(at => row[at]))).size
+    repeated_cells = fits.sum(fit => repeats - fit.dissenters)
+    if fits.is_empty() { none } else { Finding { key, fits, repeated_cells } }
+  })
+}
+
+fn plain_proposals(layout: Layout, rows: [Row], tolerance: Percent) -> List<Finding> {
+  var all = plain_search(rows, layout.base, layout.base, tolerance)
+  for split in layout.splits {
+    (columns, facts) = (split.dependency.columns(), split.dependency.facts)
+    var records = List<Row>()
+    for row in rows {
+      if not records.any(other => columns.all(at => other[at] == row[at])) { records.push(row) }
+    }
+
+    found = plain_search(records, columns, facts, tolerance)
+    all.append(found.filter(finding => finding.fits.size < facts.size))
+  }
+
+  all.sorted_by(finding => (-finding.repeated_cells, finding.key.size))
+}
+
+// Six columns, each of which is free or follows one or two earlier ones, some with mistakes.
+fn tangled_rows(edit rng: random.Rng) -> List<Row> {
+  var numbers = List.filled(rng.below(40), List<Int>())
+  for column in 0..6 {
+    sources = List.filled_by(if column == 0 { 0 } else { rng.below(3) }, _ => rng.below(column))
+    (values, has_mistakes) = (1 + rng.below(14 - 2 * column), rng.below(3) == 0)
+    var chosen = Map<List<Int>, Int>()
+    for edit row in numbers {
+      fresh = rng.below(values)
+      usual = chosen.get_or_insert(sources.map(at => row[at]), fresh)
+      is_free = sources.is_empty() or (has_mistakes and rng.below(6) == 0)
+      row.push(if is_free { fresh } else { usual })
+    }
+  }
+
+  numbers.map(row => row.map<Cell>(number => match number {
+    0 => none
+    1 => ""
+    else => "{number}"
+  }))
+}
+
+// Compares the two before each of several splits, and returns what was found, and in which layout.
+fn expect_plain_answers(seed: Int, tolerance: Percent) -> List<(Layout, Finding)> {
+  var rng = random.new(seed), layout = Layout.unsplit(6), seen = List<(Layout, Finding)>()
+  rows = tangled_rows(edit rng)
+  for number in 0..3 {
+    found = propose(layout, rows, tolerance)
+    expect found == plain_proposals(layout, rows, tolerance)
+    for finding in found { seen.push((layout, finding)) }
+
+    exact = propose(layout, rows, 0).first() else break
+    layout = layout.with_split(Split { name: "c{number}", dependency: exact.dependency() })
+  }
+
+  seen
+}
+
+test "the proposals are just those that the rules allow, best first" (
+  seed: Int,
+  tolerance: Percent,
+) {
+  _ = expect_plain_answers(seed, tolerance)
+}
+
+test "the model's tables have near misses, by one column and by two, in the base and in collections" {
+  var kinds = Set<(Int, Bool)>()
+  for seed in 0..60 {
+    for (layout, finding) in expect_plain_answers(seed, 30) {
+      if finding.fits.any(fit => fit.dissenters > 0) {
+        kinds.add((finding.key.size, layout.base.has(finding.fits[0].column)))
+      }
+    }
+  }
+
+  expect kinds.size == 4
 }
