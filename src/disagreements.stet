@@ -1,5 +1,5 @@
 // Finds the rows that stand in the way of a split.
-import ./flat { FlatRow, Row, pick }
+import ./flat { Cell, FlatRow, Row, pick }
 import ./layout { Dependency }
 
 // What some of the rows with this key say that its facts are.
@@ -22,4 +22,16 @@ pub fn find(dependency: Dependency, rows: [FlatRow]) -> List<Version> {
   }
 
   found
+}
+
+// The fewest rows that have to change for each key to have one value of the fact at this position.
+pub fn rows_to_settle(versions: [Version], position: Size) -> Int {
+  versions.chunks_by(version => version.key).sum(of_key => {
+    var counts = Map<Cell, Int>()
+    for version in of_key {
+      counts.get_or_insert(version.facts[position], 0) += version.rows.size
+    }
+
+    counts.values().sum() - (counts.values().max() else panic("a key has a version"))
+  })
 }

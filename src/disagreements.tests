@@ -17,3 +17,18 @@ test "the rows shown are just those that another row contradicts" (values: List<
   split = Layout.unsplit(3).with_split(Split { name: "facts", dependency })
   expect found.is_empty() == (splitting.divide(split, cells) is not none)
 }
+
+test "each fact's rows to settle are those without their key's commonest value" (
+  values: List<[Value; 3]>,
+) {
+  rows = values.map(row => FlatRow { id: 0, cells: samples.row_of(row) })
+  found = find(Dependency { key: [0], facts: [1, 2] }, rows)
+  for column in 1..=2 {
+    agreeing = Value.all.sum(key => {
+      counts = Value.all.map(fact => values.count(row => row[0] == key and row[column] == fact))
+      counts.max() else panic("there are three values")
+    })
+
+    expect rows_to_settle(found, column - 1) == values.size - agreeing
+  }
+}

@@ -5,6 +5,7 @@ import server/verbs { Verbs }
 import ../disagreements
 import ../discovery { Finding, Percent }
 import ../flat { FlatRow, Header, Name }
+import ../layout { Layout }
 import ../proposals
 import ../state { database }
 import ./wire { NamedCells, PageSize, VersionView }
@@ -33,14 +34,25 @@ data Proposal is Json {
 
 data ProposalList is Json { proposals: List<Proposal> }
 
-fn proposal(header: Header, rows: [FlatRow], finding: Finding) -> Proposal {
+fn proposal(header: Header, layout: Layout, rows: [FlatRow], finding: Finding) -> Proposal {
   dependency = finding.dependency()
   versions = disagreements.find(dependency, rows)
+
+  // In a collection the search counted records, each of which may stand for many rows.
+  var rows_to_settle = Map<Name, Int>()
+  for position, fit in finding.fits {
+    rows_to_settle[header[fit.column]] = if layout.base.has(fit.column) {
+      fit.dissenters
+    } else {
+      disagreements.rows_to_settle(versions, position)
+    }
+  }
+
   Proposal {
     key: wire.names_of(header, dependency.key),
     facts: wire.names_of(header, dependency.facts),
     repeated_cells: finding.repeated_cells,
-    rows_to_settle: Map.of(finding.fits, fit => (header[fit.column], fit.dissenters)),
+    rows_to_settle,
     disagreements: wire.version_views(header, dependency, versions.first_items(wire.sample_size)),
     has_more_disagreements: versions.size > wire.sample_size,
   }
@@ -55,14 +67,11 @@ fn list_proposals(
   database.read(request, state => {
     table = state.catalog.open(caller, id, :manage)
     rows = state.contents.all_rows(table)
-    findings = proposals.propose(
-      state.contents.layout(table).value,
-      rows.map(row => row.cells),
-      search.tolerance,
-    )
+    layout = state.contents.layout(table)
+    findings = proposals.propose(layout.value, rows.map(row => row.cells), search.tolerance)
     ProposalList {
       proposals: findings.first_items(search.limit)
-        .map(finding => proposal(table.header, rows, finding)),
+        .map(finding => proposal(table.header, layout.value, rows, finding)),
     }
   })
 }

@@ -77,3 +77,23 @@ test "a proposal shows the rows that disagree, and is gone once it's applied" wi
     expect dev.get("{orders}/proposals").int_at("proposals.size") == 0
   })
 }
+
+test "a proposal within a collection counts the rows to settle, and not the records"
+    with scenarios {
+  with_server(() => {
+    dev = sign_up("dev")
+    rows = `["ann","N1","Rye"],["bo","N1","Rye"],["cy","N1","Ryde"],["di","N2","Ely"],`.repeat(2)
+    orders =
+      upload(dev, `["customer","zip","city"]`, "[" + rows + `["ed","N2","Ely"],["fi","N2","Ely"]]`)
+    customers = `{"name":"customers","key":["customer"],"facts":["zip","city"]}`
+    expect dev.post("{orders}/collections", customers).status() == 201
+
+    zips = `{"key":["zip"],"facts":["city"],"repeated_cells":3,"rows_to_settle":{"city":2},`
+    expect dev.get("{orders}/proposals").body.contains(zips)
+    settled = dev.post("{orders}/settle", `{"key":{"zip":"N1"},"facts":{"city":"Rye"}}`)
+    expect settled.json_at("changed_rows") == "[3,7]"
+    expect dev.post("{orders}/collections", `{"name":"zips","key":["zip"],"facts":["city"]}`)
+        .status()
+      == 201
+  })
+}
