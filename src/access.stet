@@ -43,6 +43,10 @@ pub fn Catalog.open(self, caller: SignedIn<Text>, id: Str, purpose: Purpose) -> 
     == (@entries.row(id) is some(saved)
       and (saved.owner == caller.id or (purpose is :use_data and saved.staff.has(caller.id))))
   claim if succeeds { result.id == id }
+  claim if not (@entries.row(id) is some(saved)
+      and (saved.owner == caller.id or saved.staff.has(caller.id))) {
+    fails error.Error(refusal) and identical(refusal, error.not_found())
+  }
 
   entry = error.found(@entries.get(id))
   if entry.owner != caller.id {

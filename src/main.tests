@@ -26,6 +26,7 @@ fn set_up_customer(name: Str) -> Customer {
   for member in [clerk, leaver] { _ = owner.put("{orders}/staff/{id_of(member)}", "") }
 
   for (method, path, body) in [
+    ("GET", "staff", ""),
     ("POST", "rows", `{"cells":{"customer":"bo #","address":"ash #"}}`),
     ("POST", "rows", `{"cells":{"customer":"bo #","address":"oak #"}}`),
     ("PATCH", "rows/3", `{"cells":{"item":"pie #","customer":"bo #"}}`),
@@ -87,5 +88,27 @@ test "nobody else can tell that Ann has a table" with scenarios {
       outsiders: [bo, anonymous()],
       () => ann.post("/tables", `{"name":"secrets","columns":["a"]}`),
     )
+  })
+}
+
+test "staff can't tell what's in their developer's other table" with scenarios {
+  set_time_limit(5m)
+  two_worlds.run(with_server, worlds => {
+    // The two have the same collection and key, so that a mix-up of their records would show.
+    (ann, bo) = (sign_up("ann"), sign_up("bo"))
+    (open, hidden) = (upload(ann, `["a","b"]`, `[["a","b"]]`), upload(ann, `["a","b"]`, `[]`))
+    for path in [open, hidden] {
+      _ = ann.post("{path}/collections", `{"name":"a","key":["a"],"facts":["b"]}`)
+    }
+
+    _ = ann.put("{open}/staff/{id_of(bo)}", "")
+    _ = worlds.secretly(
+      owner: ann,
+      outsiders: [bo],
+      () => ann.post("{hidden}/rows", `{"cells":{"a":"a","b":"secret"}}`),
+    )
+    expect bo.patch("{open}/rows/1", `{"cells":{"b":"a"}}`).status() == 200
+    expect bo.post("{open}/rows", `{"cells":{"a":"a","b":"b"}}`).status() == 409
+    expect bo.post("{open}/rows", `{"cells":{"a":"b"}}`).status() == 201
   })
 }
