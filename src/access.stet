@@ -57,6 +57,12 @@ pub fn Catalog.open(self, caller: SignedIn<Text>, id: Str, purpose: Purpose) -> 
   opened(id, entry)
 }
 
+// For the rules that check every change, whether or not its route asked `open` for the right thing.
+pub fn Catalog.allows(self, user_id: Str, id: Str, purpose: Purpose) -> Bool {
+  entry = @entries.get(id) else return false
+  entry.owner == user_id or (purpose is :use_data and entry.staff.has(user_id))
+}
+
 // The ids of the tables that the caller owns or works on, oldest first.
 pub fn Catalog.ids_for(self, caller: SignedIn<Text>) -> List<Text> {
   @entries.all_with_key(it => it.person, caller.id).keys()

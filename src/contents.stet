@@ -16,7 +16,7 @@ import json { Json }
 import sha256
 import server/saved_state { Tx }
 import server/store
-import ./access { Table }
+import ./access { Purpose, Table }
 import ./flat { Cell, Edits, FlatRow, Row, pick }
 import ./layout { Dependency, Layout, Split }
 import ./quota
@@ -193,13 +193,28 @@ fn Contents.change_usage(edit self, table: Table, change: fn(edit Usage)) -> Usa
   usage
 }
 
-pub fn Contents.guard_changes(self, before: Contents, edit tx: Tx) {
+// `may` says whether the user whom the change is for may use a table for a purpose.
+pub fn Contents.guard_changes(self, before: Contents, edit tx: Tx, may: fn(Str, Purpose) -> Bool) {
+  // Comparing a large table's rows is slow, so one walk serves both of the rules about them.
+  var edited_tables = Set<Text>()
   links_hold = @rows.all_changes(before.rows, (id, was, now) => {
+    edited_tables.add(id.0)
     @new_links_hold(id.0, was, now) and @new_links_hold(id.0, now, was)
   })
 
-  records_hold = @records.all_changes(before.records, (id, _, _) => @is_kept_if_used(id))
+  records_hold = @records.all_changes(before.records, (id, _, _) => {
+    edited_tables.add(id.0)
+    @is_kept_if_used(id)
+  })
+
   tx.guard_rule("a record is kept just while a row links to it", links_hold and records_hold)
+
+  by_staff = edited_tables.all(id => may(id, :use_data) or before.erasures.has(id))
+  tx.guard_rule("only its owner and staff change a table's data, until it's deleted", by_staff)
+
+  by_owner = @layouts.all_changes(before.layouts, (id, _, _) => may(id, :manage))
+    and @erasures.all_changes(before.erasures, (id, was, _) => was is not none or may(id, :manage))
+  tx.guard_rule("only its owner restructures a table, or has it erased", by_owner)
 }
 
 // Tests the rule for each link that `to` has and `from` doesn't.

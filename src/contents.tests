@@ -205,7 +205,7 @@ fn Contents.expect_consistent(self, table: Table) {
 
 fn keeps_rules(before: Contents, after: Contents) -> Bool {
   var tx = new_tx()
-  after.guard_changes(before, edit tx)
+  after.guard_changes(before, edit tx, (_, _) => true)
   tx.broken_rule is none
 }
 

@@ -20,9 +20,16 @@ pub State is saved_state.Stored {
   keeps_members = true
 
   // This runs after every change, whichever route made it. If a rule is broken, nothing is saved.
-  fn rules(before: State, after: State, edit tx: Tx) {
-    State { catalog, contents } = after
-    catalog.guard_changes(before.catalog, edit tx)
-    contents.guard_changes(before.contents, edit tx)
-  }
+  fn rules(before: State, after: State, edit tx: Tx) { after.guard_changes(before, edit tx) }
+}
+
+fn State.guard_changes(self, before: State, edit tx: Tx) {
+  State { catalog, contents } = self
+  catalog.guard_changes(before.catalog, edit tx)
+
+  // A new table is only in the catalog afterward, and a deleted one only before.
+  user_id = copy tx.user_id
+  contents.guard_changes(before.contents, edit tx, (id, purpose) => {
+    before.catalog.allows(user_id, id, purpose) or catalog.allows(user_id, id, purpose)
+  })
 }
