@@ -10,7 +10,8 @@ data Joined is Json { token: Text }
 
 const row_count = 200_000
 
-// 20 columns of 8 bytes. c0 is a customer, who has c1 to c9, and c1 is a zip code, which has c2.
+// 20 columns of 8 bytes. c0 is a customer, who has c1 to c9, and c1 is a zip code, which has c2
+// and c3.
 // Every row but the last has the same zip code, until customer 0 moves.
 fn orders(moved_to: Int) -> Text {
   var file = List.filled_by(20, column => "c{column}").join(",") + "\n"
@@ -26,8 +27,8 @@ fn orders(moved_to: Int) -> Text {
 fn line(row: Int, customer: Int, zip: Int, city: Int) -> Text {
   customer.zero_pad(8)
     + cell(zip)
-    + cell(city)
-    + cell(customer).repeat(7)
+    + cell(city).repeat(2)
+    + cell(customer).repeat(6)
     + cell(row).repeat(10)
     + "\n"
 }
@@ -76,7 +77,7 @@ fn main() {
     api,
     "POST",
     "/tables/{id}/collections",
-    `{"name":"zips","key":["c1"],"facts":["c2"]}`,
+    `{"name":"zips","key":["c1"],"facts":["c2","c3"]}`,
     201,
   )
 
@@ -85,6 +86,15 @@ fn main() {
   _ = call(api, "POST", "/tables/{id}/rows", `{"cells":{}}`, 413)
   warning = call(api, "PATCH", "/tables/{id}/rows/1", `{"cells":{"c2":"x"}}`, 409)
   if not field(warning, "message").contains("199,998 other rows") { panic("the warning is wrong") }
+
+  // Once c3 follows c2, that write relinks every one of those rows.
+  cities = `{"name":"cities","key":["c2"],"facts":["c3"]}`
+  _ = call(api, "POST", "/tables/{id}/collections", cities, 201)
+  relinking = call(api, "PATCH", "/tables/{id}/rows/1", `{"cells":{"c2":"00000001"}}`, 409)
+  if not relinking.contains(`"after":{"c2":"00000001","c3":"00000001"}`) {
+    panic("the warning doesn't show what follows")
+  }
+
   _ = call(
     api,
     "POST",

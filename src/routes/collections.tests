@@ -75,3 +75,20 @@ test "whatever fails, a split is whole or absent, and is kept if it was acknowle
     }
   })
 }
+
+test "whatever fails, an undo is whole or absent, and is kept if it was acknowledged"
+    with scenarios {
+  with_server(() => {
+    dev = sign_up("dev")
+    orders = split_orders(dev)
+    (flat, customers) = ("{orders}/rows", "{orders}/collections/customers")
+    (rows_before, records_before) = (dev.get(flat).body, dev.get(customers).body)
+    reply = simulate(() => dev.delete(customers))
+    expect dev.get(flat).body == rows_before
+
+    after = dev.get(customers)
+    if reply.end is :status(204) or after.body != records_before {
+      expect after.status() == 404 and scenarios.stored_rows("contents.records").is_empty()
+    }
+  })
+}

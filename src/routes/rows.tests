@@ -208,3 +208,44 @@ test "whatever fails, an acknowledged row is kept and a retry doesn't add it twi
     expect dev.get(rows).int_at("rows.size") == 8
   })
 }
+
+test "when a city is edited as a move to it is confirmed, only one of the two gets through"
+    with scenarios {
+  with_server(() => {
+    dev = sign_up("dev")
+    rows = "{nested_orders(dev)}/rows"
+    move = confirming(dev.patch("{rows}/1", write_of(`{"zip":"N2"}`)), `{"zip":"N2"}`)
+    statuses = simulate(
+      only: [],
+      () => tasks.all(
+        () => dev.patch("{rows}/1", move).status(),
+        () => dev.patch("{rows}/3", write_of(`{"city":"Diss"}`)).status(),
+      ),
+    )
+
+    expect statuses is (200, 409) | (409, 200)
+    expect [1, 2, 3].map(row => dev.get("{rows}/{row}").text_at("cells.city")).join(" ")
+      == if statuses.0 == 200 { "Ely Ely Ely" } else { "Rye Rye Diss" }
+  })
+}
+
+test "whatever fails, a confirmed move reaches all its rows or none, and is kept if acknowledged"
+    with scenarios {
+  with_server(() => {
+    dev = sign_up("dev")
+    orders = nested_orders(dev)
+    before = dev.get("{orders}/csv").body
+    move = confirming(dev.patch("{orders}/rows/1", write_of(`{"zip":"N2"}`)), `{"zip":"N2"}`)
+    reply = simulate(() => dev.patch("{orders}/rows/1", move))
+
+    scenarios.power_loss()
+    scenarios.start([])
+    after = dev.get("{orders}/csv").body
+    if reply.end is :status(200) or after != before {
+      expect after == before.replace("N1,Rye", "N2,Ely")
+    }
+
+    expect dev.get("{orders}/collections/zips").int_at("records.size")
+      == if after == before { 2 } else { 1 }
+  })
+}
