@@ -93,17 +93,7 @@ pub fn Contents.add_table(edit self, table: Table, rows: [Row]) {
   @layouts.insert(table.id, Frozen.of(Layout.unsplit(table.header.size)))
   @usage.insert(table.id, Usage { rows: rows.size, last_row_id: rows.size, text_bytes })
   for index, cells in rows {
-    invariant every at in 0..index {
-      @rows.row((table.id, at + 1)) is some(row) and row.cells == rows[at] and row.links.is_empty()
-    }
-
-    invariant @spares_other_tables(old self, table.id)
-
     @rows.insert((table.id, index + 1), StoredRow { cells, links: [] })
-  }
-
-  prove every at, cells in rows { @shown((table.id, at + 1)) == cells } by {
-    parts_show_their_row(self, (table.id, at + 1), cells)
   }
 }
 

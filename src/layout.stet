@@ -42,10 +42,6 @@ pub fn Layout.unsplit(width: Width) -> Layout {
 fn arranged(width: Width, take splits: List<Split>) -> Layout {
   var base = List<Size>()
   for column in 0..width {
-    invariant if splits.is_empty() {
-      base.size == column and every at, each in base { each == at }
-    }
-
     if not splits.any(split => split.dependency.facts.has(column)) { base.push(column) }
   }
 

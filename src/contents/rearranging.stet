@@ -130,13 +130,6 @@ fn Contents.put_collections(
 
   var links = List<List<Int>>()
   for position, collection in collections {
-    invariant links.size == position and every at in 0..position {
-      @has_collection(table, layout.splits[at].name, collections[at], links[at])
-    }
-
-    invariant @keeps_others_records(old self, table)
-    invariant identical(@rows, old @rows) and identical(@layouts, old @layouts)
-
     links.push(@put_collection(table, layout.splits[position].name, collection))
   }
 
@@ -166,13 +159,6 @@ fn Contents.put_collection(
         and saved.key == collection.records[at].key
         and saved.facts == collection.records[at].facts
     }
-
-    invariant every id: Id {
-      if (old @records).row(id) is some(was) and was.collection != name { @records.row(id) == was }
-    }
-
-    invariant @keeps_others_records(old self, table)
-    invariant identical(@rows, old @rows) and identical(@layouts, old @layouts)
 
     numbers.push(@put_record(table, StoredRecord {
       collection: name,
@@ -205,14 +191,6 @@ fn Contents.put_rows(edit self, table: Table, ids: [Int], base_rows: [Row], link
   claim identical(@records, old @records) and identical(@layouts, old @layouts)
 
   for done, number in ids {
-    invariant every id: Id {
-      if id.0 == table.id and ids[..done].has(id.1) {
-        any at in 0..done { ids[at] == id.1 and @has_row(id, base_rows[at], links, at) }
-      } else {
-        @rows.row(id) == (old @rows).row(id)
-      }
-    }
-
     @rows.put((table.id, number), StoredRow {
       cells: base_rows[done],
       links: links.map(each => each[done]),

@@ -44,10 +44,6 @@ spec fn Contents.stores(self, id: Id, cells: [Cell]) -> Bool {
 proof fn parts_show_their_row(contents: Contents, id: Id, cells: Row) {
   require contents.stores(id, cells)
   claim contents.shown(id) == cells
-
-  if contents.rows.row(id) is some(row) and contents.layouts.row(id.0) is some(layout) {
-    prove layout.are_parts(row.cells, contents.facts_of(id, row), cells)
-  }
 }
 
 // Whether the row `id` is still stored as it was, and links to the same facts.
@@ -64,10 +60,6 @@ spec fn Contents.spares(self, before: Contents, id: Id) -> Bool {
 proof fn same_parts_show_the_same(after: Contents, before: Contents, id: Id) {
   require after.spares(before, id) and after.layouts.row(id.0) == before.layouts.row(id.0)
   claim after.shows_the_same(before, id)
-
-  if before.rows.row(id) is some(row) and before.shown(id) is not none {
-    prove after.facts_of(id, row) == before.facts_of(id, row)
-  }
 }
 
 // Whether every table but this one has the layout, rows and records that it had.

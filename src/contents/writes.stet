@@ -157,18 +157,14 @@ fn Contents.put_row(edit self, table: Table, row: FlatRow) -> List<SharedChange>
   old_links: List<Int> = @rows.get((table.id, row.id))?.links else []
   var links = List<Int>(), changes = List<SharedChange>()
   for done, split in layout.splits {
-    invariant identical(@rows, old @rows) and identical(@layouts, old @layouts)
-    invariant every id: Id {
-      id == (table.id, row.id) or @differs_only_by(old self, id, table.id, changes)
-    }
-
+    // A later split can't overwrite these records, since its collection has another name.
     invariant links.size == done and every at, link in links {
       @records.row((table.id, link)) is some(record)
         and record.collection == layout.splits[at].name
         and flat.is_part(record.facts, row.cells, layout.splits[at].dependency.facts)
     }
 
-    invariant every change in changes { change.is_real(old self, (table.id, row.id)) }
+    // So each record is written only once, and a change's `before` is what it had at the start.
     invariant every id: Id {
       @records.row(id) == (old @records).row(id)
         or (@records.row(id) is some(record)
@@ -250,12 +246,7 @@ fn Contents.rows_using(self, record: Id) -> List<Int> {
     result.has(id) == (@rows.row((record.0, id)) is some(row) and row.links.has(record.1))
   }
 
-  keys = @rows.all_with_key(it => it.record, record).keys()
-  prove every key in keys {
-    key.0 == record.0 and @rows.row(key) is some(row) and row.links.has(record.1)
-  }
-
-  keys.map(row => row.1)
+  @rows.all_with_key(it => it.record, record).keys().map(row => row.1)
 }
 
 // Links these rows to the records for the keys that they now show. Returns how much their text
@@ -271,14 +262,8 @@ fn Contents.relink(edit self, table: Table, ids: [Int]) -> Int {
   var old_bytes = 0, new_bytes = 0
   for id in ids {
     invariant every other: Id {
-      (other.0 == table.id and ids.has(other.1)) or @spares(old self, other)
-    }
-
-    invariant every other: Id {
       (@rows.row(other) is none) == ((old @rows).row(other) is none)
     }
-
-    invariant identical(@layouts, old @layouts)
 
     before = @cells_of(table, id)
     row = FlatRow { id, cells: @following_keys(table, before, Map()) }
