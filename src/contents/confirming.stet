@@ -47,7 +47,8 @@ spec fn Effects.explain(self, before: Contents, after: Contents, id: Id) -> Bool
   }
 }
 
-// It stops matching if any part of the effects is different when the caller confirms them.
+// It stops matching if any part of the effects is different when the caller confirms them. The
+// claim ties it to the lemma below, which is about their whole JSON.
 fn Effects.confirmation(self) -> Text {
   claim result == codec.hex(sha256.sha256(json.encode(self)))
 
@@ -101,7 +102,8 @@ pub fn Contents.write_row(
   // A warning is only given if other rows have facts that the write would change.
   claim if fails NeedsConfirmation(warning) {
     not warning.effects.changes.is_empty() and any writer: Int {
-      every change in warning.effects.changes { change.is_real(old self, (table.id, writer)) }
+      (id is none or id == writer)
+        and every change in warning.effects.changes { change.is_real(old self, (table.id, writer)) }
     }
   }
 
@@ -111,7 +113,7 @@ pub fn Contents.write_row(
       and flat.has_edits(result.row.cells, edits)
   }
 
-  claim if succeeds and id is some(asked) { result.row.id == asked }
+  claim if succeeds { (old self).is_asked_for((table.id, result.row.id), id) }
   claim if fails { identical(self, old self) }
 
   // A code that's missing, wrong or stale lets through only a write that has no effects.
@@ -158,7 +160,7 @@ pub fn Contents.write_row(
   written
 }
 
-// The copy is cheap, since it shares the rows that it doesn't edit.
+// In the store the copy is cheap, however many rows there are.
 fn Contents.draft(self, table: Table, id: Int?, edits: Edits) -> Draft {
   claim if succeeds {
     every other: Id {
@@ -181,7 +183,7 @@ fn Contents.draft(self, table: Table, id: Int?, edits: Edits) -> Draft {
   }
 
   claim if succeeds { identical(result.contents.layouts, @layouts) }
-  claim if succeeds and id is some(asked) { result.written.row.id == asked }
+  claim if succeeds { @is_asked_for((table.id, result.written.row.id), id) }
 
   var after = copy self
   applied = after.write_through(table, id, edits)

@@ -97,7 +97,7 @@ fn Contents.remove_collection(edit self, table: Table, name: Str) {
   }
 }
 
-// Whether each row's link leads to a stored record of this name, with that row's key and facts.
+// Whether each row's link leads to a stored record of this name, with that row's facts.
 spec fn Contents.has_collection(
   self,
   table: Table,

@@ -24,6 +24,7 @@ spec fn Contents.facts_in(self, record: Id) -> Row {
   @records.row(record)?.facts else []
 }
 
+// A row that couldn't be read before is left out, and `guard_changes` lets no such row be saved.
 spec fn Contents.shows_the_same(self, before: Contents, id: Id) -> Bool {
   if before.shown(id) is some(cells) { @shown(id) == cells }
 }

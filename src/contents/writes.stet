@@ -73,6 +73,11 @@ fn Contents.cells_of(self, table: Table, id: Int) -> Row {
 // `relinked` has the other rows whose keys changed.
 data Applied { row: FlatRow, changes: List<SharedChange>, relinked: List<Int> }
 
+// Whether `written` is the row that was to be edited, or a new one if a row was to be added.
+spec fn Contents.is_asked_for(self, written: Id, asked: Int?) -> Bool {
+  if asked is some(id) { written.1 == id } else { @rows.row(written) is none }
+}
+
 // Makes the write, whichever other rows it changes.
 fn Contents.write_through(edit self, table: Table, id: Int?, edits: Edits) -> Applied {
   claim if succeeds {
@@ -101,7 +106,7 @@ fn Contents.write_through(edit self, table: Table, id: Int?, edits: Edits) -> Ap
       and flat.has_edits(result.row.cells, edits)
   }
 
-  claim if succeeds and id is some(asked) { result.row.id == asked }
+  claim if succeeds { (old self).is_asked_for((table.id, result.row.id), id) }
   claim identical(@layouts, old @layouts)
 
   before = if id is some(known) {
@@ -110,7 +115,7 @@ fn Contents.write_through(edit self, table: Table, id: Int?, edits: Edits) -> Ap
     flat.blank_row(table.header.size)
   }
 
-  row_id = id else @change_usage(table, usage => usage.last_row_id += 1).last_row_id
+  row_id = id else @new_row_id(table)
   row = FlatRow { id: row_id, cells: @following_keys(table, before, edits) }
   changes = @put_row(table, row)
 
@@ -120,6 +125,12 @@ fn Contents.write_through(edit self, table: Table, id: Int?, edits: Edits) -> Ap
   @count_growth(table, rows: if id is none { 1 } else { 0 }, text_bytes: grown)
   proof parts_show_their_row(self, (table.id, row.id), row.cells)
   Applied { row, changes, relinked: moved }
+}
+
+fn Contents.new_row_id(edit self, table: Table) -> Int {
+  id = @change_usage(table, usage => usage.last_row_id += 1).last_row_id
+  if @rows.has((table.id, id)) { panic("a row's number is never used again") }
+  id
 }
 
 // Makes the edits, and takes each fact that they don't name from the record for the row's key. So
