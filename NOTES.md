@@ -34,12 +34,13 @@
   those rows through another collection has changed since the warning. The caller then gets a new
   warning.
 - Editing a record in its collection needs no confirmation. Its key can't be changed there.
-- Settling needs no confirmation, and is refused if it would change a row with another key.
+- Settling needs no confirmation, and is refused if it would change a row with another key. If a
+  settled fact is itself a key, what it determines follows, as in a flat write.
 - A proposal never has a key that doesn't repeat, or a column that's the same in every row. A key has
   to remove over half of a column's variation, and a pair has to do clearly better than either of its
   columns alone. Proposals are alternatives, so ask again after applying one.
-- The base and each collection are searched by themselves, so no proposal has a key that spans two of
-  them. In a collection, the tolerance and `repeated_cells` count records, but `rows_to_settle`
+- The base and each collection are searched by themselves, so no proposal has a key that spans two
+  of them. In a collection, the tolerance and `repeated_cells` count records, but `rows_to_settle`
   counts flat rows.
 - A split may take its facts from an existing collection, but can't empty it or make a circle.
   Undoing a split returns its facts to the collection that has its key, or else to the base.
