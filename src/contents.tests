@@ -330,3 +330,13 @@ test "the rule refuses a link with no record, and a record with no row" {
   orphaned.rows.remove((table.id, 3))
   expect not keeps_rules(before, dangling) and not keeps_rules(before, orphaned)
 }
+
+test "a full table can be settled in a way that makes it smaller" {
+  (table, start) = new_table([
+    ["a", "ann", none, none, none],
+    ["bbbbbbbbbb", "ann", none, none, none],
+    ["x".repeat(32_000_000 - 17), none, none, none, none],
+  ])
+  var stored = start
+  expect stored.settle(table, Dependency { key: [1], facts: [0] }, ["ann"], ["bbb"]) == [1, 2]
+}

@@ -97,3 +97,31 @@ test "a proposal within a collection counts the rows to settle, and not the reco
       == 201
   })
 }
+
+test "settling doesn't give a row the facts of a key that it never ends up with" with scenarios {
+  with_server(() => {
+    dev = sign_up("dev")
+    orders = upload(
+      dev,
+      `["customer","zip","size","band","item","price"]`,
+      """
+        [["ann", "N1", "S", "near", "tea", "1"],
+         ["ann", "N1", "L", "near", "jam", "2"],
+         ["bo", "N2", "L", "far", "jam", "9"]]
+        """,
+    )
+    for split in [
+      `{"name":"customers","key":["customer"],"facts":["zip"]}`,
+      `{"name":"bands","key":["zip","size"],"facts":["band"]}`,
+      `{"name":"prices","key":["band","item"],"facts":["price"]}`,
+    ] {
+      expect dev.post("{orders}/collections", split).status() == 201
+    }
+
+    // With its new zip code and its old size, row 2 would be in Bo's band.
+    settlement = `{"key":{"customer":"ann"},"facts":{"zip":"N2","size":"S"}}`
+    expect dev.post("{orders}/settle", settlement).json_at("changed_rows") == "[1,2]"
+    expect dev.get("{orders}/rows/2").json_at("cells")
+      == `{"customer":"ann","zip":"N2","size":"S","band":"near","item":"jam","price":"2"}`
+  })
+}
