@@ -1,4 +1,5 @@
 // Takes a table through generated steps, and judges each by the flat rows before and after it.
+import random
 import server/saved_state
 import ./access { Catalog }
 import ./samples { Value }
@@ -17,9 +18,12 @@ type Step =
 
 fn new_tx() -> Tx { saved_state.fake_tx("dev", Moment.epoch()) }
 
-fn new_table(rows: [Row]) -> (Table, Contents) {
+fn new_table(
+  rows: [Row],
+  header: flat.Header = ["item", "customer", "zip", "city", "tax"],
+) -> (Table, Contents) {
   var catalog = Catalog(), tx = new_tx(), stored = Contents()
-  table = catalog.add(edit tx, "orders", ["item", "customer", "zip", "city", "tax"])
+  table = catalog.add(edit tx, "orders", header)
   stored.add_table(table, rows)
   (table, stored)
 }
@@ -339,4 +343,108 @@ test "a full table can be settled in a way that makes it smaller" {
   ])
   var stored = start
   expect stored.settle(table, Dependency { key: [1], facts: [0] }, ["ann"], ["bbb"]) == [1, 2]
+}
+
+// The rest of this file tries longer chains of collections, and judges a write only by where it
+// ends up.
+
+fn drawn_cell(edit rng: random.Rng, choices: Int) -> Cell { "x".repeat(rng.below(choices)) }
+
+// Three free columns, and four that are each split out by the column before and a free one.
+fn chained_table(edit rng: random.Rng) -> (Table, Contents) {
+  var rows = List<Row>.filled_by(12, _ => List<Cell>.filled_by(3, _ => drawn_cell(edit rng, 3)))
+  var dependencies = List<Dependency>()
+  for column in 3..7 {
+    key = Set<Size>.of([column - 1, rng.below(3)]).keys()
+    var facts = Map<Row, Cell>()
+    for edit row in rows {
+      row.push(facts.get_or_insert(pick(row, key), drawn_cell(edit rng, 9)))
+    }
+
+    dependencies.push(Dependency { key, facts: [column] })
+  }
+
+  (table, unsplit) = new_table(rows, ["a", "b", "c", "d", "e", "f", "g"])
+  var stored = unsplit
+  for dependency in dependencies { stored.try_split(table, dependency.key, dependency.facts) }
+  (table, stored)
+}
+
+// Makes a flat edit, a record edit or a settlement, and returns the cells that it named. Those are
+// mostly a collection's key, since that's when other cells follow.
+fn Contents.drawn_write(edit self, table: Table, edit rng: random.Rng) -> Edits {
+  row = @row(table, 1 + rng.below(12))
+  split = copy @layout(table).splits[rng.below(4)]
+  kind = rng.below(4)
+  var columns = if kind == 0 { copy split.dependency.facts } else { copy split.dependency.key }
+  if kind > 0 and rng.below(4) == 0 { columns.push(rng.below(7)) }
+  edits = Map.of(columns, column => {
+    known = @row(table, 1 + rng.below(12)).cells[column]
+    (column, if rng.below(4) == 0 { drawn_cell(edit rng, 9) } else { known })
+  })
+
+  if kind == 0 {
+    @edit_record(table, split, @record_page(table, split, "", 1).items[0].id, edits)
+  } else if kind == 1 {
+    _ = @write_row(table, row.id, edits, none) catch NeedsConfirmation(warning) {
+      @write_row(table, row.id, edits, warning.confirmation)
+    }
+  } else {
+    free: List<Size> = [0, 1, 2]
+    key = rng.sample(free.filter(column => not edits.has(column)), 1)
+    dependency = Dependency { key, facts: edits.keys() }
+    _ = @settle(table, dependency, pick(row.cells, key), edits.values()) catch refusal {
+      expect refusal.code == "affects_other_rows"
+      return Map()
+    }
+  }
+
+  edits
+}
+
+// A cell only changes to what was sent, or to the fact of a row that had or has its final key.
+fn Contents.expect_no_stray_cells(self, before: Contents, table: Table, edits: Edits) {
+  (old_rows, new_rows) = (before.all_rows(table), @all_rows(table))
+  for at, row in new_rows {
+    for column, cell in row.cells {
+      if cell == old_rows[at].cells[column] or edits.get(column) == some(cell) { continue }
+      columns = @layout(table).splits
+          .first_where(split => split.dependency.facts.has(column))?.dependency.key
+        else panic("a cell of the base changed by itself")
+      key = pick(row.cells, columns)
+      expect any other, was in old_rows {
+        was.cells[column] == cell
+          and (pick(was.cells, columns) == key or pick(new_rows[other].cells, columns) == key)
+      }
+    }
+  }
+}
+
+test "no write gives a row a cell from an unrelated one" (seed: Int) {
+  var rng = random.new(seed)
+  (table, start) = chained_table(edit rng)
+  for _ in 0..50 {
+    var stored = copy start
+    edits = stored.drawn_write(table, edit rng)
+    stored.expect_no_stray_cells(start, table, edits)
+    stored.expect_consistent(table)
+    expect keeps_rules(start, stored)
+  }
+}
+
+fn Contents.text_bytes(self, table: Table) -> Int {
+  @all_rows(table).sum(row => flat.text_bytes(row.cells))
+}
+
+test "a write needs no more room than the table takes before it or after it" (seed: Int) {
+  var rng = random.new(seed)
+  (table, start) = chained_table(edit rng)
+  for _ in 0..20 {
+    var roomy = copy start, full = copy start, same_draws = copy rng
+    _ = roomy.drawn_write(table, edit rng)
+    largest = max(start.text_bytes(table), roomy.text_bytes(table))
+    _ = full.change_usage(table, usage => usage.text_bytes += 32_000_000 - largest)
+    _ = full.drawn_write(table, edit same_draws)
+    expect full.all_rows(table) == roomy.all_rows(table)
+  }
 }
