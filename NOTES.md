@@ -35,7 +35,8 @@
   warning.
 - Editing a record in its collection needs no confirmation. Its key can't be changed there.
 - Settling needs no confirmation, and is refused if it would change a row with another key. If a
-  settled fact is itself a key, what it determines follows, as in a flat write.
+  settled fact is itself a key, what it determines follows, as in a flat write. Where several rows
+  come to a key that's new, they all get the first one's facts.
 - A proposal never has a key that doesn't repeat, or a column that's the same in every row. A key has
   to remove over half of a column's variation, and a pair has to do clearly better than either of its
   columns alone. Proposals are alternatives, so ask again after applying one.

@@ -111,16 +111,40 @@ fn Contents.try_write(edit self, table: Table, id: Int?, edits: Edits) {
   }
 }
 
-// Settling does what editing each row that disagrees would do, unless that reaches another key's.
+// Edits the rows in turn, in the flat shape. A fact that isn't named comes from a row with its key.
+fn settled_by_hand(
+  layout: Layout,
+  take rows: List<FlatRow>,
+  ids: [Int],
+  edits: Edits,
+) -> List<FlatRow> {
+  for at in 0..rows.size {
+    if not ids.has(rows[at].id) { continue }
+    var cells = flat.edited(rows[at].cells, edits)
+    for split in layout.splits {
+      Dependency { key, facts } = split.dependency
+      source = rows.first_where(row => pick(row.cells, key) == pick(cells, key)) else continue
+      for column in facts.filter(fact => not edits.has(fact)) {
+        cells[column] = source.cells[column]
+      }
+    }
+
+    rows[at].cells = cells
+  }
+
+  rows
+}
+
+// Settling edits each row that disagrees, unless another row would have to change to match.
 fn Contents.try_settle(edit self, table: Table, columns: [Size], key: Row, edits: Edits) {
   before = @all_rows(table)
   outsiders = before.filter(row => pick(row.cells, columns) != key)
   dissenters = before
     .filter(row => not outsiders.has(row) and edits.any((at, cell) => row.cells[at] != cell))
     .map(row => row.id)
-  var by_hand = copy self
-  for id in dissenters { by_hand.try_write(table, id, edits) }
-  spares_outsiders = outsiders.all(row => by_hand.row(table, row.id) == row)
+  by_hand = settled_by_hand(@layout(table).value, before, dissenters, edits)
+  spares_outsiders =
+    not @layout(table).splits.any(split => is_contradicted(by_hand, split.dependency))
 
   dependency = Dependency { key: columns, facts: edits.keys() }
   changed = @settle(table, dependency, key, edits.values()) catch refusal {
@@ -130,7 +154,7 @@ fn Contents.try_settle(edit self, table: Table, columns: [Size], key: Row, edits
   }
 
   after = @all_rows(table)
-  expect spares_outsiders and after == by_hand.all_rows(table)
+  expect spares_outsiders and after == by_hand
   expect changed == dissenters
   for at, row in before {
     expect (after[at] != row) == dissenters.has(row.id)
@@ -343,6 +367,17 @@ test "a full table can be settled in a way that makes it smaller" {
   ])
   var stored = start
   expect stored.settle(table, Dependency { key: [1], facts: [0] }, ["ann"], ["bbb"]) == [1, 2]
+}
+
+test "when settled rows meet at a new key, the first one's facts are kept" {
+  (table, start) = nested([
+    ["tea", "ann", "N1", "Rye", "5"],
+    ["jam", "bo", "N2", "Rye", "6"],
+    ["jam", "ann", "N1", "Rye", "7"],
+  ])
+  var stored = start
+  stored.try_settle(table, [3], ["Rye"], Map<Size, Cell>.of_pairs([(2, "N9")]))
+  expect stored.row(table, 3).cells == ["jam", "ann", "N9", "Rye", "6"]
 }
 
 // The rest of this file tries longer chains of collections, and judges a write only by where it

@@ -340,8 +340,10 @@ pub fn Contents.settle(
   var edits = Map<Size, Cell>()
   for at, column in dependency.facts { edits[column] = facts[at] }
 
-  var draft = copy self
-  for id in dissenters {
+  // Each row goes straight from how it was to how it ends up. Relinking one before its turn would
+  // give it a key that's half old and half new, and then that key's facts.
+  var draft = copy self, old_bytes = 0, new_bytes = 0
+  for was in dissenting {
     invariant every other: Id {
       (other.0 == table.id and dissenters.has(other.1)) or draft.spares(self, other)
     }
@@ -352,15 +354,20 @@ pub fn Contents.settle(
 
     invariant identical(draft.layouts, @layouts)
 
-    applied = draft.write_through(table, id, edits)
-    if not affected_rows(applied.changes).all(other => dissenters.has(other)) {
+    row = FlatRow { id: was.id, cells: draft.following_keys(table, was.cells, edits) }
+    if not affected_rows(draft.put_row(table, row)).all(other => dissenters.has(other)) {
       fail error.conflict(
-        "Row {id} shares one of those facts with rows that have another key. Edit that row instead.",
+        "Row {row.id} shares one of those facts with rows that have another key. Edit that row instead.",
         code: "affects_other_rows",
       )
     }
+
+    old_bytes += flat.text_bytes(was.cells)
+    new_bytes += flat.text_bytes(row.cells)
+    quota.check_size(dissenting.size, table.header.size, new_bytes)  // As in `relink`, stop early.
   }
 
+  draft.count_growth(table, rows: 0, text_bytes: new_bytes - old_bytes)
   prove every id: Id {
     if not (id.0 == table.id and dissenters.has(id.1)) { draft.shows_the_same(self, id) }
   } by {
