@@ -20,7 +20,16 @@ pub State is saved_state.Stored {
   keeps_members = true
 
   // This runs after every change, whichever route made it. If a rule is broken, nothing is saved.
-  fn rules(before: State, after: State, edit tx: Tx) { after.guard_changes(before, edit tx) }
+  fn rules(before: State, after: State, edit tx: Tx) {
+    after.guard_changes(before, edit tx)
+
+    // Clients depend on these tables, so each has to be deleted on purpose.
+    has_left = tx.members.get(tx.user_id) is none
+    tx.guard_rule(
+      "a table's owner has an account",
+      not has_left or after.catalog.count_owned(tx.user_id) == 0,
+    )
+  }
 }
 
 fn State.guard_changes(self, before: State, edit tx: Tx) {
