@@ -105,15 +105,11 @@ fn Entry.without(self, member: Str) -> Entry {
 
 pub fn Catalog.count_owned(self, member: Str) -> Int { @entries.count_by(it => it.owner, member) }
 
-// Forgets the member whom the change is for, and returns the tables that they owned.
-pub fn Catalog.remove_member(edit self, tx: Tx) -> List<Table> {
-  owned = @entries.all_with_key(it => it.owner, tx.user_id).to_list()
-  for (id, _) in owned { @entries.remove(id) }
+// Forgets the member whom the change is for, who owns no table.
+pub fn Catalog.remove_member(edit self, tx: Tx) {
   for id in @entries.all_with_key(it => it.person, tx.user_id).keys() {
     @update(id, entry => entry = entry.without(tx.user_id))
   }
-
-  owned.map(((id, entry)) => opened(id, entry))
 }
 
 pub fn Catalog.guard_changes(self, before: Catalog, edit tx: Tx) {

@@ -10,10 +10,10 @@ pub State is store.Tables
 
 pub const database = saved_state.Database<State>.new()
 
-// Deletes a removed member's tables. The library calls it as that member.
+// Takes a removed member off every table's staff. The library calls it as that member.
 pub fn State.remove_member(edit self, edit tx: Tx, _member_id: Str) {
   State { catalog: _, contents: _ } = self  // A new field won't compile until it's listed here.
-  for table in @catalog.remove_member(tx) { @contents.remove_table(table, tx.now) }
+  @catalog.remove_member(tx)
 }
 
 pub State is saved_state.Stored {
@@ -23,7 +23,6 @@ pub State is saved_state.Stored {
   fn rules(before: State, after: State, edit tx: Tx) {
     after.guard_changes(before, edit tx)
 
-    // Clients depend on these tables, so each has to be deleted on purpose.
     has_left = tx.members.get(tx.user_id) is none
     tx.guard_rule(
       "a table's owner has an account",

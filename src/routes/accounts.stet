@@ -35,11 +35,17 @@ fn log_out(caller: SignedIn<Text>, request: Request) -> Response {
 
 // Ten minutes after logging in, a member has to send their password to do this.
 fn leave(caller: SignedIn<Text>, request: Request) -> Response {
-  // Clients depend on these tables, so each has to be deleted on purpose.
-  if database.state().catalog.count_owned(caller.id) > 0 {
-    fail error.conflict("Delete your tables first.", code: "owns_tables")
-  }
-
   password = account.password_if_sent(request)
-  members.delete_account(request, caller, password, database, password_grace: 600s)
+  members.confirm_caller(request, caller, password, database, grace: 600s)
+  database.write(request, caller, (state, tx) => {
+    tx.allow_when_full()
+
+    // Clients depend on these tables, so each has to be deleted on purpose.
+    if state.catalog.count_owned(tx.user_id) > 0 {
+      fail error.conflict("Delete your tables first.", code: "owns_tables")
+    }
+
+    members.remove_account(edit tx, caller.id, members.as_self(), database)
+    http.empty(204)
+  })
 }
