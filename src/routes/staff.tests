@@ -34,3 +34,17 @@ test "a member who deletes their account leaves the staff, and the table stays" 
     expect dev.get(orders).int_at("row_count") == 6
   })
 }
+
+test "being removed from one table doesn't spoil a retry in another" with scenarios {
+  with_server(() => {
+    (ann, bo, clerk) = (sign_up("ann"), sign_up("bo"), sign_up("clerk"))
+    (anns, bos, id) = (upload_orders(ann), upload_orders(bo), id_of(clerk))
+    expect ann.put("{anns}/staff/{id}", "").status() == 204
+    expect bo.put("{bos}/staff/{id}", "").status() == 204
+
+    retrying = clerk.with_header("idempotency-key", "k")
+    first = retrying.post("{anns}/rows", `{"cells":{}}`)
+    expect bo.delete("{bos}/staff/{id}").status() == 204
+    expect retrying.post("{anns}/rows", `{"cells":{}}`).body == first.body
+  })
+}

@@ -76,3 +76,14 @@ test "a deleted table is erased in steps, despite a crash, and no other is" with
     expect stored_rows("contents.erasures").is_empty()
   })
 }
+
+test "a repeated write doesn't show a row of a table that has been deleted" with scenarios {
+  with_server(() => {
+    dev = sign_up("dev")
+    orders = upload_orders(dev)
+    retrying = dev.with_header("idempotency-key", "k")
+    expect retrying.patch("{orders}/rows/1", `{"cells":{"item":"ham"}}`).contains("1 Elm")
+    expect dev.delete(orders).status() == 204
+    expect retrying.patch("{orders}/rows/1", `{"cells":{"item":"ham"}}`).status() == 404
+  })
+}
