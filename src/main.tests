@@ -3,7 +3,7 @@ import server/access_test { Customer }
 import server/request_search
 import server/scenarios { anonymous }
 import server/two_worlds
-import ./scenes { id_of, log_in, sign_up, upload, with_server }
+import ./scenes { id_of, log_in, sign_up, split_orders, upload, with_server }
 
 // A leak is recognized by the customer's name, so it goes in place of each # of a request's body.
 // No cell begins with it: the access test pastes one customer's CSV download into the other's
@@ -110,5 +110,43 @@ test "staff can't tell what's in their developer's other table" with scenarios {
     expect bo.patch("{open}/rows/1", `{"cells":{"b":"a"}}`).status() == 200
     expect bo.post("{open}/rows", `{"cells":{"a":"a","b":"b"}}`).status() == 409
     expect bo.post("{open}/rows", `{"cells":{"a":"b"}}`).status() == 201
+  })
+}
+
+type Loss = other_deleted | other_left | deleted | left
+
+test "a repeated write gets its first reply just while its caller has that table" with scenarios {
+  (method, path, body, is_for_staff) = each(
+    ("POST", "rows", `{"cells":{"customer":"ann"}}`, true),
+    ("PATCH", "rows/1", `{"cells":{"item":"ham"}}`, true),
+    ("DELETE", "rows/1", "", true),
+    ("PATCH", "collections/customers/1", `{"cells":{"address":"9 Ash"}}`, true),
+    ("POST", "settle", `{"key":{"customer":"ann"},"facts":{"item":"ham"}}`, false),
+    ("POST", "collections", `{"name":"a","key":["item"],"facts":["customer"]}`, false),
+    ("DELETE", "collections/customers", "", false),
+  )
+  loss = each(Loss.all)
+  with_server(() => {
+    (dev, clerk) = (sign_up("dev"), sign_up("clerk"))
+    (orders, other, id) = (split_orders(dev), split_orders(dev), id_of(clerk))
+    for table in [orders, other] { _ = dev.put("{table}/staff/{id}", "") }
+    _ = dev.delete("{orders}/rows/3")  // Now an item determines its customer.
+
+    retrying = (if is_for_staff { clerk } else { dev }).with_header("idempotency-key", "k")
+    first = retrying.call(method, "{orders}/{path}", body)
+    removal = dev.delete(match loss {
+      :other_deleted => other
+      :other_left => "{other}/staff/{id}"
+      :deleted => orders
+      :left => "{orders}/staff/{id}"
+    })
+
+    expect first.status() < 300 and removal.status() == 204
+    again = retrying.call(method, "{orders}/{path}", body)
+    if loss is :deleted or (loss is :left and is_for_staff) {
+      expect again.status() == 404
+    } else {
+      expect again.status() == first.status() and again.body == first.body
+    }
   })
 }
