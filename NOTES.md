@@ -45,5 +45,7 @@
   counts flat rows.
 - A split may take its facts from an existing collection, but can't empty it or make a circle.
   Undoing a split returns its facts to the collection that has its key, or else to the base.
+- A write within a table that's repeated under an idempotency key gets the first reply, or 404 if its
+  caller has since lost the table.
 - Anyone can sign up. An account can't be deleted while it owns tables.
 - A deleted table is out of reach at once, and its rows are erased in the background.

@@ -8,3 +8,5 @@ limits src/main.stet
   may edit ($DATA or data) including $MORE_DATA
   // It doesn't run the State's rules, so it could leave a table with no owner.
   nobody may use server/members.delete_account
+  // Other routes use state.write_table, which checks a repeated request's access too.
+  only src/state, src/routes/accounts, src/routes/tables may use server/saved_state.Database.write

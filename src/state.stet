@@ -1,14 +1,31 @@
 // The stored data. It's kept in memory, and each change is synced to disk before its response is
 // sent.
+import server/http { Request, Response, SignedIn }
 import server/saved_state { Tx }
 import server/store
-import ./access { Catalog }
+import ./access { Catalog, Purpose, Table }
 import ./contents { Contents }
 
 pub type State { pub catalog: Catalog = Catalog(), pub contents: Contents = Contents() }
 pub State is store.Tables
 
 pub const database = saved_state.Database<State>.new()
+
+// Makes a route's change to a table. A repeat under an idempotency key skips the change and gets
+// the first reply, so the table is opened before it too.
+pub fn write_table(
+  request: Request,
+  caller: SignedIn<Text>,
+  id: Str,
+  purpose: Purpose,
+  change: saved_state.EditWith<State, Table, Response>,
+) -> Response {
+  _ = database.state().catalog.open(caller, id, purpose)
+  database.write(request, caller, (state, tx) => {
+    table = state.catalog.open(caller, id, purpose)
+    change(edit state, edit tx, table)
+  })
+}
 
 // Takes a removed member off every table's staff. The library calls it as that member.
 pub fn State.remove_member(edit self, edit tx: Tx, _member_id: Str) {

@@ -7,7 +7,7 @@ import ../access { Table }
 import ../disagreements
 import ../flat { Name }
 import ../layout { CollectionName, Dependency, Refusal, Split }
-import ../state { database, State }
+import ../state { database, State, write_table }
 import ./wire { VersionView }
 
 pub fn add_routes(edit router: http.Router<Text>) {
@@ -52,8 +52,7 @@ fn list(caller: SignedIn<Text>, request: Request, id: Str) -> CollectionList {
 data NewCollection is Json { name: CollectionName, key: List<Text>, facts: List<Text> }
 
 fn create(caller: SignedIn<Text>, request: Request, id: Str, new: NewCollection) -> Response {
-  database.write(request, caller, (state, _) => {
-    table = state.catalog.open(caller, id, :manage)
+  write_table(request, caller, id, :manage, (state, _, table) => {
     split = Split {
       name: new.name,
       dependency: wire.dependency_of(table.header, new.key, new.facts),
@@ -97,8 +96,7 @@ fn contradicted(state: State, table: Table, dependency: Dependency) -> Response 
 
 // A dependency may have held by chance. This lets its rows differ again, and loses no cell.
 fn undo(caller: SignedIn<Text>, request: Request, id: Str, name: Str) -> Response {
-  database.write(request, caller, (state, _) => {
-    table = state.catalog.open(caller, id, :manage)
+  write_table(request, caller, id, :manage, (state, _, table) => {
     layout = state.contents.layout(table).without_split(state.contents.split_named(table, name))
     if not state.contents.rearrange(table, layout) {
       panic("the new layout follows from the old one")

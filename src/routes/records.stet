@@ -6,7 +6,7 @@ import server/verbs { Verbs }
 import ../access { Table }
 import ../contents { BaseRow, Record }
 import ../layout { Layout, Split }
-import ../state { database }
+import ../state { database, write_table }
 import ./wire { NamedCells, Paging }
 
 pub fn add_routes(edit router: http.Router<Text>) {
@@ -83,8 +83,7 @@ fn update(
   record: Int,
   body: RecordWrite,
 ) -> Response {
-  database.write(request, caller, (state, _) => {
-    table = state.catalog.open(caller, id, :use_data)
+  write_table(request, caller, id, :use_data, (state, _, table) => {
     split = state.contents.split_named(table, name)
     state.contents.edit_record(table, split, record, wire.edits_of(table.header, body.cells))
     http.json_of(200, view(table, split, state.contents.record(table, split, record)))

@@ -7,7 +7,7 @@ import ../discovery { Finding, Percent }
 import ../flat { FlatRow, Header, Name }
 import ../layout { Layout }
 import ../proposals
-import ../state { database }
+import ../state { database, write_table }
 import ./wire { NamedCells, PageSize, VersionView }
 
 pub fn add_routes(edit router: http.Router<Text>) {
@@ -109,8 +109,7 @@ data Settlement is Json { key: NamedCells, facts: NamedCells }
 data Settled is Json { changed_rows: List<Int> }
 
 fn settle(caller: SignedIn<Text>, request: Request, id: Str, chosen: Settlement) -> Response {
-  database.write(request, caller, (state, _) => {
-    table = state.catalog.open(caller, id, :manage)
+  write_table(request, caller, id, :manage, (state, _, table) => {
     dependency = wire.dependency_of(table.header, chosen.key.keys(), chosen.facts.keys())
     changed_rows =
       state.contents.settle(table, dependency, chosen.key.values(), chosen.facts.values())

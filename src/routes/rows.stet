@@ -5,7 +5,7 @@ import server/verbs { Verbs }
 import ../access { Table }
 import ../contents { NeedsConfirmation, RelinkedRow, SharedChange }
 import ../flat { FlatRow }
-import ../state { database }
+import ../state { database, write_table }
 import ./wire { NamedCells, Paging }
 
 pub fn add_routes(edit router: http.Router<Text>) {
@@ -55,8 +55,7 @@ fn update(caller: SignedIn<Text>, request: Request, id: Str, row: Int, body: Row
 }
 
 fn write(caller: SignedIn<Text>, request: Request, id: Str, row: Int?, body: RowWrite) -> Response {
-  database.write(request, caller, (state, _) => {
-    table = state.catalog.open(caller, id, :use_data)
+  write_table(request, caller, id, :use_data, (state, _, table) => {
     edits = wire.edits_of(table.header, body.cells)
     written = state.contents.write_row(
       table, row, edits, body.confirm,
@@ -126,8 +125,8 @@ fn ask_to_confirm(table: Table, refusal: NeedsConfirmation) -> Response {
 }
 
 fn delete(caller: SignedIn<Text>, request: Request, id: Str, row: Int) -> Response {
-  database.write(request, caller, (state, _) => {
-    state.contents.remove_row(state.catalog.open(caller, id, :use_data), row)
+  write_table(request, caller, id, :use_data, (state, _, table) => {
+    state.contents.remove_row(table, row)
     http.empty(204)
   })
 }

@@ -3,7 +3,7 @@ import error
 import json { Json }
 import server/http { Request, Response, SignedIn }
 import server/verbs { Verbs }
-import ../state { database }
+import ../state { database, write_table }
 
 pub fn add_routes(edit router: http.Router<Text>) {
   router.read("GET /tables/:id/staff", list)
@@ -30,17 +30,15 @@ fn list(caller: SignedIn<Text>, id: Str) -> StaffList {
 // A member is added by their account's id, which can't be guessed as their name could. So a
 // stranger can't put a lookalike table in their list.
 fn add(caller: SignedIn<Text>, request: Request, id: Str, member: Str) -> Response {
-  database.write(request, caller, (state, tx) => {
-    table = state.catalog.open(caller, id, :manage)
+  write_table(request, caller, id, :manage, (state, tx, table) => {
     state.catalog.add_staff(table, error.found(tx.members.get(member)).id)
     http.empty(204)
   })
 }
 
 fn remove(caller: SignedIn<Text>, request: Request, id: Str, member: Str) -> Response {
-  database.write(request, caller, (state, tx) => {
-    state.catalog.remove_staff(state.catalog.open(caller, id, :manage), member)
-    tx.withhold_stored_responses(member)
+  write_table(request, caller, id, :manage, (state, _, table) => {
+    state.catalog.remove_staff(table, member)
     http.empty(204)
   })
 }
