@@ -125,3 +125,21 @@ test "settling doesn't give a row the facts of a key that it never ends up with"
       == `{"customer":"ann","zip":"N2","size":"S","band":"near","item":"jam","price":"2"}`
   })
 }
+
+// The `from` for the page after this one.
+fn next_cursor(page: scenarios.Reply) -> Text? {
+  next = page.json_at("next")
+  if next == "null" { none } else { next.trim_chars("\"") }
+}
+
+test "settling the first page of disagreements doesn't hide the second" with scenarios {
+  with_server(() => {
+    dev = sign_up("dev")
+    rows = `[["ann","Elm"],["ann","Elk"],["bo","Oak"],["bo","Oat"]]`
+    orders = upload(dev, `["customer","address"]`, rows)
+    question = "{orders}/disagreements?key=customer&facts=address&limit=2"
+    cursor = next_cursor(dev.get(question)) else panic("Bo is on a second page")
+    _ = dev.post("{orders}/settle", `{"key":{"customer":"ann"},"facts":{"address":"Elm"}}`)
+    expect dev.get("{question}&from={cursor}").int_at("disagreements.size") == 2
+  })
+}
