@@ -1,4 +1,6 @@
+import json { Json }
 import server/scenarios
+import ../samples { Value }
 import ../scenes { sign_up, split_customers, split_orders, upload, upload_orders, with_server }
 
 test "the rows that disagree are listed in pages, commonest version first" with scenarios {
@@ -141,5 +143,44 @@ test "settling the first page of disagreements doesn't hide the second" with sce
     cursor = next_cursor(dev.get(question)) else panic("Bo is on a second page")
     _ = dev.post("{orders}/settle", `{"key":{"customer":"ann"},"facts":{"address":"Elm"}}`)
     expect dev.get("{question}&from={cursor}").int_at("disagreements.size") == 2
+  })
+}
+
+data Listed is Json { rows: List<Int> }
+data ListedPage is Json { disagreements: List<Listed> }
+
+fn listed_rows(page: scenarios.Reply) -> List<Int> {
+  json.decode<ListedPage>(page.body).disagreements.flat_map(version => version.rows)
+}
+
+type Remedy = leave | correct | delete
+type PageLimit = Int where 1 <= it <= 3
+
+test "whatever is done about the rows on each page, no row that disagrees is skipped" (
+  cells: [(Value, Value, Remedy); 12],
+  limit: PageLimit,
+) with scenarios {
+  with_server(() => {
+    dev = sign_up("dev")
+    rows = cells.map(((key, fact, _)) => samples.row_of([key, fact]))
+    orders = upload(dev, `["customer","address"]`, json.encode(rows))
+    question = "{orders}/disagreements?key=customer&facts=address"
+    var seen = List<Int>(), page = dev.get("{question}&limit={limit}")
+    loop {
+      for id in listed_rows(page) {
+        seen.push(id)
+        match cells[id - 1].2 {
+          :leave => {}
+          :correct => _ = dev.patch("{orders}/rows/{id}", `{"cells":{"address":"right"}}`)
+          :delete => _ = dev.delete("{orders}/rows/{id}")
+        }
+      }
+
+      page = dev.get("{question}&limit={limit}&from={next_cursor(page) else break}")
+    }
+
+    remaining = listed_rows(dev.get(question))
+    expect remaining.all(id => seen.has(id))
+    if cells.all(cell => cell.2 is :leave) { expect seen == remaining }
   })
 }
