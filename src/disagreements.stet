@@ -2,8 +2,12 @@
 import ./flat { Cell, FlatRow, Row, pick }
 import ./layout { Dependency }
 
-// What some of the rows with this key say that its facts are.
-pub data Version { key: Row, facts: Row, rows: List<Int> }
+// What some of the rows with this key say that its facts are. `key_row` is the key's first row.
+pub data Version { key: Row, facts: Row, rows: List<Int>, key_row: Int }
+
+// Where a version sorts in the list. Unlike its position, this doesn't go down when earlier ones
+// are settled, so a page can start from it.
+pub fn Version.place(self) -> List<Int> { [@key_row, -@rows.size, @rows[0]] }
 
 // Every version of each key that has several. A key's versions are together, commonest first.
 pub fn find(dependency: Dependency, rows: [FlatRow]) -> List<Version> {
@@ -16,7 +20,8 @@ pub fn find(dependency: Dependency, rows: [FlatRow]) -> List<Version> {
   var found = List<Version>()
   for key, by_facts in by_key {
     if by_facts.size == 1 { continue }
-    var versions = by_facts.map((facts, ids) => Version { key, facts, rows: ids })
+    key_row = by_facts.map((_, ids) => ids[0])[0]
+    var versions = by_facts.map((facts, ids) => Version { key, facts, rows: ids, key_row })
     versions.sort_by(version => -version.rows.size)
     found.append(versions)
   }

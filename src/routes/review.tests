@@ -15,9 +15,10 @@ test "the rows that disagree are listed in pages, commonest version first" with 
     expect first.json_at("disagreements")
       == `[{"key":{"customer":"ann"},"facts":{"address":"1 Elm"},"rows":[2,4]}]`
 
-    last = dev.get("{question}&from={first.int_at("next")}")
+    last = dev.get("{question}&from={first.text_at("next")}")
     expect last.json_at("disagreements.0.rows") == "[1]" and last.json_at("next") == "null"
     expect dev.get("{question}&from=9").int_at("disagreements.size") == 0
+    expect dev.get("{question}&from=x").status() == 400
   })
 }
 
@@ -130,8 +131,7 @@ test "settling doesn't give a row the facts of a key that it never ends up with"
 
 // The `from` for the page after this one.
 fn next_cursor(page: scenarios.Reply) -> Text? {
-  next = page.json_at("next")
-  if next == "null" { none } else { next.trim_chars("\"") }
+  if page.json_at("next") == "null" { none } else { page.text_at("next") }
 }
 
 test "settling the first page of disagreements doesn't hide the second" with scenarios {
