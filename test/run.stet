@@ -1,12 +1,8 @@
 // Takes the largest table that's allowed through the built server, from its upload to its deletion.
 import exec
-import json { Json }
-import settings
+import json
 import unix
-import web
-
-data Login is Json { name: Text, password: Text }
-data Joined is Json { token: Text }
+import ./driver { call, field, sign_up, start, upload }
 
 const row_count = 200_000
 
@@ -35,38 +31,10 @@ fn line(row: Int, customer: Int, zip: Int, city: Int) -> Text {
 
 fn cell(number: Int) -> Text { "," + number.zero_pad(8) }
 
-fn call(api: web.Client, method: Str, path: Url, body: Str, status: u16) -> Text {
-  content: web.Body = if body.is_empty() { :empty } else { :bytes("application/json", body.bytes) }
-  request = web.Request { method, body: content, timeout: 130s, max_body: 64 << 20 }
-  :response(response) = api.send(path, request) else panic("there was no response")
-  if response.status != status { panic("expected {status}, but got {response.status}") }
-  response.lossy_text()
-}
-
-fn field(reply: Str, name: Str) -> Text { json.parse(reply).at(name).text() }
-
-// Starts the server, and waits until it says that it's ready.
-fn start() -> exec.Child {
-  program = settings.program("PROGRAM") else panic("PROGRAM isn't set")
-  options = exec.Start { output: :pipe, error: :inherit, overrides: exec.any_environment() }
-  :started(server) = exec.start(program, options) else panic("the server didn't start")
-  if Exec.stream(server, :output)?.next() is none { panic("the server didn't start") }
-  server
-}
-
 fn main() {
-  url = settings.url("URL") else panic("URL isn't set")
-  var api = web.Client { site: web.site(url) }, server = start()
-  login = Login { name: "ann", password: "a long password" }
-  token = api.post_json<Joined>("/join", json.encode(login)).token
-  api.auth = web.bearer_from_secret(copy token, url)
-  upload = web.Request {
-    method: "POST",
-    body: :bytes("text/csv", orders(moved_to: 1).bytes),
-    timeout: 130s,
-  }
-
-  id = field(api.request("/tables/csv?name=orders", upload).text(), "id")
+  var server = start()
+  api = sign_up()
+  id = upload(api, orders(moved_to: 1))
 
   proposals = json.parse(call(api, "GET", "/tables/{id}/proposals", "", 200))
   best = proposals.at("proposals").item(0)
