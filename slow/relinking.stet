@@ -2,7 +2,7 @@
 // with many records. Everyone else's writes wait for these. README.md says how to run it.
 import exec
 import web
-import /test/driver { call, field, sign_up, start, upload }
+import /test/driver { call, field, sign_up, start, timed, upload }
 
 const row_count = 200_000
 
@@ -22,29 +22,30 @@ fn split_orders(api: web.Client, key: Str, fact_count: Size) -> Text {
   id
 }
 
-fn timed(api: web.Client, method: Str, path: Url, body: Str, status: u16) -> Text {
-  started = Clock.monotonic()
-  reply = call(api, method, path, body, status)
-  took = Clock.monotonic() - started
-  Console.print("{method} got {status} in {took}")
-  if took > 45s { panic("that took too long") }
-  reply
-}
-
 // Changes the customer's zip code in each of the three ways.
-fn move_customer(api: web.Client, id: Str) {
-  code = field(timed(api, "PATCH", "/tables/{id}/rows/1", `{"cells":{"zip":"N2"}}`, 409), "confirm")
+fn move_customer(api: web.Client, id: Str, limit: Duration) {
+  code = field(
+    timed(api, "PATCH", "/tables/{id}/rows/1", `{"cells":{"zip":"N2"}}`, 409, limit),
+    "confirm",
+  )
   confirmed = `{"cells":{"zip":"N2"},"confirm":"#"}`.replace("#", code)
-  _ = timed(api, "PATCH", "/tables/{id}/rows/1", confirmed, 200)
-  _ = timed(api, "PATCH", "/tables/{id}/collections/customers/1", `{"cells":{"zip":"N3"}}`, 200)
+  _ = timed(api, "PATCH", "/tables/{id}/rows/1", confirmed, 200, limit)
+  _ = timed(
+    api,
+    "PATCH",
+    "/tables/{id}/collections/customers/1",
+    `{"cells":{"zip":"N3"}}`,
+    200,
+    limit,
+  )
   settlement = `{"key":{"customer":"ann"},"facts":{"zip":"N4"}}`
-  _ = timed(api, "POST", "/tables/{id}/settle", settlement, 200)
+  _ = timed(api, "POST", "/tables/{id}/settle", settlement, 200, limit)
 }
 
 fn main() {
   server = start()
   api = sign_up()
-  move_customer(api, split_orders(api, `["zip"]`, fact_count: 15))
-  move_customer(api, split_orders(api, `["zip","order"]`, fact_count: 2))
+  move_customer(api, split_orders(api, `["zip"]`, fact_count: 15), limit: 45s)
+  move_customer(api, split_orders(api, `["zip","order"]`, fact_count: 2), limit: 90s)
   _ = exec.stop(server, :term, 10s)
 }

@@ -186,18 +186,21 @@ fn Contents.change_usage(edit self, table: Table, change: fn(edit Usage)) -> Usa
 // `may` says whether the user whom the change is for may use a table for a purpose.
 pub fn Contents.guard_changes(self, before: Contents, edit tx: Tx, may: fn(Str, Purpose) -> Bool) {
   // Comparing a large table's rows is slow, so one walk serves both of the rules about them.
-  var edited_tables = Set<Text>()
-  links_hold = @rows.all_changes(before.rows, (id, was, now) => {
+  var edited_tables = Set<Text>(), touched_records = Set<Id>()
+  _ = @rows.all_changes(before.rows, (id, was, now) => {
     edited_tables.add(id.0)
-    @new_links_hold(id.0, was, now) and @new_links_hold(id.0, now, was)
+    for link in new_links(was, now) + new_links(now, was) { touched_records.add((id.0, link)) }
+    true
   })
 
-  records_hold = @records.all_changes(before.records, (id, _, _) => {
+  _ = @records.all_changes(before.records, (id, _, _) => {
     edited_tables.add(id.0)
-    @is_kept_if_used(id)
+    touched_records.add(id)
+    true
   })
 
-  tx.guard_rule("a record is kept just while a row links to it", links_hold and records_hold)
+  links_hold = touched_records.all(id => @records.has(id) == @is_used(id))
+  tx.guard_rule("a record is kept just while a row links to it", links_hold)
 
   by_staff = edited_tables.all(id => may(id, :use_data) or before.erasures.has(id))
   tx.guard_rule("only its owner and staff change a table's data, until it's deleted", by_staff)
@@ -207,16 +210,13 @@ pub fn Contents.guard_changes(self, before: Contents, edit tx: Tx, may: fn(Str, 
   tx.guard_rule("only its owner restructures a table, or has it erased", by_owner)
 }
 
-// Tests the rule for each link that `to` has and `from` doesn't.
-fn Contents.new_links_hold(self, table_id: Str, from: StoredRow?, to: StoredRow?) -> Bool {
-  row = to else return true
-  row.links.all(
-    link => (from is some(other) and other.links.has(link)) or @is_kept_if_used((table_id, link))
-  )
+// The links that `to` has and `from` doesn't.
+fn new_links(from: StoredRow?, to: StoredRow?) -> List<Int> {
+  row = to else return []
+  row.links.filter(link => not (from is some(other) and other.links.has(link)))
 }
 
-fn Contents.is_kept_if_used(self, record: Id) -> Bool { @records.has(record) == @is_used(record) }
-
+// This is slow in a change that has made many edits, so ask once for each record, and not each row.
 fn Contents.is_used(self, record: Id) -> Bool {
   not @rows.all_with_key(it => it.record, record).limit(1).keys().is_empty()
 }

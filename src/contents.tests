@@ -111,28 +111,25 @@ fn Contents.try_write(edit self, table: Table, id: Int?, edits: Edits) {
   }
 }
 
-// Edits the rows in turn, in the flat shape. A fact that isn't named comes from a row with its key.
-fn settled_by_hand(
-  layout: Layout,
-  take rows: List<FlatRow>,
-  ids: [Int],
-  edits: Edits,
-) -> List<FlatRow> {
-  for at in 0..rows.size {
-    if not ids.has(rows[at].id) { continue }
-    var cells = flat.edited(rows[at].cells, edits)
+// Edits the rows in turn, in the flat shape. A fact that isn't named comes from a row that had its
+// key, or else from the first to be given that key.
+fn settled_by_hand(layout: Layout, before: [FlatRow], ids: [Int], edits: Edits) -> List<FlatRow> {
+  var after = List<FlatRow>()
+  for row in before {
+    var cells = if ids.has(row.id) { flat.edited(row.cells, edits) } else { copy row.cells }
     for split in layout.splits {
       Dependency { key, facts } = split.dependency
-      source = rows.first_where(row => pick(row.cells, key) == pick(cells, key)) else continue
+      sources = before + after
+      source = sources.first_where(each => pick(each.cells, key) == pick(cells, key)) else continue
       for column in facts.filter(fact => not edits.has(fact)) {
         cells[column] = source.cells[column]
       }
     }
 
-    rows[at].cells = cells
+    after.push(FlatRow { id: row.id, cells })
   }
 
-  rows
+  after
 }
 
 // Settling edits each row that disagrees, unless another row would have to change to match.
@@ -437,20 +434,24 @@ fn Contents.drawn_write(edit self, table: Table, edit rng: random.Rng) -> Edits 
   edits
 }
 
-// A cell only changes to what was sent, or to the fact of a row that had or has its final key.
+// A cell has what was sent, or else the fact that its row's final key had. If that key is new, it's
+// the old cell of one of the rows that have it now.
 fn Contents.expect_no_stray_cells(self, before: Contents, table: Table, edits: Edits) {
   (old_rows, new_rows) = (before.all_rows(table), @all_rows(table))
   for at, row in new_rows {
     for column, cell in row.cells {
-      if cell == old_rows[at].cells[column] or edits.get(column) == some(cell) { continue }
-      columns = @layout(table).splits
-          .first_where(split => split.dependency.facts.has(column))?.dependency.key
-        else panic("a cell of the base changed by itself")
-      key = pick(row.cells, columns)
-      expect any other, was in old_rows {
-        was.cells[column] == cell
-          and (pick(was.cells, columns) == key or pick(new_rows[other].cells, columns) == key)
+      if edits.get(column) == some(cell) { continue }
+      split = @layout(table).splits.first_where(each => each.dependency.facts.has(column)) else {
+        expect cell == old_rows[at].cells[column]
+        continue
       }
+
+      columns = split.dependency.key
+      key = pick(row.cells, columns)
+      source = old_rows.find_where(was => pick(was.cells, columns) == key) else new_rows.find_where(
+        now => pick(now.cells, columns) == key and old_rows[now.id - 1].cells[column] == cell
+      )
+      expect source is some(other) and old_rows[other].cells[column] == cell
     }
   }
 }

@@ -7,8 +7,9 @@ const max_cells = 4_000_000
 const max_text_bytes = 32_000_000
 const max_records = 500_000
 
-// Rewriting all of the largest table takes more than the store's usual 64 MiB.
-pub const max_change_bytes = 256 << 20
+// Relinking all of the largest table edits six million index entries, which is far more than the
+// store's usual 64 MiB.
+pub const max_change_bytes = 1 << 30
 
 pub fn check_size(rows: Int, width: Int, text_bytes: Int) {
   claim succeeds == (rows <= 200_000 and rows * width <= 4_000_000 and text_bytes <= 32_000_000)

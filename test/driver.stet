@@ -15,6 +15,22 @@ pub fn call(api: web.Client, method: Str, path: Url, body: Str, status: u16) -> 
   response.lossy_text()
 }
 
+pub fn timed(
+  api: web.Client,
+  method: Str,
+  path: Url,
+  body: Str,
+  status: u16,
+  limit: Duration,
+) -> Text {
+  started = Clock.monotonic()
+  reply = call(api, method, path, body, status)
+  took = Clock.monotonic() - started
+  Console.print("{method} got {status} in {took}")
+  if took > limit { panic("that took too long") }
+  reply
+}
+
 pub fn field(reply: Str, name: Str) -> Text { json.parse(reply).at(name).text() }
 
 // Starts the server, and waits until it says that it's ready.

@@ -117,12 +117,15 @@ fn Contents.write_through(edit self, table: Table, id: Int?, edits: Edits) -> Ap
 
   row_id = id else @new_row_id(table)
   row = FlatRow { id: row_id, cells: @following_keys(table, before, edits) }
-  changes = @put_row(table, row)
+  var left = Set<Int>()
+  changes = @put_row(table, row, edit left)
 
   layout = @layout(table)
   moved = affected_rows(changes.filter(change => change.alters_a_key(layout.value)))
-  grown = growth(before, row.cells) + changes.sum(change => change.growth()) + @relink(table, moved)
-  @count_growth(table, rows: if id is none { 1 } else { 0 }, text_bytes: grown)
+  grown = growth(before, row.cells) + changes.sum(change => change.growth())
+  grown_by_relinking = @relink(table, moved, edit left)
+  @remove_unused(table, left.keys())
+  @count_growth(table, rows: if id is none { 1 } else { 0 }, text_bytes: grown + grown_by_relinking)
   proof parts_show_their_row(self, (table.id, row.id), row.cells)
   Applied { row, changes, relinked: moved }
 }
@@ -151,8 +154,14 @@ fn Contents.following_keys(self, table: Table, take cells: Row, edits: Edits) ->
   row
 }
 
-// Stores the row's parts, and returns what that changed for other rows.
-fn Contents.put_row(edit self, table: Table, row: FlatRow) -> List<SharedChange> {
+// Stores the row's parts, and returns what that changed for other rows. The records that the row no
+// longer links to are added to `left`, for `remove_unused` once the write has stored all its rows.
+fn Contents.put_row(
+  edit self,
+  table: Table,
+  row: FlatRow,
+  edit left: Set<Int>,
+) -> List<SharedChange> {
   require @layout(table).has_different_names() and @layout(table).width == row.cells.size
   claim @stores((table.id, row.id), row.cells)
   claim every id: Id {
@@ -189,7 +198,7 @@ fn Contents.put_row(edit self, table: Table, row: FlatRow) -> List<SharedChange>
   }
 
   @rows.put((table.id, row.id), StoredRow { cells: pick(row.cells, layout.base), links })
-  @remove_unused(table, old_links.filter(link => not links.has(link)))
+  left.extend(old_links.filter(link => not links.has(link)))
   changes
 }
 
@@ -262,7 +271,7 @@ fn Contents.rows_using(self, record: Id) -> List<Int> {
 
 // Links these rows to the records for the keys that they now show. Returns how much their text
 // grows.
-fn Contents.relink(edit self, table: Table, ids: [Int]) -> Int {
+fn Contents.relink(edit self, table: Table, ids: [Int], edit left: Set<Int>) -> Int {
   claim every id: Id {
     (id.0 == table.id and ids.has(id.1)) or @spares(old self, id)
   }
@@ -278,7 +287,7 @@ fn Contents.relink(edit self, table: Table, ids: [Int]) -> Int {
 
     before = @cells_of(table, id)
     row = FlatRow { id, cells: @following_keys(table, before, Map()) }
-    if not @put_row(table, row).is_empty() { panic("the facts came from their records") }
+    if not @put_row(table, row, edit left).is_empty() { panic("the facts came from their records") }
     old_bytes += flat.text_bytes(before)
     new_bytes += flat.text_bytes(row.cells)
 
@@ -342,7 +351,7 @@ pub fn Contents.settle(
 
   // Each row goes straight from how it was to how it ends up. Relinking one before its turn would
   // give it a key that's half old and half new, and then that key's facts.
-  var draft = copy self, old_bytes = 0, new_bytes = 0
+  var draft = copy self, left = Set<Int>(), old_bytes = 0, new_bytes = 0
   for was in dissenting {
     invariant every other: Id {
       (other.0 == table.id and dissenters.has(other.1)) or draft.spares(self, other)
@@ -355,7 +364,7 @@ pub fn Contents.settle(
     invariant identical(draft.layouts, @layouts)
 
     row = FlatRow { id: was.id, cells: draft.following_keys(table, was.cells, edits) }
-    if not affected_rows(draft.put_row(table, row)).all(other => dissenters.has(other)) {
+    if not affected_rows(draft.put_row(table, row, edit left)).all(other => dissenters.has(other)) {
       fail error.conflict(
         "Row {row.id} shares one of those facts with rows that have another key. Edit that row instead.",
         code: "affects_other_rows",
@@ -367,6 +376,7 @@ pub fn Contents.settle(
     quota.check_size(dissenting.size, table.header.size, new_bytes)  // As in `relink`, stop early.
   }
 
+  draft.remove_unused(table, left.keys())
   draft.count_growth(table, rows: 0, text_bytes: new_bytes - old_bytes)
   prove every id: Id {
     if not (id.0 == table.id and dissenters.has(id.1)) { draft.shows_the_same(self, id) }
