@@ -23,12 +23,10 @@ pub fn search(rows: [Row], keys: [Size], facts: [Size], tolerance: Percent) -> L
   if rows.size < 2 { return [] }
 
   columns = List.filled_by(rows[0].size, column => encode(rows, column))
-  by_row = List.filled_by(rows.size, row => columns.map(codes => codes[row]))
-  var judge = Judge { columns, by_row, tolerance, tallies: List.filled(rows.size, u32(0)) }
+  bands = columns.chunks(lanes).map(few => side_by_side(few))
+  var judge = Judge { columns, bands, tolerance, tallies: List.filled(rows.size, u32(0)) }
   whole = Groups { rows: List.filled_by(rows.size, row => u32(row)), ends: [rows.size] }
-  baselines = facts.map(
-    column => judge.fit(whole, column, rows.size) else panic("no more can dissent than there are")
-  )
+  baselines = judge.fits_within(whole, Map.of(facts, column => (column, rows.size)))
 
   var findings = List<Finding>(), singles = List<List<Fit>>()
   for key in keys {
@@ -64,6 +62,20 @@ fn encode(rows: [Row], column: Size) -> List<u32> {
   rows.map(row => codes.get_or_insert(row[column], u32(codes.size)))
 }
 
+// A number for each of several columns, which the processor works on at once.
+const lanes = 16
+type Lanes = [u32; lanes]
+
+// Each row's codes in these columns. Any lanes that are left over have 0.
+fn side_by_side(columns: [List<u32>]) -> List<Lanes> {
+  var band = List<Lanes>.filled(columns[0].size, [0; lanes])
+  for lane, codes in columns {
+    for row, code in codes { band[row][lane] = code }
+  }
+
+  band
+}
+
 // The rows that share their key with another, a key at a time. `ends` says where each group stops.
 type Groups { rows: List<u32>, ends: List<Size> }
 
@@ -83,16 +95,15 @@ fn Groups.divided_by(self, codes: [u32]) -> Groups {
   divided
 }
 
-// `columns` and `by_row` have the same codes. `tallies` has a count for each code, and is all zeros
+// `columns` and `bands` have the same codes. `tallies` has a count for each code, and is all zeros
 // between groups.
-type Judge { columns: [List<u32>], by_row: [List<u32>], tolerance: Percent, tallies: List<u32> }
+type Judge { columns: [List<u32>], bands: [List<Lanes>], tolerance: Percent, tallies: List<u32> }
 
 // A baseline is how a column fits with no key at all. A rival is a fit that one of a pair of key
 // columns has by itself.
 fn Judge.fits(edit self, groups: Groups, baselines: [Fit], rivals: [Fit] = []) -> List<Fit> {
   rows = groups.rows.size
-  at_least = @fewest_dissenters(groups)
-  baselines.filter_map(baseline => {
+  @fits_within(groups, Map.of(baselines, baseline => {
     // Any key seems to fit a column that's nearly all one value, so a key has to leave less than
     // half of the dissent that there is without it.
     var allowed = min(rows * @tolerance / 100, baseline.under_half_among(rows))
@@ -105,49 +116,91 @@ fn Judge.fits(edit self, groups: Groups, baselines: [Fit], rivals: [Fit] = []) -
       }
     }
 
-    if at_least[baseline.column] > allowed { none } else { @fit(groups, baseline.column, allowed) }
-  })
+    (baseline.column, allowed)
+  }))
 }
 
-// A lower bound for each column, which rules most out far more cheaply than counting would. It
-// takes a group's rows two at a time, since where two differ, at least one of them dissents.
-fn Judge.fewest_dissenters(self, groups: Groups) -> List<u32> {
-  var counts = List.filled(@columns.size, u32(0)), start = 0
+// The fit of each of these columns in which no more rows dissent than it's allowed.
+fn Judge.fits_within(edit self, groups: Groups, allowed: Map<Size, Int>) -> List<Fit> {
+  var too_many = List<Lanes>.filled(@bands.size, [0; lanes])
+  for column, most in allowed {
+    too_many[column / lanes][column % lanes] = u32(max(most + 1, 0))
+  }
+
+  votes = List.filled_by(@bands.size, at => vote(@bands[at], groups, too_many[at]))
+  allowed.filter_map((column, most) => @fit(groups, votes[column / lanes], column, most))
+}
+
+// `backers` has a count for each group. If it's at least half of the group, rounded down, it's how
+// many rows have the commonest value. If not, the commonest has that half at most.
+// `fewest_dissenters` is the lower bound that this gives.
+type Votes { backers: List<Lanes>, fewest_dissenters: Lanes }
+
+// Takes a Boyer-Moore majority vote in each group, which is far cheaper than counting each value.
+// It stops once every lane has `too_many` dissenters.
+// No count can wrap, since it's at most the number of rows, but a guard would stop the vector code.
+simd fn vote(band: [Lanes], groups: Groups, too_many: Lanes) -> Votes {
+  var backers = List<Lanes>(), fewest: Lanes = [0; lanes], start = 0
   for end in groups.ends {
-    for at in start..end - 1 by 2 {
-      (a, b) =
-        (@by_row[groups.rows[at]][..counts.size], @by_row[groups.rows[at + 1]][..counts.size])
-      for column in 0..counts.size {
-        counts[column] += if a[column] == b[column] { 0 } else { 1 }
+    var hopeful = u32(0)
+    for k in 0..lanes { hopeful = hopeful | u32(fewest[k] < too_many[k]) }
+    if hopeful == 0 { break }
+
+    group = groups.rows[start..end]
+    var leader: Lanes = [0; lanes], lead: Lanes = [0; lanes], count: Lanes = [0; lanes]
+    for row in group {
+      codes = band[row]
+      for k in 0..lanes {
+        leader[k] = if lead[k] == 0 { codes[k] } else { leader[k] }
+        lead[k] = if codes[k] == leader[k] { lead[k] +% 1 } else { lead[k] -% 1 }
       }
     }
 
+    for row in group {
+      codes = band[row]
+      for k in 0..lanes { count[k] = count[k] +% u32(codes[k] == leader[k]) }
+    }
+
+    size = u32(group.size)
+    for k in 0..lanes { fewest[k] = fewest[k] +% (size -% max(count[k], size / 2)) }
+    backers.push(count)
     start = end
   }
 
-  counts
+  Votes { backers, fewest_dissenters: fewest }
 }
 
 // The most dissenters among so many rows that are at less than half of this fit's rate, or -1.
 fn Fit.under_half_among(self, rows: Int) -> Int { (@dissenters * rows).ceil_div(2 * @rows) - 1 }
 
 // Gives up once more than `allowed` rows dissent.
-fn Judge.fit(edit self, groups: Groups, column: Size, allowed: Int) -> Fit? {
-  codes = @columns[column][..]
-  var dissenters = 0, start = 0
-  for end in groups.ends {
+fn Judge.fit(edit self, groups: Groups, votes: Votes, column: Size, allowed: Int) -> Fit? {
+  lane = column % lanes
+  var dissenters = Int(votes.fewest_dissenters[lane]), start = 0
+  for number, end in groups.ends {
+    if dissenters > allowed { return none }
     group = groups.rows[start..end]
-    var commonest = u32(0)
-    for row in group {
-      @tallies[codes[row]] += 1
-      commonest = max(commonest, @tallies[codes[row]])
+
+    // The bound took it that half of such a group agree.
+    if votes.backers[number][lane] < group.size / 2 {
+      dissenters += group.size / 2 - @commonest(group, column)
     }
 
-    for row in group { @tallies[codes[row]] = 0 }
-    dissenters += group.size - commonest
-    if dissenters > allowed { return none }
     start = end
   }
 
-  Fit { column, dissenters, rows: groups.rows.size }
+  if dissenters > allowed { none } else { Fit { column, dissenters, rows: groups.rows.size } }
+}
+
+// How many of these rows have the column's commonest value.
+fn Judge.commonest(edit self, group: [u32], column: Size) -> Int {
+  codes = @columns[column][..]
+  var most = u32(0)
+  for row in group {
+    @tallies[codes[row]] += 1
+    most = max(most, @tallies[codes[row]])
+  }
+
+  for row in group { @tallies[codes[row]] = 0 }
+  most
 }

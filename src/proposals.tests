@@ -140,3 +140,14 @@ test "the model's tables have near misses, by one column and by two, in the base
 
   expect kinds.size == 4
 }
+
+test "the search finds the same when the columns are spread over a wide table" (
+  seed: Int,
+  tolerance: Percent,
+) {
+  var rng = random.new(seed)
+  rows = tangled_rows(edit rng).map(row => List<Cell>.filled_by(36, at => row[at / 6]))
+  columns: List<Size> = [0, 7, 15, 18, 29, 35]
+  expect discovery.search(rows, columns, columns, tolerance)
+    == plain_search(rows, columns, columns, tolerance)
+}
