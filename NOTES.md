@@ -1,29 +1,12 @@
 # Notes
 
 ## Open questions for the owner
-- **Is a fact "shared" when only one row shows it?** We say no: editing the address on a customer's
-  only order needs no confirmation, since no other row changes.
-- **Is a blank key a key?** We say yes: orders with no customer count as one customer, so they have
-  to agree on the address before the split. Otherwise the join couldn't give them back. So a table
-  with many guest orders gets no proposal for its customers, and a new row with no customer gets the
-  other guests' address. The alternative is to keep such a row's facts with the row.
-- **Can a collection hold a record that no row uses,** such as a customer with no orders? We say no:
-  the flat table couldn't show it. A record comes with its first row and goes with its last.
-- **Should a proposal's key span two collections?** We say no. So a tax that goes by item and zip
-  code is proposed before the customers are split out, but afterward only by item and customer. It
-  can still be applied by hand. Searching across them would also propose more coincidences.
-- **Should an undo put facts back just where they came from?** We don't record that. If an item's
-  weight is split out of prices by item and shop, undoing that leaves it in the base, where each row
-  has its own again.
-- **Does every write have to work on a busy server?** We say no: one that takes over 10 s gives way
-  to any other, and gets 503. That takes something like relinking 200,000 rows in eight collections.
-  Avoiding it needs another way to store the links. Until then, one account that repeats such a
-  write can also hold up everyone's writes, for 10 s at a time.
-- **How much may one account store?** We limit each table, but 100 large ones can fill the server's
-  memory, and anyone can sign up. A long key counts once, though each collection keeps a copy, so a
-  31 MB table can take 1.5 GB. A public server needs a quota for each account, or invitations.
-- **May staff take themselves off a table?** We say no, except by deleting their account. So anyone
-  who was once given their id can keep a table in their list.
+- **Should editing a blank-keyed record that rows already share reach them all?** We say yes, since
+  it's listed with that `row_count`, and you ruled out only flat writes. Only a table that was split
+  while blanks counted as one key has such a record. To give each row its own, undo the split and
+  apply it again.
+- **Should wrong join codes be slowed down?** We say no, since each is to get 403. So a short code can
+  be guessed, and README.md advises a long random one.
 
 ## Rules that must always hold
 1. Joining the collections gives my flat table back exactly: the same rows in the same order,
@@ -33,6 +16,9 @@
    change.
 4. Only I and the staff I name can see or change my table, and only I can restructure it.
 5. A write that was acknowledged is never lost, and a split is never left half done.
+6. Rows never share a fact because their keys are blank.
+7. With a join code set, nobody gets an account without it.
+8. Staff can take only themselves off a table.
 
 ## Other rules that a user would notice
 - A cell is text or null. A JSON number is refused, so that 1.50 and 007 stay as they were written.
@@ -41,6 +27,18 @@
   one column. A download is exact, so it doesn't defuse spreadsheet formulas.
 - Columns need different names of 1 to 200 bytes, and are fixed at upload.
 - Rows are numbered from 1 in the order that they came, and a number is never used again.
+- A fact that only one row shows isn't shared, so editing it needs no confirmation.
+- A record lasts only while a row uses it: it comes with its first row, and goes with its last.
+- A key is blank if any of its cells is null or "". A space isn't blank.
+- A row with a blank key never contradicts that split, and is never among its disagreements. To the
+  proposals, its key doesn't repeat. Settling a blank key gets 409 `blank_key`, even if no row has it.
+- Each row with a blank key has a record of its own, which is listed, edited and counted like any
+  other. The row's other keys work as usual.
+- A new row with a blank key takes no facts from that collection. A row whose key becomes blank keeps
+  the facts that the write doesn't name, as its own. If a write to another row blanks it, it keeps
+  them all.
+- Rows that were stored under one blank-keyed record stay listed under it. A flat write or a
+  settlement that changes such a row's facts there moves that row alone to a new record.
 - A fact that a flat write doesn't name follows the row's key. So an order that's moved to a known
   customer gets their address, and one that's moved to a new customer keeps its own. In a new row,
   any other cell that's left out is null.
@@ -62,8 +60,13 @@
   counts flat rows.
 - A split may take its facts from an existing collection, but can't empty it or make a circle.
   Undoing a split returns its facts to the base, unless a collection has its whole key, with at least
-  one column of it as a fact. Then they go there.
+  one column of it as a fact. Then they go there, or all to the base if the rows would contradict that.
+  So an undo needn't put facts back where they came from.
+- A write that takes over 10 s gives way to any other that's waiting, and gets 503.
 - A write within a table that's repeated under an idempotency key gets the first reply, or 404 if its
   caller has since lost the table.
-- Anyone can sign up. An account can't be deleted while it owns tables.
+- Anyone can sign up, unless `JOIN_CODE` is set and not empty. Then a request without exactly that code
+  gets 403 `join_code_required`, whether or not its name is taken. The code is never logged.
+- Staff may take themselves off a table. They get 403 for any other id, on the staff or not.
+- An account can't be deleted while it owns tables.
 - A deleted table is out of reach at once, and its rows are erased in the background.
