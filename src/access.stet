@@ -34,8 +34,13 @@ fn opened(id: Str, entry: Entry) -> Table {
   Table { id, name: entry.name, header: entry.header, staff: entry.staff }
 }
 
-// Staff may read and write a table's data. Everything else is managing it, which is for its owner.
+// Staff may read and write a table's data, and leave it. Everything else is managing it, which is
+// for its owner.
 pub type Purpose = use_data | manage
+
+pub fn purpose_of_removing(caller: SignedIn<Text>, member: Str) -> Purpose {
+  if member == caller.id { :use_data } else { :manage }
+}
 
 // A stranger gets 404, as if the table didn't exist.
 pub fn Catalog.open(self, caller: SignedIn<Text>, id: Str, purpose: Purpose) -> Table {

@@ -3,6 +3,7 @@ import error
 import json { Json }
 import server/http { Request, Response, SignedIn }
 import server/verbs { Verbs }
+import ../access
 import ../state { database, write_table }
 
 pub fn add_routes(edit router: http.Router<Text>) {
@@ -37,7 +38,8 @@ fn add(caller: SignedIn<Text>, request: Request, id: Str, member: Str) -> Respon
 }
 
 fn remove(caller: SignedIn<Text>, request: Request, id: Str, member: Str) -> Response {
-  write_table(request, caller, id, :manage, (state, _, table) => {
+  purpose = access.purpose_of_removing(caller, member)
+  write_table(request, caller, id, purpose, (state, _, table) => {
     state.catalog.remove_staff(table, member)
     http.empty(204)
   })

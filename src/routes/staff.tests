@@ -1,3 +1,4 @@
+import tasks
 import server/scenarios { wait }
 import ../scenes { id_of, sign_up, upload_orders, with_server }
 
@@ -46,5 +47,45 @@ test "being removed from one table doesn't spoil a retry in another" with scenar
     first = retrying.post("{anns}/rows", `{"cells":{}}`)
     expect bo.delete("{bos}/staff/{id}").status() == 204
     expect retrying.post("{anns}/rows", `{"cells":{}}`).body == first.body
+  })
+}
+
+test "staff may take themselves off a table, and nobody else" with scenarios {
+  with_server(() => {
+    (dev, first, second) = (sign_up("dev"), sign_up("first"), sign_up("second"))
+    orders = upload_orders(dev)
+    for member in [first, second] { _ = dev.put("{orders}/staff/{id_of(member)}", "") }
+    for other in [id_of(second), id_of(dev), "nobody"] {
+      expect first.delete("{orders}/staff/{other}").status() == 403
+    }
+
+    own_place = "{orders}/staff/{id_of(first)}"
+    expect first.delete(own_place).status() == 204
+    expect first.get(orders).status() == 404 and first.get("/tables").int_at("tables.size") == 0
+    expect first.delete(own_place).status() == 404 and first.put(own_place, "").status() == 404
+    expect dev.delete("{orders}/staff/{id_of(dev)}").status() == 404
+
+    listed = dev.get("{orders}/staff")
+    expect listed.int_at("staff.size") == 1 and listed.text_at("staff.0.name") == "second"
+  })
+}
+
+test "two staff can leave while the owner removes one of them" with scenarios {
+  with_server(() => {
+    (dev, first, second) = (sign_up("dev"), sign_up("first"), sign_up("second"))
+    staff = "{upload_orders(dev)}/staff"
+    places = [first, second].map(member => "{staff}/{id_of(member)}")
+    for place in places { _ = dev.put(place, "") }
+    statuses = simulate(
+      only: [],
+      () => tasks.all(
+        () => dev.delete(places[0]).status(),
+        () => first.delete(places[0]).status(),
+        () => second.delete(places[1]).status(),
+      ),
+    )
+
+    expect statuses is (204, 404, 204) | (404, 204, 204)
+    expect dev.get(staff).int_at("staff.size") == 0
   })
 }
