@@ -8,5 +8,9 @@ limits src/main.stet
   may edit ($DATA or data) including $MORE_DATA
   // It doesn't run the State's rules, so it could leave a table with no owner.
   nobody may use server/members.delete_account
+  // These would make an account without asking for the join code.
+  nobody may use server/members.add_account, server/members.sign_up, server/members.sign_up_and_log_in
+  only src/routes/accounts may use server/members.sign_up_by_name
+  only src/access may use settings.Secret.expose
   // Other routes use state.write_table, which checks a repeated request's access too.
   only src/state, src/routes/accounts, src/routes/tables may use server/saved_state.Database.write

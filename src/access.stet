@@ -1,6 +1,8 @@
-// Which tables there are, and who may do what with each. The only way to a table is `Catalog.open`,
-// or to have just added it.
+// Who may join, which tables there are, and who may do what with each. The only way to a table is
+// `Catalog.open`, or to have just added it.
 import error
+import settings
+import sha256
 import server/http { SignedIn }
 import server/saved_state { Tx }
 import server/store
@@ -8,6 +10,21 @@ import ./flat { Header, Name }
 
 const max_tables_per_owner = 100
 const max_staff = 1_000
+
+// What someone has to send to get an account, if anything. Hashes are compared, so that the time
+// that takes doesn't give away the code's length.
+pub type JoinCode { hash: [u8; 32]? }
+
+pub fn JoinCode.from_settings() -> JoinCode {
+  JoinCode { hash: settings.secret("JOIN_CODE").map(code => sha256.sha256(code.expose())) }
+}
+
+pub fn JoinCode.admits(self, sent: List<u8>?) -> Bool {
+  claim result == (@hash is none or (sent is some(code) and @hash == sha256.sha256(code)))
+
+  hash = @hash else return true
+  sent is some(code) and sha256.constant_time_eq(hash, sha256.sha256(code))
+}
 
 // The owner is the developer who uploaded the table, and the staff are their client's.
 data Entry { owner: Text, staff: List<Text> = [], name: Name, header: Header }

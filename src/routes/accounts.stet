@@ -1,9 +1,11 @@
 // Signing up, logging in and leaving.
 import error
+import settings
 import server/account
 import server/http { Anyone, NoLimit, Request, Response, SignedIn }
 import server/members
 import server/verbs { Verbs }
+import ../access { JoinCode }
 import ../state { database, State }
 
 pub fn add_routes(edit router: http.Router<Text>) {
@@ -22,6 +24,15 @@ pub fn add_routes(edit router: http.Router<Text>) {
 // server/members limits these two itself. Give any other route that lets anyone write a rate limit
 // (`stet doc http.Limit`).
 fn join(_: Anyone<NoLimit>, request: Request) -> Response {
+  claim before members.sign_up_by_name(_, _) { JoinCode.admits returned true }
+
+  // This comes first, so that a stranger can't learn which names are taken. Reading a header fails
+  // if it was sent twice.
+  sent = request.header_bytes("join-code") catch error.Error { status: 400, .. } { none }
+  if not settings.Given<JoinCode>.get().admits(sent) {
+    fail error.forbidden("Send the join code in a Join-Code header.", code: "join_code_required")
+  }
+
   members.sign_up_by_name(request, database)
 }
 
