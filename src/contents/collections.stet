@@ -50,17 +50,26 @@ pub fn Contents.record(self, table: Table, split: Split, number: Int) -> Record 
 // edits may repeat its key.
 pub fn Contents.edit_record(edit self, table: Table, split: Split, number: Int, edits: Edits) {
   record = @record(table, split, number)
-  var facts = Map<Size, Cell>()
+  key_size = split.dependency.key.size
+  (key, before) = (record.cells[..key_size], record.cells[key_size..])
+  var facts = copy before
   for column, cell in edits {
-    if split.dependency.key.find(column) is some(at) and record.cells[at] == cell { continue }
-    if not split.dependency.facts.has(column) {
-      fail error.bad_request("Only a record's facts can be edited here.", code: "not_a_fact")
-    }
+    if split.dependency.key.find(column) is some(at) and key[at] == cell { continue }
+    position = split.dependency.facts.find(column)
+      else fail error.bad_request("Only a record's facts can be edited here.", code: "not_a_fact")
 
-    facts[column] = cell
+    facts[position] = cell
   }
 
-  // Every record has a row, and writing through any of them reaches the rest.
-  (_, row) = @rows.all_with_key(it => it.record, (table.id, number)).limit(1).keys()[0]
-  _ = @write_through(table, row, facts)
+  id = (table.id, number)
+  change = SharedChange { split, key, before, after: facts, other_rows: @rows_using(id) }
+  @records.put(id, StoredRecord { collection: split.name, key, facts })
+
+  var left = Set<Int>(), grown = change.growth()
+  if change.alters_a_key(@layout(table).value) {
+    grown += @relink(table, change.other_rows, edit left)
+  }
+
+  @remove_unused(table, left.keys())
+  @count_growth(table, rows: 0, text_bytes: grown)
 }
