@@ -54,7 +54,9 @@ data RecordIndexes { collection: store.Index<(Text, Text)>, key: store.Index<Key
 RecordIndexes is store.Indexes<Id, StoredRecord> {
   fn add_keys(edit self, id: Id, record: StoredRecord) {
     @collection.add((id.0, record.collection))
-    @key.add_unique(key_lookup(id.0, record.collection, record.key))
+    if not flat.is_blank(record.key) {
+      @key.add_unique(key_lookup(id.0, record.collection, record.key))
+    }
   }
 }
 
@@ -136,7 +138,15 @@ fn Contents.joined(self, table: Table, id: Int, stored: StoredRow) -> FlatRow {
   FlatRow { id, cells: @layout(table).join(stored.cells, facts) }
 }
 
-fn Contents.find_record(self, table: Table, collection: Str, key: [Cell]) -> (Id, StoredRecord)? {
+// A blank key leads to no record by itself. It only finds `link`, which is the record that the row
+// in question has now, and only if that has the same key.
+fn Contents.find_record(
+  self,
+  table: Table,
+  collection: Str,
+  key: [Cell],
+  link: Int? = none,
+) -> (Id, StoredRecord)? {
   claim if result is some((id, record)) {
     id.0 == table.id
       and @records.row(id) == record
@@ -144,28 +154,26 @@ fn Contents.find_record(self, table: Table, collection: Str, key: [Cell]) -> (Id
       and record.key == key
   }
 
+  if flat.is_blank(key) {
+    id: Id = (table.id, try link)
+    linked = try @records.get(id)
+    return if linked.collection == collection and linked.key == key { (id, linked) } else { none }
+  }
+
   found = try @records.find(it => it.key, key_lookup(table.id, collection, key))
   if found.1.key != key { panic("no two keys have the same hash") }
   found
 }
 
-// Saves the record in place of any other with its key, and returns its number.
-fn Contents.put_record(edit self, table: Table, take record: StoredRecord) -> Int {
+// Returns the new record's number.
+fn Contents.add_record(edit self, table: Table, take record: StoredRecord) -> Int {
   claim @records.row((table.id, result)) == old record
+  claim (old @records).row((table.id, result)) is none
   claim every id: Id {
     id == (table.id, result) or @records.row(id) == (old @records).row(id)
   }
 
-  claim if (old @records).row((table.id, result)) is some(was) {
-    was.collection == old record.collection and was.key == old record.key
-  }
-
   claim identical(@rows, old @rows) and identical(@layouts, old @layouts)
-
-  if @find_record(table, record.collection, record.key) is some((id, saved)) {
-    if saved != record { @records.put(id, record) }
-    return id.1
-  }
 
   now = @change_usage(table, usage => {
     usage.records += 1
@@ -176,8 +184,12 @@ fn Contents.put_record(edit self, table: Table, take record: StoredRecord) -> In
   now.last_record_id
 }
 
+fn Contents.usage_of(self, table: Table) -> Usage {
+  @usage.get(table.id) else panic("every table has its usage")
+}
+
 fn Contents.change_usage(edit self, table: Table, change: fn(edit Usage)) -> Usage {
-  var usage = @usage.get(table.id) else panic("every table has its usage")
+  var usage = @usage_of(table)
   change(edit usage)
   @usage.put(table.id, usage)
   usage

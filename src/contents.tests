@@ -2,7 +2,7 @@
 import random
 import server/saved_state
 import ./access { Catalog }
-import ./samples { Value }
+import ./samples { Value, identifies, share_key }
 
 type Column = Int where 0 <= it <= 4
 
@@ -30,20 +30,46 @@ fn new_table(
 
 fn is_contradicted(rows: [FlatRow], dependency: Dependency) -> Bool {
   rows.any(a => rows.any(b => {
-    dependency.key.all(column => a.cells[column] == b.cells[column])
+    share_key(a.cells, b.cells, dependency.key)
       and dependency.facts.any(column => a.cells[column] != b.cells[column])
   }))
 }
 
 fn Contents.try_split(edit self, table: Table, key: [Size], facts: [Size]) {
   dependency = Dependency { key, facts }
-  before = @all_rows(table)
+  (before, links) = (@all_rows(table), @links(table))
   layout = @layout(table).with_split(Split { name: "c{key[0]}{facts[0]}", dependency }) catch _ {
     return
   }
 
   expect @rearrange(table, layout) == not is_contradicted(before, dependency)
   expect @all_rows(table) == before
+  expect links.all((name, numbers) => @links(table).get(name) == numbers)
+}
+
+// The number of each row's record, by the name of its collection.
+fn Contents.links(self, table: Table) -> Map<Text, List<Int>> {
+  rows = @base_page(table, "", 1_000).items
+  var links = Map<Text, List<Int>>()
+  for at, split in @layout(table).splits { links[split.name] = rows.map(row => row.links[at]) }
+  links
+}
+
+fn Contents.links_in(self, table: Table, split: Split) -> List<Int> {
+  @links(table).get(split.name) else panic("the table has that split")
+}
+
+fn Contents.try_undo(edit self, table: Table, undone: Split) {
+  (before, links, base) = (@all_rows(table), @links(table), copy @layout(table).base)
+  usual = @layout(table).without_split(undone)
+  @undo(table, undone)
+  expect @all_rows(table) == before
+  expect @links(table).all((name, numbers) => links.get(name) == numbers)
+  if usual.splits.any(split => is_contradicted(before, split.dependency)) {
+    expect @layout(table).base == (base + undone.dependency.facts).sorted()
+  } else {
+    expect @layout(table).value == usual
+  }
 }
 
 // A cell of another row that a write changed: its row, its column, and what it was and is.
@@ -105,7 +131,7 @@ fn Contents.try_write(edit self, table: Table, id: Int?, edits: Edits) {
     key = @layout(table).splits
       .first_where(split => split.dependency.facts.has(column))?.dependency.key
     source = before.first_where(
-      row => key is some(columns) and columns.all(at => row.cells[at] == written.row.cells[at])
+      row => key is some(columns) and share_key(row.cells, written.row.cells, columns)
     )
     expect cell == (source?.cells else was)[column]
   }
@@ -120,7 +146,7 @@ fn settled_by_hand(layout: Layout, before: [FlatRow], ids: [Int], edits: Edits) 
     for split in layout.splits {
       Dependency { key, facts } = split.dependency
       sources = before + after
-      source = sources.first_where(each => pick(each.cells, key) == pick(cells, key)) else continue
+      source = sources.first_where(each => share_key(each.cells, cells, key)) else continue
       for column in facts.filter(fact => not edits.has(fact)) {
         cells[column] = source.cells[column]
       }
@@ -177,19 +203,17 @@ fn Contents.take_step(edit self, table: Table, step: Step) {
         Set.of(columns).keys().map<Size>(column => column).filter(column => not key.has(column))
       if not facts.is_empty() { @try_split(table, key, facts) }
     }
-    :undo(split) if splits.size > 0 => {
-      expect @rearrange(table, @layout(table).without_split(splits[split % splits.size]))
-      expect @all_rows(table) == rows
-    }
+    :undo(split) if splits.size > 0 => @try_undo(table, splits[split % splits.size])
     :edit_record(which, number, value) if splits.size > 0 and rows.size > 0 => {
       split = splits[which % splits.size]
       records = @record_page(table, split, "", 1_000).items
       record = records[number % records.size]
-      (key, column) = (split.dependency.key, split.dependency.facts[0])
+      (links, column) = (@links_in(table, split), split.dependency.facts[0])
       @edit_record(table, split, record.id, Map.of_pairs([(column, value.cell())]))
-      for row in rows {
+      expect @links_in(table, split) == links
+      for at, row in rows {
         now = @row(table, row.id)
-        is_its_row = pick(row.cells, key) == record.cells[..key.size]
+        is_its_row = links[at] == record.id
         expect if is_its_row { now.cells[column] == value.cell() } else { now == row }
       }
     }
@@ -210,16 +234,20 @@ fn edits_of(values: [(Column, Value)]) -> Edits {
   edits
 }
 
-// A join by the key columns finds just the record that the link does, and the quota's count is
-// right.
+// A join by the key columns finds just the record that the link does, unless the key is blank. Then
+// no other row has that record. And the quota's counts are right.
 fn Contents.expect_consistent(self, table: Table) {
   rows = @all_rows(table)
   for split in @layout(table).splits {
     records = @record_page(table, split, "", 1_000).items.map(record => record.cells)
-    for row in rows {
-      key = pick(row.cells, split.dependency.key)
-      expect records.filter(cells => cells[..key.size] == key)
-        == [pick(row.cells, split.dependency.columns())]
+    for at, link in @links_in(table, split) {
+      (key, linked) = (pick(rows[at].cells, split.dependency.key), @record(table, split, link))
+      expect linked.cells == pick(rows[at].cells, split.dependency.columns())
+      if identifies(key) {
+        expect records.filter(cells => cells[..key.size] == key) == [linked.cells]
+      } else {
+        expect linked.row_count == 1
+      }
     }
   }
 
@@ -243,12 +271,16 @@ fn Contents.split_nested(edit self, table: Table) {
 }
 
 // These fit `split_nested`. Each collection has a record that rows share, and one that they don't.
+// The last three rows have blank keys.
 const crowded_rows: List<Row> = [
   ["a", "a", "a", "a", "a"],
-  ["", "a", "a", "a", none],
-  ["a", "", "a", "a", "a"],
-  ["", "", "a", "a", none],
-  ["", none, "", none, ""],
+  [" ", "a", "a", "a", none],
+  ["a", " ", "a", "a", "a"],
+  [" ", " ", "a", "a", none],
+  [" ", "b", " ", none, ""],
+  ["", "", "a", "a", " "],
+  ["a", none, "", " ", ""],
+  ["a", none, "", " ", ""],
 ]
 
 test "no step changes a row that it shouldn't" (
@@ -380,7 +412,9 @@ test "when settled rows meet at a new key, the first one's facts are kept" {
 // The rest of this file tries longer chains of collections, and judges a write only by where it
 // ends up.
 
-fn drawn_cell(edit rng: random.Rng, choices: Int) -> Cell { "x".repeat(rng.below(choices)) }
+fn drawn_cell(edit rng: random.Rng, choices: Int) -> Cell {
+  if rng.below(12) == 0 { "" } else { "x".repeat(1 + rng.below(choices)) }
+}
 
 // Three free columns, and four that are each split out by the column before and a free one.
 fn chained_table(edit rng: random.Rng) -> (Table, Contents) {
@@ -435,7 +469,7 @@ fn Contents.drawn_write(edit self, table: Table, edit rng: random.Rng) -> Edits 
 }
 
 // A cell has what was sent, or else the fact that its row's final key had. If that key is new, it's
-// the old cell of one of the rows that have it now.
+// the old cell of one of the rows that have it now, and if it's blank, it's the row's own.
 fn Contents.expect_no_stray_cells(self, before: Contents, table: Table, edits: Edits) {
   (old_rows, new_rows) = (before.all_rows(table), @all_rows(table))
   for at, row in new_rows {
@@ -448,6 +482,11 @@ fn Contents.expect_no_stray_cells(self, before: Contents, table: Table, edits: E
 
       columns = split.dependency.key
       key = pick(row.cells, columns)
+      if not identifies(key) {
+        expect cell == old_rows[at].cells[column]
+        continue
+      }
+
       source = old_rows.find_where(was => pick(was.cells, columns) == key) else new_rows.find_where(
         now => pick(now.cells, columns) == key and old_rows[now.id - 1].cells[column] == cell
       )

@@ -9,11 +9,14 @@ pub data Version { key: Row, facts: Row, rows: List<Int>, key_row: Int }
 // are settled, so a page can start from it.
 pub fn Version.place(self) -> List<Int> { [@key_row, -@rows.size, @rows[0]] }
 
-// Every version of each key that has several. A key's versions are together, commonest first.
+// Every version of each key that has several, and isn't blank. A key's versions are together,
+// commonest first.
 pub fn find(dependency: Dependency, rows: [FlatRow]) -> List<Version> {
   var by_key = Map<Row, Map<Row, List<Int>>>()
   for row in rows {
-    edit by_facts = by_key.get_or_insert(pick(row.cells, dependency.key), Map())
+    key = pick(row.cells, dependency.key)
+    if flat.is_blank(key) { continue }
+    edit by_facts = by_key.get_or_insert(key, Map())
     by_facts.get_or_insert(pick(row.cells, dependency.facts), []).push(row.id)
   }
 

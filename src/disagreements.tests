@@ -7,7 +7,7 @@ test "the rows shown are just those that another row contradicts" (values: List<
   cells = values.map(row => samples.row_of(row))
   rows = List.filled_by(cells.size, at => FlatRow { id: at + 1, cells: cells[at] })
   contradicted = rows.filter(row => {
-    cells.any(other => other[..2] == row.cells[..2] and other[2] != row.cells[2])
+    cells.any(other => samples.share_key(other, row.cells, [0, 1]) and other[2] != row.cells[2])
   })
 
   found = find(dependency, rows)
@@ -26,7 +26,7 @@ test "each fact's rows to settle are those without their key's commonest value" 
   for column in 1..=2 {
     agreeing = Value.all.sum(key => {
       counts = Value.all.map(fact => values.count(row => row[0] == key and row[column] == fact))
-      counts.max() else panic("there are three values")
+      if key is :null | :empty { counts.sum() } else { counts.max() else panic("there are values") }
     })
 
     expect rows_to_settle(found, column - 1) == values.size - agreeing

@@ -23,6 +23,13 @@ pub type Edits = Map<Size, Cell>
 
 pub fn blank_row(width: Size) -> Row { List<Cell>.filled(width, none) }
 
+// A blank key identifies nobody, so rows don't share facts by it.
+pub fn is_blank(key: [Cell]) -> Bool {
+  claim result == any cell in key { cell is none or cell == "" }
+
+  key.any(cell => (cell?.size else 0) == 0)
+}
+
 pub spec fn has_edits(row: [Cell], edits: Edits) -> Bool {
   every column, cell in edits { column < row.size and row[column] == cell }
 }

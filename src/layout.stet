@@ -88,6 +88,11 @@ pub fn Layout.without_split(self, undone: Split) -> Layout {
   arranged(@width, splits)
 }
 
+// Undoes a split, and leaves the other collections as they are.
+pub fn Layout.with_facts_in_base(self, undone: Split) -> Layout {
+  arranged(@width, @splits.filter(split => split.name != undone.name))
+}
+
 // `with_split` keeps this true. It isn't a claim of the type, since saved layouts are older than
 // it.
 pub fn Layout.has_different_names(self) -> Bool {

@@ -2,7 +2,8 @@
 import ./flat { Cell, Row, is_part, pick }
 import ./layout { Dependency, Layout }
 
-pub data Record { key: Row, facts: Row }
+// `first_row` is the position of the row that it was made from.
+pub data Record { key: Row, facts: Row, first_row: Size }
 
 // `links` has, for each row of the table, the position of its record.
 pub data Collection { records: List<Record>, links: List<Size> }
@@ -13,8 +14,16 @@ spec fn agree(a: [Cell], b: [Cell], columns: [Size]) -> Bool {
   every column in columns { a.get(column) == b.get(column) }
 }
 
+spec fn is_filled_in(row: [Cell], columns: [Size]) -> Bool {
+  every column in columns {
+    row.get(column) is some(cell) and cell is not none and cell != ""
+  }
+}
+
 pub spec fn contradict(a: [Cell], b: [Cell], dependency: Dependency) -> Bool {
-  agree(a, b, dependency.key) and not agree(a, b, dependency.facts)
+  is_filled_in(a, dependency.key)
+    and agree(a, b, dependency.key)
+    and not agree(a, b, dependency.facts)
 }
 
 // Whether no two rows contradict the dependency.
@@ -35,43 +44,59 @@ spec fn Collection.describes(self, rows: [Row], dependency: Dependency) -> Bool 
   }
 }
 
-// No key has two records, so a join by key can't multiply rows.
-pub spec fn Collection.has_unique_keys(self) -> Bool {
+// Only a blank key has two records, so a join by any other can't multiply rows.
+spec fn Collection.has_unique_keys(self) -> Bool {
   every i, a in @records {
-    every j, b in @records { i == j or a.key != b.key }
+    every j, b in @records { i == j or a.key != b.key or flat.is_blank(a.key) }
+  }
+}
+
+// Whether two rows link to the same record only if their key is filled in.
+spec fn Collection.keeps_blanks_apart(self, rows: [Row], dependency: Dependency) -> Bool {
+  every i, row in rows {
+    every j in 0..i {
+      @links.get(i) != @links.get(j) or is_filled_in(row, dependency.key)
+    }
   }
 }
 
 fn extract(dependency: Dependency, rows: [Row]) -> Collection? {
   claim (result is not none) == holds(dependency, rows)
   claim if result is some(collection) {
-    collection.describes(rows, dependency) and collection.has_unique_keys()
+    collection.describes(rows, dependency)
+      and collection.has_unique_keys()
+      and collection.keeps_blanks_apart(rows, dependency)
   }
 
   var records = List<Record>(), links = List<Size>(), positions = Map<Row, Size>()
-  spec var first_rows = List<Row>()  // The row that each record was made from.
   for at, row in rows {
-    invariant links.size == at and first_rows.size == records.size
+    invariant links.size == at
     invariant every i in 0..at {
       links[i] < records.size and records[links[i]].is_from(rows[i], dependency)
     }
 
-    invariant every i, each in records {
-      rows.has(first_rows[i]) and each.is_from(first_rows[i], dependency)
+    invariant every each in records {
+      each.first_row < at and each.is_from(rows[each.first_row], dependency)
     }
 
-    invariant every i, each in records { positions.get(each.key) == i }
-    invariant every key, i in positions { i < records.size and records[i].key == key }
+    invariant every i, each in records { flat.is_blank(each.key) or positions.get(each.key) == i }
+    invariant every key, i in positions {
+      i < records.size and records[i].key == key and not flat.is_blank(key)
+    }
 
-    record = Record { key: pick(row, dependency.key), facts: pick(row, dependency.facts) }
+    record = Record {
+      key: pick(row, dependency.key),
+      facts: pick(row, dependency.facts),
+      first_row: at,
+    }
+
     if positions.get(record.key) is some(position) {
       if records[position].facts != record.facts { return none }
       links.push(position)
     } else {
-      positions[record.key] = records.size
+      if not flat.is_blank(record.key) { positions[record.key] = records.size }
       links.push(records.size)
       records.push(record)
-      spec first_rows = first_rows + [row]
     }
   }
 
@@ -84,7 +109,9 @@ pub spec fn Parts.divides(self, layout: Layout, rows: [Row]) -> Bool {
     and (every at, row in rows { is_part(@base_rows[at], row, layout.base) })
     and @collections.size == layout.splits.size
     and every at, split in layout.splits {
-      @collections[at].describes(rows, split.dependency) and @collections[at].has_unique_keys()
+      @collections[at].describes(rows, split.dependency)
+        and @collections[at].has_unique_keys()
+        and @collections[at].keeps_blanks_apart(rows, split.dependency)
     }
 }
 

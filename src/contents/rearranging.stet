@@ -35,13 +35,15 @@ pub fn Contents.rearrange(edit self, table: Table, layout: Layout) -> Bool {
 
   rows = @all_rows(table)
   parts = splitting.divide(layout, rows.map(row => row.cells)) else return false
-  records = parts.collections.sum(collection => collection.records.size)
-  quota.check_records(records)
 
+  // Rows that already share a blank-keyed record keep it, so the records are counted once they're
+  // stored.
+  var draft = copy self
   undone = @layout(table).splits.filter(split => layout.position_of(split.name) is none)
-  for split in undone { @remove_collection(table, split.name) }
-  @put_parts(table, layout, rows, parts)
-  _ = @change_usage(table, usage => usage.records = records)
+  for split in undone { draft.remove_collection(table, split.name) }
+  draft.put_parts(table, layout, rows, parts)
+  quota.check_records(draft.usage_of(table).records)
+  self = draft
 
   prove every id: Id {
     if id.0 != table.id { @shows_the_same(old self, id) }
@@ -54,6 +56,19 @@ pub fn Contents.rearrange(edit self, table: Table, layout: Layout) -> Bool {
   }
 
   true
+}
+
+// Rows with a blank key have facts of their own, which may not fit the collection that has that
+// key.
+pub fn Contents.undo(edit self, table: Table, split: Split) {
+  claim every id: Id { (@rows.row(id) is none) == ((old @rows).row(id) is none) }
+  claim every id: Id { @shows_the_same(old self, id) }
+
+  layout = @layout(table)
+  if @rearrange(table, layout.without_split(split)) { return }
+  if not @rearrange(table, layout.with_facts_in_base(split)) {
+    panic("the other splits held before")
+  }
 }
 
 fn Contents.put_parts(edit self, table: Table, layout: Layout, rows: [FlatRow], parts: Parts) {
@@ -76,8 +91,9 @@ fn Contents.put_parts(edit self, table: Table, layout: Layout, rows: [FlatRow], 
   claim @keeps_others_records(old self, table) and @layouts.differs_only_at(old @layouts, table.id)
   claim @layouts.row(table.id) is some(saved) and saved.value == layout
 
-  links = @put_collections(table, layout, parts.collections)
-  @put_rows(table, rows.map(row => row.id), parts.base_rows, links)
+  ids = rows.map(row => row.id)
+  links = @put_collections(table, layout, ids, parts.collections)
+  @put_rows(table, ids, parts.base_rows, links)
   @layouts.put(table.id, Frozen.of(layout))
 }
 
@@ -92,9 +108,9 @@ fn Contents.remove_collection(edit self, table: Table, name: Str) {
   claim @keeps_others_records(old self, table)
   claim identical(@rows, old @rows) and identical(@layouts, old @layouts)
 
-  for id in @records.all_with_key(it => it.collection, (table.id, name)).keys() {
-    @records.remove(id)
-  }
+  ids = @records.all_with_key(it => it.collection, (table.id, name)).keys()
+  for id in ids { @records.remove(id) }
+  _ = @change_usage(table, usage => usage.records -= ids.size)
 }
 
 // Whether each row's link leads to a stored record of this name, with that row's facts.
@@ -117,10 +133,10 @@ fn Contents.put_collections(
   edit self,
   table: Table,
   layout: Layout,
+  ids: [Int],
   collections: [Collection],
 ) -> List<List<Int>> {
   proved require collections.size == layout.splits.size and layout.has_different_names()
-  proved require every collection in collections { collection.has_unique_keys() }
   claim result.size == collections.size and every at, split in layout.splits {
     @has_collection(table, split.name, collections[at], result[at])
   }
@@ -130,19 +146,21 @@ fn Contents.put_collections(
 
   var links = List<List<Int>>()
   for position, collection in collections {
-    links.push(@put_collection(table, layout.splits[position].name, collection))
+    links.push(@put_collection(table, layout.splits[position].name, ids, collection))
   }
 
   links
 }
 
+// A record keeps its number. Of the rows that already share a blank-keyed one, the first takes it,
+// and any whose facts now differ from that row's get their own.
 fn Contents.put_collection(
   edit self,
   table: Table,
   name: Str,
+  ids: [Int],
   collection: Collection,
 ) -> List<Int> {
-  proved require collection.has_unique_keys()
   claim @has_collection(table, name, collection, result)
   claim every id: Id {
     if (old @records).row(id) is some(was) and was.collection != name { @records.row(id) == was }
@@ -151,23 +169,37 @@ fn Contents.put_collection(
   claim @keeps_others_records(old self, table)
   claim identical(@rows, old @rows) and identical(@layouts, old @layouts)
 
-  var numbers = List<Int>()
+  position = @layout(table).position_of(name)
+  var numbers = List<Int>(), taken = Set<Int>()
   for done, record in collection.records {
     invariant numbers.size == done and every at in 0..done {
       @records.row((table.id, numbers[at])) is some(saved)
+        and taken.has(numbers[at])
         and saved.collection == name
         and saved.key == collection.records[at].key
         and saved.facts == collection.records[at].facts
     }
 
-    numbers.push(@put_record(table, StoredRecord {
-      collection: name,
-      key: record.key,
-      facts: record.facts,
-    }))
+    stored = StoredRecord { collection: name, key: record.key, facts: record.facts }
+    link = position.map(at => @link_of((table.id, ids[record.first_row]), at))
+    number = match @find_record(table, name, record.key, link) {
+      some((id, saved)) if saved == stored => id.1
+      some((id, _)) if not taken.has(id.1) => {
+        @records.put(id, stored)
+        id.1
+      }
+      else => @add_record(table, stored)
+    }
+
+    numbers.push(number)
+    taken.add(number)
   }
 
   collection.links.map(link => numbers[link])
+}
+
+fn Contents.link_of(self, id: Id, position: Size) -> Int {
+  @rows.read(id, row => row.links[position]) else panic("the row was just read")
 }
 
 // Whether `id` is stored with these cells, and with the link that each collection has for row `at`.

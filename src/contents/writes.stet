@@ -138,6 +138,7 @@ fn Contents.new_row_id(edit self, table: Table) -> Int {
 
 // Makes the edits, and takes each fact that they don't name from the record for the row's key. So
 // an order that's moved to another customer gets that customer's address, and doesn't overwrite it.
+// A blank key finds no record, so the row keeps the facts that it has.
 fn Contents.following_keys(self, table: Table, take cells: Row, edits: Edits) -> Row {
   claim flat.has_edits(result, edits)
 
@@ -192,7 +193,7 @@ fn Contents.put_row(
     }
 
     (key, facts) = (pick(row.cells, split.dependency.key), pick(row.cells, split.dependency.facts))
-    (link, change) = @put_facts(table, row.id, split, key, facts)
+    (link, change) = @put_facts(table, row.id, split, key, facts, old_links.get(done), left)
     links.push(link)
     if change is some(shared) { changes.push(shared) }
   }
@@ -202,7 +203,8 @@ fn Contents.put_row(
   changes
 }
 
-// Saves one of the writer's records. Returns its number, and what that changed for other rows.
+// Saves the writer's record for this split, which was `old_link`. Returns its number, and what that
+// changed for other rows.
 fn Contents.put_facts(
   edit self,
   table: Table,
@@ -210,6 +212,8 @@ fn Contents.put_facts(
   split: Split,
   key: Row,
   facts: Row,
+  old_link: Int?,
+  left: Set<Int>,
 ) -> (Int, SharedChange?) {
   claim @records.row((table.id, result.0)) is some(now)
     and now.collection == split.name
@@ -242,23 +246,21 @@ fn Contents.put_facts(
       }
   }
 
-  change = @shared_change(table, writer, split, key, facts)
-  (@put_record(table, StoredRecord { collection: split.name, key, facts }), change)
-}
+  record = StoredRecord { collection: split.name, key, facts }
+  (id, saved) =
+    @find_record(table, split.name, key, old_link) else return (@add_record(table, record), none)
 
-fn Contents.shared_change(
-  self,
-  table: Table,
-  writer: Int,
-  split: Split,
-  key: Row,
-  facts: Row,
-) -> SharedChange? {
-  (id, saved) = try @find_record(table, split.name, key)
-  if saved.facts == facts { return none }
+  if saved.facts == facts { return (id.1, none) }
+
+  // In a table that was split while blanks counted as one key, rows may share a blank-keyed record.
+  // The writer then leaves it. If another row just has, that saves listing its rows for each.
+  if flat.is_blank(key) and left.has(id.1) { return (@add_record(table, record), none) }
   other_rows = @rows_using(id).filter(row => row != writer)
-  if other_rows.is_empty() { return none }
-  SharedChange { split, key, before: saved.facts, after: facts, other_rows }
+  if flat.is_blank(key) and not other_rows.is_empty() { return (@add_record(table, record), none) }
+
+  @records.put(id, record)
+  if other_rows.is_empty() { return (id.1, none) }
+  (id.1, SharedChange { split, key, before: saved.facts, after: facts, other_rows })
 }
 
 fn Contents.rows_using(self, record: Id) -> List<Int> {

@@ -97,11 +97,7 @@ fn contradicted(state: State, table: Table, dependency: Dependency) -> Response 
 // A dependency may have held by chance. This lets its rows differ again, and loses no cell.
 fn undo(caller: SignedIn<Text>, request: Request, id: Str, name: Str) -> Response {
   write_table(request, caller, id, :manage, (state, _, table) => {
-    layout = state.contents.layout(table).without_split(state.contents.split_named(table, name))
-    if not state.contents.rearrange(table, layout) {
-      panic("the new layout follows from the old one")
-    }
-
+    state.contents.undo(table, state.contents.split_named(table, name))
     http.empty(204)
   })
 }

@@ -162,7 +162,9 @@ test "whatever is done about the rows on each page, no row that disagrees is ski
 ) with scenarios {
   with_server(() => {
     dev = sign_up("dev")
-    rows = cells.map(((key, fact, _)) => samples.row_of([key, fact]))
+
+    // No key is blank, so that there are several to page through.
+    rows = cells.map<flat.Row>(((key, fact, _)) => [key.name, fact.cell()])
     orders = upload(dev, `["customer","address"]`, json.encode(rows))
     question = "{orders}/disagreements?key=customer&facts=address"
     var seen = List<Int>(), page = dev.get("{question}&limit={limit}")
