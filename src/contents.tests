@@ -161,6 +161,13 @@ fn settled_by_hand(layout: Layout, before: [FlatRow], ids: [Int], edits: Edits) 
 // Settling edits each row that disagrees, unless another row would have to change to match.
 fn Contents.try_settle(edit self, table: Table, columns: [Size], key: Row, edits: Edits) {
   before = @all_rows(table)
+  dependency = Dependency { key: columns, facts: edits.keys() }
+  if not identifies(key) {
+    expect @settle(table, dependency, key, edits.values()) fails error.Error { status: 409, .. }
+    expect @all_rows(table) == before
+    return
+  }
+
   outsiders = before.filter(row => pick(row.cells, columns) != key)
   dissenters = before
     .filter(row => not outsiders.has(row) and edits.any((at, cell) => row.cells[at] != cell))
@@ -169,7 +176,6 @@ fn Contents.try_settle(edit self, table: Table, columns: [Size], key: Row, edits
   spares_outsiders =
     not @layout(table).splits.any(split => is_contradicted(by_hand, split.dependency))
 
-  dependency = Dependency { key: columns, facts: edits.keys() }
   changed = @settle(table, dependency, key, edits.values()) catch refusal {
     expect refusal.code == "affects_other_rows" and not spares_outsiders
     expect @all_rows(table) == before
@@ -460,7 +466,8 @@ fn Contents.drawn_write(edit self, table: Table, edit rng: random.Rng) -> Edits 
     key = rng.sample(free.filter(column => not edits.has(column)), 1)
     dependency = Dependency { key, facts: edits.keys() }
     _ = @settle(table, dependency, pick(row.cells, key), edits.values()) catch refusal {
-      expect refusal.code == "affects_other_rows"
+      is_filled_in = identifies(pick(row.cells, key))
+      expect refusal.code == if is_filled_in { "affects_other_rows" } else { "blank_key" }
       return Map()
     }
   }

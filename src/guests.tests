@@ -94,3 +94,21 @@ test "a guest's zip code gives a shared city, and a blank zip code doesn't" with
     expect dev.get("{orders}/csv").body.lines()[1..] == ["ann,,Ely", "ann,,Rye", ",100,Rye"]
   })
 }
+
+test "a blank key has no disagreements, and can't be settled" with scenarios {
+  with_server(() => {
+    dev = sign_up("dev")
+    orders = upload_guests(dev)
+    before = dev.get("{orders}/csv").body
+    listed = dev.get("{orders}/disagreements?key=customer&facts=address")
+    expect listed.json_at("disagreements") == "[]"
+
+    // No row has the last of these.
+    for key in [`{"customer":null}`, `{"customer":""}`, `{"customer":"ann","item":""}`] {
+      refused = dev.post("{orders}/settle", `{"facts":{"address":"5 Fir"},"key":` + key + "}")
+      expect refused.status() == 409 and refused.text_at("error") == "blank_key"
+    }
+
+    expect dev.get("{orders}/csv").body == before
+  })
+}

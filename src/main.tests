@@ -27,14 +27,14 @@ fn set_up_customer(name: Str) -> Customer {
 
   for (method, path, body) in [
     ("GET", "staff", ""),
-    ("POST", "rows", `{"cells":{"customer":"bo #","address":"ash #"}}`),
-    ("POST", "rows", `{"cells":{"customer":"bo #","address":"oak #"}}`),
+    ("POST", "rows", `{"cells":{"customer":"bo #","address":"ash #","zip":"n3 #"}}`),
+    ("POST", "rows", `{"cells":{"customer":"bo #","address":"oak #","zip":"n3 #"}}`),
     ("PATCH", "rows/3", `{"cells":{"item":"pie #","customer":"bo #"}}`),
     ("GET", "disagreements?key=customer&key=zip&facts=address&facts=item", ""),
     (
       "POST",
       "settle",
-      `{"key":{"customer":"bo #","zip":null},"facts":{"address":"oak #","item":"pie #"}}`,
+      `{"key":{"customer":"bo #","zip":"n3 #"},"facts":{"address":"oak #","item":"pie #"}}`,
     ),
     ("POST", "collections", `{"name":"of-#","key":["customer"],"facts":["address","zip"]}`),
     ("POST", "collections", `{"name":"zips-#","key":["address"],"facts":["zip"]}`),

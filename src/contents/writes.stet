@@ -309,6 +309,7 @@ pub fn Contents.settle(
   facts: Row,
 ) -> List<Int> {
   claim if fails { identical(self, old self) }
+  claim if flat.is_blank(key) { fails }
 
   // Only the rows that it returns change, and each of them had this key and other facts.
   claim if succeeds {
@@ -327,6 +328,10 @@ pub fn Contents.settle(
 
   claim every id: Id { (@rows.row(id) is none) == ((old @rows).row(id) is none) }
   claim identical(@layouts, old @layouts)
+
+  if flat.is_blank(key) {
+    fail error.conflict("A blank key identifies nobody. Edit each row instead.", code: "blank_key")
+  }
 
   group = @all_rows(table).filter(row => pick(row.cells, dependency.key) == key)
   if group.is_empty() {
