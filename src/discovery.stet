@@ -1,7 +1,8 @@
 // Looks for columns that are determined, or nearly, by one or two others.
 //
 // Only rows that share their key with another can show anything, so the rest are ignored. Of those,
-// a row "dissents" in a column if it doesn't have the value that's commonest for its key.
+// a row "dissents" in a column if it doesn't have the value that's commonest for its key. A blank
+// key is never shared.
 import ./flat { Cell, Row }
 import ./layout { Dependency }
 
@@ -24,7 +25,8 @@ pub fn search(rows: [Row], keys: [Size], facts: [Size], tolerance: Percent) -> L
 
   columns = List.filled_by(rows[0].size, column => encode(rows, column))
   bands = columns.chunks(lanes).map(few => side_by_side(few))
-  var judge = Judge { columns, bands, tolerance, tallies: List.filled(rows.size, u32(0)) }
+  tallies = List.filled(blank_codes + rows.size, u32(0))
+  var judge = Judge { columns, bands, tolerance, tallies }
   whole = Groups { rows: List.filled_by(rows.size, row => u32(row)), ends: [rows.size] }
   baselines = judge.fits_within(whole, Map.of(facts, column => (column, rows.size)))
 
@@ -56,9 +58,12 @@ fn finding(take key: List<Size>, groups: Groups, fits: [Fit]) -> Finding {
   Finding { key, fits, repeated_cells: fits.sum(fit => repeats - fit.dissenters) }
 }
 
+// Null and "" have the first codes in every column.
+const blank_codes = 2
+
 // Numbers a column's values, so that comparing two cells is quick.
 fn encode(rows: [Row], column: Size) -> List<u32> {
-  var codes = Map<Cell, u32>()
+  var codes = Map<Cell, u32>.of_pairs([(none, 0), ("", 1)])
   rows.map(row => codes.get_or_insert(row[column], u32(codes.size)))
 }
 
@@ -84,7 +89,7 @@ fn Groups.divided_by(self, codes: [u32]) -> Groups {
   for end in @ends {
     sorted[start..end].sort_by_int(row => codes[row])
     for group in sorted[start..end].chunks_by(row => codes[row]) {
-      if group.size < 2 { continue }
+      if group.size < 2 or codes[group[0]] < blank_codes { continue }
       divided.rows.extend(group)
       divided.ends.push(divided.rows.size)
     }

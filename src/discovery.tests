@@ -31,10 +31,16 @@ test "a unique key, a constant column and a nearly blank one show nothing" {
   expect keys_found([]) == []
 }
 
+fn filled_in_keys(rows: [Row], key: [Size]) -> List<Row> {
+  rows.map(row => pick(row, key)).filter(cells => samples.identifies(cells))
+}
+
+fn repeats(keys: [Row]) -> Bool { Set.of(keys).size < keys.size }
+
 // The rows that would have to change for the key to determine the last column, counted the slow
 // way.
 fn must_change(rows: [Row], key: [Size]) -> Int {
-  Set.of(rows.map(row => pick(row, key))).keys().sum(cells => {
+  Set.of(filled_in_keys(rows, key)).keys().sum(cells => {
     group = rows.filter(row => pick(row, key) == cells)
     agreeing = group.map(row => group.count(other => other[2] == row[2]))
     group.size - (agreeing.max() else panic("a group has a row"))
@@ -51,8 +57,6 @@ test "each exact dependency that repeats is found, and each count is right" (
 
   if rows.all(row => row[2] == rows[0][2]) { return }
   keys: List<List<Size>> = [[0], [1], [0, 1]]
-  exact = keys.filter(
-    key => must_change(rows, key) == 0 and Set.of(rows.map(row => pick(row, key))).size < rows.size
-  )
+  exact = keys.filter(key => must_change(rows, key) == 0 and repeats(filled_in_keys(rows, key)))
   expect keys_found(rows, tolerance: 0) == exact.filter(key => key.size == 1 or exact.size == 1)
 }

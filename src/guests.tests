@@ -112,3 +112,12 @@ test "a blank key has no disagreements, and can't be settled" with scenarios {
     expect dev.get("{orders}/csv").body == before
   })
 }
+
+test "guests count neither for a proposal nor against it" with scenarios {
+  with_server(() => {
+    dev = sign_up("dev")
+    found = dev.get("{upload_guests(dev)}/proposals")
+    counts = `"repeated_cells":2,"rows_to_settle":{"address":0},"disagreements":[],`
+    expect found.body.contains(`{"key":["customer"],"facts":["address"],` + counts)
+  })
+}

@@ -9,11 +9,21 @@ pub fn propose(layout: Layout, rows: [Row], tolerance: Percent) -> List<Finding>
   var findings = discovery.search(rows, layout.base, layout.base, tolerance)
   for split in layout.splits {
     dependency = split.dependency
-    records = Map.of(rows, row => (pick(row, dependency.key), row)).values()
+    records = one_for_each_record(rows, dependency.key)
     findings.append(discovery.search(records, dependency.columns(), dependency.facts, tolerance))
   }
 
   findings.retain(finding => layout.has_room_for(finding.dependency()))
   findings.sort_by(finding => (-finding.repeated_cells, finding.key.size))
   findings
+}
+
+fn one_for_each_record(rows: [Row], key_columns: [Size]) -> List<Row> {
+  var seen = Set<Row>(), firsts = List<Row>()
+  for row in rows {
+    key = pick(row, key_columns)
+    if flat.is_blank(key) or seen.add(key) { firsts.push(row) }
+  }
+
+  firsts
 }

@@ -2,6 +2,7 @@ import random
 import ./discovery { Fit }
 import ./flat { Cell }
 import ./layout { Dependency, Split }
+import ./samples { identifies, share_key }
 
 test "following the first proposal each time untangles customers, and then their zip codes" {
   rows = List<Row>.filled_by(120, at => [
@@ -20,13 +21,23 @@ test "following the first proposal each time untangles customers, and then their
   expect propose(layout, rows, 20) == []
 }
 
+test "customers are proposed even if 30% of the orders are guests'" {
+  guest: Cell = each(none, "")
+  rows = List<Row>.filled_by(100, at => {
+    if at < 30 { [guest, "street {at}"] } else { ["customer {at % 10}", "road {at % 10}"] }
+  })
+
+  fits: List<Fit> = [Fit { column: 1, dissenters: 0, rows: 70 }]
+  expect propose(Layout.unsplit(2), rows, 20)[0] == Finding { key: [0], fits, repeated_cells: 60 }
+}
+
 // The rest of this file checks the search against a slow model of the rules in NOTES.md.
 
 // How many rows share their key, and how many of those lack its commonest value in the column.
 fn plain_fit(rows: [Row], key: [Size], column: Size) -> Fit {
   var sharing = 0, dissenters = 0
-  for _, group in rows.group_by(row => key.map(at => row[at])) {
-    if group.size < 2 { continue }
+  for cells, group in rows.group_by(row => key.map(at => row[at])) {
+    if group.size < 2 or not identifies(cells) { continue }
     agreeing = group.map(row => group.count(other => other[column] == row[column]))
     sharing += group.size
     dissenters += group.size - (agreeing.max() else panic("a group has a row"))
@@ -61,7 +72,8 @@ fn plain_search(rows: [Row], columns: [Size], facts: [Size], tolerance: Percent)
     fits = facts
       .filter(column => determines(rows, key, column, tolerance))
       .map(column => plain_fit(rows, key, column))
-    repeats = rows.size - Set.of(rows.map(row => key.map(at => row[at]))).size
+    filled_in = rows.map(row => key.map(at => row[at])).filter(cells => identifies(cells))
+    repeats = filled_in.size - Set.of(filled_in).size
     repeated_cells = fits.sum(fit => repeats - fit.dissenters)
     if fits.is_empty() { none } else { Finding { key, fits, repeated_cells } }
   })
@@ -73,7 +85,7 @@ fn plain_proposals(layout: Layout, rows: [Row], tolerance: Percent) -> List<Find
     (columns, facts) = (split.dependency.columns(), split.dependency.facts)
     var records = List<Row>()
     for row in rows {
-      if not records.any(other => columns.all(at => other[at] == row[at])) { records.push(row) }
+      if not records.any(other => share_key(other, row, split.dependency.key)) { records.push(row) }
     }
 
     found = plain_search(records, columns, facts, tolerance)
