@@ -197,14 +197,16 @@ fn Contents.change_usage(edit self, table: Table, change: fn(edit Usage)) -> Usa
 
 // `may` says whether the user whom the change is for may use a table for a purpose.
 pub fn Contents.guard_changes(self, before: Contents, edit tx: Tx, may: fn(Str, Purpose) -> Bool) {
-  // Comparing a large table's rows is slow, so one walk serves both of the rules about them.
-  var edited_tables = Set<Text>(), touched_records = Set<Id>()
+  // Comparing a large table's rows is slow, so one walk serves all the rules about them.
+  var edited_tables = Set<Text>(), touched_records = Set<Id>(), joined_records = Set<Id>()
   _ = @rows.all_changes(before.rows, (id, was, now) => {
     edited_tables.add(id.0)
-    for link in new_links(was, now) + new_links(now, was) { touched_records.add((id.0, link)) }
+    for link in new_links(was, now) { joined_records.add((id.0, link)) }
+    for link in new_links(now, was) { touched_records.add((id.0, link)) }
     true
   })
 
+  touched_records.add_all(joined_records)
   _ = @records.all_changes(before.records, (id, _, _) => {
     edited_tables.add(id.0)
     touched_records.add(id)
@@ -213,6 +215,9 @@ pub fn Contents.guard_changes(self, before: Contents, edit tx: Tx, may: fn(Str, 
 
   links_hold = touched_records.all(id => @records.has(id) == @is_used(id))
   tx.guard_rule("a record is kept just while a row links to it", links_hold)
+
+  blanks_apart = not joined_records.any(id => @is_shared_blank(id))
+  tx.guard_rule("no row is given a blank-keyed record that another row has", blanks_apart)
 
   by_staff = edited_tables.all(id => may(id, :use_data) or before.erasures.has(id))
   tx.guard_rule("only its owner and staff change a table's data, until it's deleted", by_staff)
@@ -231,4 +236,9 @@ fn new_links(from: StoredRow?, to: StoredRow?) -> List<Int> {
 // This is slow in a change that has made many edits, so ask once for each record, and not each row.
 fn Contents.is_used(self, record: Id) -> Bool {
   not @rows.all_with_key(it => it.record, record).limit(1).keys().is_empty()
+}
+
+fn Contents.is_shared_blank(self, record: Id) -> Bool {
+  @records.read(record, stored => flat.is_blank(stored.key)) == true
+    and @rows.all_with_key(it => it.record, record).limit(2).keys().size == 2
 }

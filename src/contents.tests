@@ -62,9 +62,15 @@ fn Contents.links_in(self, table: Table, split: Split) -> List<Int> {
 fn Contents.try_undo(edit self, table: Table, undone: Split) {
   (before, links, base) = (@all_rows(table), @links(table), copy @layout(table).base)
   usual = @layout(table).without_split(undone)
+  inherited = @shared_blanks(table)
   @undo(table, undone)
   expect @all_rows(table) == before
-  expect @links(table).all((name, numbers) => links.get(name) == numbers)
+  for name, were in links {
+    for at, number in @links(table).get(name) else continue {
+      expect number == were[at] or inherited.has(were[at])
+    }
+  }
+
   if usual.splits.any(split => is_contradicted(before, split.dependency)) {
     expect @layout(table).base == (base + undone.dependency.facts).sorted()
   } else {
@@ -119,6 +125,11 @@ fn Contents.try_write(edit self, table: Table, id: Int?, edits: Edits) {
 
   others = before.filter(row => row.id != id)
   expect others.filter(row => @row(table, row.id) != row).map(row => row.id) == warned_of
+  for row in before.filter(each => warned_of.has(each.id)) {
+    expect @layout(table).splits
+      .any(split => share_key(row.cells, written.row.cells, split.dependency.key))
+  }
+
   expect @differences(saved, table, written.row.id) == announced
   expect @row_count(table) == others.size + 1
   expect @row(table, written.row.id) == written.row
@@ -241,8 +252,9 @@ fn edits_of(values: [(Column, Value)]) -> Edits {
 }
 
 // A join by the key columns finds just the record that the link does, unless the key is blank. Then
-// no other row has that record. And the quota's counts are right.
-fn Contents.expect_consistent(self, table: Table) {
+// no other row has that record, unless it's `inherited` from an older release. And the quota's
+// counts are right.
+fn Contents.expect_consistent(self, table: Table, inherited: [Int] = []) {
   rows = @all_rows(table)
   for split in @layout(table).splits {
     records = @record_page(table, split, "", 1_000).items.map(record => record.cells)
@@ -252,7 +264,7 @@ fn Contents.expect_consistent(self, table: Table) {
       if identifies(key) {
         expect records.filter(cells => cells[..key.size] == key) == [linked.cells]
       } else {
-        expect linked.row_count == 1
+        expect linked.row_count == 1 or inherited.has(link)
       }
     }
   }
@@ -289,18 +301,45 @@ const crowded_rows: List<Row> = [
   ["a", none, "", " ", ""],
 ]
 
+// Stores the table as the releases did in which a blank was a key like any other.
+fn Contents.merge_blanks(edit self, table: Table) {
+  records = @records.all().to_list()
+  var firsts = Map<Int, Int>()
+  for (id, record) in records {
+    firsts[id.1] = records.filter(other => other.1 == record)[0].0.1
+  }
+
+  for id in @rows.all().keys() {
+    _ = @rows.update(id, row => {
+      for edit link in row.links {
+        link = firsts.get(link) else panic("every link has its record")
+      }
+    })
+  }
+
+  @remove_unused(table, firsts.keys())
+}
+
+fn Contents.shared_blanks(self, table: Table) -> List<Int> {
+  @records.all().under(table.id).keys().filter(id => @is_shared_blank(id)).map(id => id.1)
+}
+
 test "no step changes a row that it shouldn't" (
   is_crowded: Bool,
   is_nested: Bool,
+  is_old: Bool,
   steps: List<Step>,
 ) {
   (table, start) = new_table(if is_crowded { crowded_rows } else { [] })
   var stored = copy start
   if is_nested { stored.split_nested(table) }
+  if is_old { stored.merge_blanks(table) }
+  inherited = stored.shared_blanks(table)
+  expect is_old or inherited.is_empty()
   for step in steps {
     before = copy stored
     stored.take_step(table, step)
-    stored.expect_consistent(table)
+    stored.expect_consistent(table, inherited)
     expect keeps_rules(before, stored)
   }
 
@@ -392,6 +431,48 @@ test "the rule refuses a link with no record, and a record with no row" {
   dangling.records.remove((table.id, 1))
   orphaned.rows.remove((table.id, 3))
   expect not keeps_rules(before, dangling) and not keeps_rules(before, orphaned)
+}
+
+// Splits these by customer.
+fn guests(rows: [Row]) -> (Table, Contents) {
+  (table, unsplit) = new_table(rows, ["item", "customer", "address"])
+  var stored = unsplit
+  stored.try_split(table, [1], [2])
+  (table, stored)
+}
+
+test "the rule refuses to put two guests under one record" {
+  (table, before) = guests([["pie", none, "5 Fir"], ["bun", none, "5 Fir"]])
+  var merged = copy before
+  merged.merge_blanks(table)
+  expect not keeps_rules(before, merged)
+}
+
+test "guests who already share a record read the same, and a flat write reaches only one" {
+  (table, apart) = guests([["pie", none, "5 Fir"], ["bun", none, "5 Fir"]])
+  var stored = copy apart
+  stored.merge_blanks(table)
+  expect stored.records.size() == 1 and stored.all_rows(table) == apart.all_rows(table)
+
+  _ = stored.write_row(table, 1, Map<Size, Cell>.of_pairs([(2, "6 Yew")]), none)
+  expect stored.all_rows(table).map(row => row.cells[2]) == ["6 Yew", "5 Fir"]
+}
+
+test "after any edit of a row that shares blank-keyed records, an undo loses nothing" {
+  (table, apart) = nested(crowded_rows)
+  var start = apart
+  start.merge_blanks(table)
+  inherited = start.shared_blanks(table)
+  expect inherited.size == 3
+
+  (row, undone) = (each(7, 8), copy start.layout(table).splits[each(0..3)])
+  for edits in small_edits() {
+    var stored = copy start
+    stored.try_write(table, row, edits)
+    stored.try_undo(table, undone)
+    stored.expect_consistent(table, inherited)
+    expect keeps_rules(start, stored)
+  }
 }
 
 test "a full table can be settled in a way that makes it smaller" {
