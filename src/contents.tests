@@ -448,6 +448,17 @@ test "the rule refuses to put two guests under one record" {
   expect not keeps_rules(before, merged)
 }
 
+test "a guest's record counts toward the limit" {
+  (table, start) = guests([["tea", "ann", "1 Elm"], ["jam", "ann", "1 Elm"], ["pie", none, none]])
+  var full = start
+  _ = full.change_usage(table, usage => usage.records = 500_000)
+  _ = full.write_row(table, 3, Map<Size, Cell>.of_pairs([(2, "5 Fir")]), none)
+
+  row: Int? = each(none, 1)
+  blanked = Map<Size, Cell>.of_pairs([(1, none)])
+  expect full.write_row(table, row, blanked, none) fails error.Error { status: 413, .. }
+}
+
 test "guests who already share a record read the same, and a flat write reaches only one" {
   (table, apart) = guests([["pie", none, "5 Fir"], ["bun", none, "5 Fir"]])
   var stored = copy apart
@@ -607,6 +618,8 @@ test "a write needs no more room than the table takes before it or after it" (se
     _ = roomy.drawn_write(table, edit rng)
     largest = max(start.text_bytes(table), roomy.text_bytes(table))
     _ = full.change_usage(table, usage => usage.text_bytes += 32_000_000 - largest)
+    most_records = max(start.records.size(), roomy.records.size())
+    _ = full.change_usage(table, usage => usage.records += 500_000 - most_records)
     _ = full.drawn_write(table, edit same_draws)
     expect full.all_rows(table) == roomy.all_rows(table)
   }

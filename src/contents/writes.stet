@@ -281,6 +281,7 @@ fn Contents.relink(edit self, table: Table, ids: [Int], edit left: Set<Int>) -> 
   claim every id: Id { (@rows.row(id) is none) == ((old @rows).row(id) is none) }
   claim identical(@layouts, old @layouts)
 
+  start = @usage_of(table)
   var old_bytes = 0, new_bytes = 0
   for id in ids {
     invariant every other: Id {
@@ -292,12 +293,18 @@ fn Contents.relink(edit self, table: Table, ids: [Int], edit left: Set<Int>) -> 
     if not @put_row(table, row, edit left).is_empty() { panic("the facts came from their records") }
     old_bytes += flat.text_bytes(before)
     new_bytes += flat.text_bytes(row.cells)
-
-    // Stop early, since a long cell on every row could come to many gigabytes.
-    quota.check_size(ids.size, table.header.size, new_bytes)
+    @check_so_far(table, start, ids.size, new_bytes)
   }
 
   new_bytes - old_bytes
+}
+
+// Stops a write to many rows once their text, or the records that it has added, are too much by
+// themselves. A long cell on every row could come to many gigabytes, and a blank key on every row
+// to millions of records.
+fn Contents.check_so_far(self, table: Table, start: Usage, rows: Int, text_bytes: Int) {
+  quota.check_size(rows, table.header.size, text_bytes)
+  quota.check_records(@usage_of(table).last_record_id - start.last_record_id)
 }
 
 // Gives these facts to every row that has this key, and returns the rows that had others.
@@ -358,6 +365,7 @@ pub fn Contents.settle(
 
   // Each row goes straight from how it was to how it ends up. Relinking one before its turn would
   // give it a key that's half old and half new, and then that key's facts.
+  start = @usage_of(table)
   var draft = copy self, left = Set<Int>(), old_bytes = 0, new_bytes = 0
   for was in dissenting {
     invariant every other: Id {
@@ -380,7 +388,7 @@ pub fn Contents.settle(
 
     old_bytes += flat.text_bytes(was.cells)
     new_bytes += flat.text_bytes(row.cells)
-    quota.check_size(dissenting.size, table.header.size, new_bytes)  // As in `relink`, stop early.
+    draft.check_so_far(table, start, dissenting.size, new_bytes)
   }
 
   draft.remove_unused(table, left.keys())
