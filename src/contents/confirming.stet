@@ -97,6 +97,11 @@ pub fn Contents.write_row(
     }
   }
 
+  // Even then, it reaches another row only through a record whose key isn't blank.
+  claim if succeeds {
+    every change in result.effects.changes { change.is_real(old self, (table.id, result.row.id)) }
+  }
+
   claim identical(@layouts, old @layouts)
 
   // A warning is only given if other rows have facts that the write would change.

@@ -53,15 +53,21 @@ spec fn SharedChange.turns(self, was: StoredRecord, now: StoredRecord) -> Bool {
   @split.name == was.collection and @key == was.key and @before == was.facts and @after == now.facts
 }
 
-// Whether the change is to facts that each of its rows has, and that it makes different.
+// Whether the change is to facts that each of its rows has by a key that isn't blank, and that it
+// makes different.
 spec fn SharedChange.is_real(self, before: Contents, written: Id) -> Bool {
-  @before != @after and not @other_rows.is_empty() and every other in @other_rows {
-    other != written.1
-      and before.rows.row((written.0, other)) is some(row)
-      and any link in row.links {
-        if before.records.row((written.0, link)) is some(record) { record.facts == @before }
-      }
-  }
+  @before != @after
+    and not flat.is_blank(@key)
+    and not @other_rows.is_empty()
+    and every other in @other_rows {
+      other != written.1
+        and before.rows.row((written.0, other)) is some(row)
+        and any link in row.links {
+          if before.records.row((written.0, link)) is some(record) {
+            record.key == @key and record.facts == @before
+          }
+        }
+    }
 }
 
 fn Contents.cells_of(self, table: Table, id: Int) -> Row {
@@ -237,6 +243,7 @@ fn Contents.put_facts(
     (old @records).row((table.id, result.0)) is some(was)
       and change.split.name == split.name
       and change.key == key
+      and not flat.is_blank(key)
       and change.before == was.facts
       and change.after == facts
       and was.facts != facts
