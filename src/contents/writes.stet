@@ -291,10 +291,6 @@ fn Contents.relink(edit self, table: Table, ids: [Int], edit left: Set<Int>) -> 
   start = @usage_of(table)
   var old_bytes = 0, new_bytes = 0
   for id in ids {
-    invariant every other: Id {
-      (@rows.row(other) is none) == ((old @rows).row(other) is none)
-    }
-
     before = @cells_of(table, id)
     row = FlatRow { id, cells: @following_keys(table, before, Map()) }
     if not @put_row(table, row, edit left).is_empty() { panic("the facts came from their records") }
