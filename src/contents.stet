@@ -213,10 +213,17 @@ pub fn Contents.guard_changes(self, before: Contents, edit tx: Tx, may: fn(Str, 
     true
   })
 
-  links_hold = touched_records.all(id => @records.has(id) == @is_used(id))
-  tx.guard_rule("a record is kept just while a row links to it", links_hold)
+  // Looking up a record or its rows is slow too, so one look at each serves both of these rules.
+  var links_hold = true, blanks_apart = true
+  for id in touched_records {
+    is_blank = @records.read(id, record => flat.is_blank(record.key))
+    must_be_alone = is_blank == true and joined_records.has(id)
+    users = @count_users(id, up_to: if must_be_alone { 2 } else { 1 })
+    if (is_blank is none) != (users == 0) { links_hold = false }
+    if users > 1 { blanks_apart = false }
+  }
 
-  blanks_apart = not joined_records.any(id => @is_shared_blank(id))
+  tx.guard_rule("a record is kept just while a row links to it", links_hold)
   tx.guard_rule("no row is given a blank-keyed record that another row has", blanks_apart)
 
   by_staff = edited_tables.all(id => may(id, :use_data) or before.erasures.has(id))
@@ -234,11 +241,8 @@ fn new_links(from: StoredRow?, to: StoredRow?) -> List<Int> {
 }
 
 // This is slow in a change that has made many edits, so ask once for each record, and not each row.
-fn Contents.is_used(self, record: Id) -> Bool {
-  not @rows.all_with_key(it => it.record, record).limit(1).keys().is_empty()
+fn Contents.count_users(self, record: Id, up_to: Size) -> Int {
+  @rows.all_with_key(it => it.record, record).limit(up_to).keys().size
 }
 
-fn Contents.is_shared_blank(self, record: Id) -> Bool {
-  @records.read(record, stored => flat.is_blank(stored.key)) == true
-    and @rows.all_with_key(it => it.record, record).limit(2).keys().size == 2
-}
+fn Contents.is_used(self, record: Id) -> Bool { @count_users(record, up_to: 1) > 0 }

@@ -321,7 +321,11 @@ fn Contents.merge_blanks(edit self, table: Table) {
 }
 
 fn Contents.shared_blanks(self, table: Table) -> List<Int> {
-  @records.all().under(table.id).keys().filter(id => @is_shared_blank(id)).map(id => id.1)
+  @records.all()
+    .under(table.id)
+    .to_list()
+    .filter(((id, record)) => not identifies(record.key) and @rows_using(id).size > 1)
+    .map(((id, _)) => id.1)
 }
 
 test "no step changes a row that it shouldn't" (
