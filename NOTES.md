@@ -7,6 +7,8 @@
   apply it again.
 - **Should wrong join codes be slowed down?** We say no, since each is to get 403. So a short code can
   be guessed, and README.md advises a long random one.
+- **Should a request get more than 120 s?** We left that limit alone. But the slowest write, which
+  replaces 400,000 records, took 110 s on a machine like yours, so a slower one may run out of time.
 
 ## Rules that must always hold
 1. Joining the collections gives my flat table back exactly: the same rows in the same order,

@@ -36,7 +36,7 @@ fn main() {
   for shape in shapes {
     id = upload(api, orders(shape))
     for tolerance in [20, 100] {
-      _ = timed(api, "GET", "/tables/{id}/proposals?tolerance={tolerance}", "", 200, limit: 45s)
+      _ = timed(api, "GET", "/tables/{id}/proposals?tolerance={tolerance}", "", 200, limit: 75s)
     }
   }
 

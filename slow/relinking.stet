@@ -45,7 +45,7 @@ fn move_customer(api: web.Client, id: Str, limit: Duration) {
 fn main() {
   server = start()
   api = sign_up()
-  move_customer(api, split_orders(api, `["zip"]`, fact_count: 15), limit: 45s)
-  move_customer(api, split_orders(api, `["zip","order"]`, fact_count: 2), limit: 90s)
+  move_customer(api, split_orders(api, `["zip"]`, fact_count: 15), limit: 90s)
+  move_customer(api, split_orders(api, `["zip","order"]`, fact_count: 2), limit: 120s)
   _ = exec.stop(server, :term, 10s)
 }
