@@ -40,7 +40,8 @@
   the facts that the write doesn't name, as its own. If a write to another row blanks it, it keeps
   them all.
 - Rows that were stored under one blank-keyed record stay listed under it. A flat write or a
-  settlement that changes such a row's facts there moves that row alone to a new record.
+  settlement that changes such a row's facts there moves that row alone to a new record. So does an
+  undo that gives it other facts than the record's first row. Proposals count each such row as a record.
 - A fact that a flat write doesn't name follows the row's key. So an order that's moved to a known
   customer gets their address, and one that's moved to a new customer keeps its own. In a new row,
   any other cell that's left out is null.
