@@ -1,14 +1,9 @@
 # Notes
 
 ## Open questions for the owner
-- **Should editing a blank-keyed record that rows already share reach them all?** We say yes, since
-  it's listed with that `row_count`, and you ruled out only flat writes. Only a table that was split
-  while blanks counted as one key has such a record. To give each row its own, undo the split and
-  apply it again.
-- **Should wrong join codes be slowed down?** We say no, since each is to get 403. So a short code can
-  be guessed, and README.md advises a long random one.
-- **Should a request get more than 120 s?** We left that limit alone. But the slowest write, which
-  replaces 400,000 records, took 110 s on a machine like yours, so a slower one may run out of time.
+- **Should a code still work if staff fix a key that the request names?** We say no: naming a key with
+  no entry gets 409 `nothing_to_settle`, whatever the code. If it was a skipped key, take it out of the
+  request, and the same code works.
 
 ## Rules that must always hold
 1. Joining the collections gives my flat table back exactly: the same rows in the same order,
@@ -21,6 +16,9 @@
 6. Rows never share a fact because their keys are blank.
 7. With a join code set, nobody gets an account without it.
 8. Staff can take only themselves off a table.
+9. Settling in bulk changes exactly the cells that its preview listed, or nothing at all.
+10. Afterward every settled key's rows agree on those facts, and every other row is as it was.
+11. A fact that's settled in bulk is one that I chose, or one that a row with that key already had.
 
 ## Other rules that a user would notice
 - A cell is text or null. A JSON number is refused, so that 1.50 and 007 stay as they were written.
@@ -39,9 +37,10 @@
 - A new row with a blank key takes no facts from that collection. A row whose key becomes blank keeps
   the facts that the write doesn't name, as its own. If a write to another row blanks it, it keeps
   them all.
-- Rows that were stored under one blank-keyed record stay listed under it. A flat write or a
-  settlement that changes such a row's facts there moves that row alone to a new record. So does an
-  undo that gives it other facts than the record's first row. Proposals count each such row as a record.
+- Rows that were stored under one blank-keyed record stay listed under it, and an edit of that record
+  reaches them all. A flat write or a settlement that changes such a row's facts there moves that row
+  alone to a new record. So does an undo that gives it other facts than the record's first row. To give
+  each row its own, undo the split and apply it again. Proposals count each such row as a record.
 - A fact that a flat write doesn't name follows the row's key. So an order that's moved to a known
   customer gets their address, and one that's moved to a new customer keeps its own. In a new row,
   any other cell that's left out is null.
@@ -55,6 +54,15 @@
 - Settling needs no confirmation, and is refused if it would change a row with another key. If a
   settled fact is itself a key, what it determines follows, as in a flat write. Where several rows
   come to a key that's new, they all get the first one's facts.
+- In a bulk settlement, a choice or a skip names exactly the key's columns, in any order, and a choice
+  names at least one of the facts and nothing else. A blank key has no entry.
+- A bulk settlement's refusals come in the order 400, `nothing_to_settle`, 413 and `plan_changed`.
+- A table's limits apply to the result of the whole plan, so one entry may use the room that a later one
+  frees. But once one key's new rows pass the limit on text by themselves, the plan gets 413, unless
+  one of the rows so far has given a reason to leave that key.
+- A preview's changes are in the order of the table's columns, whatever order `facts` has.
+- A plan's code depends only on the table and on the cells that change, so another request that makes
+  the same changes can use it. A plan that changes nothing needs its code too.
 - A proposal never has a key that doesn't repeat, or a column that's the same in every row. A key has
   to remove over half of a column's variation, and a pair has to do clearly better than either of its
   columns alone. Proposals are alternatives, so ask again after applying one.
@@ -66,10 +74,12 @@
   one column of it as a fact. Then they go there, or all to the base if the rows would contradict that.
   So an undo needn't put facts back where they came from.
 - A write that takes over 10 s gives way to any other that's waiting, and gets 503.
+- A request gets 120 s. The slowest write may need more, and then gets 503.
 - A write within a table that's repeated under an idempotency key gets the first reply, or 404 if its
   caller has since lost the table.
 - Anyone can sign up, unless `JOIN_CODE` is set and not empty. Then a request without exactly that code
   gets 403 `join_code_required`, whether or not its name is taken. The code is never logged.
+  Wrong codes aren't slowed down.
 - Staff may take themselves off a table. They get 403 for any other id, on the staff or not.
 - An account can't be deleted while it owns tables.
 - A deleted table is out of reach at once, and its rows are erased in the background.
