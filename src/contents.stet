@@ -17,7 +17,7 @@ import sha256
 import server/saved_state { Tx }
 import server/store
 import ./access { Purpose, Table }
-import ./flat { Cell, Edits, FlatRow, Row, pick }
+import ./flat { Cell, Edits, FlatRow, Row, RowChange, pick }
 import ./layout { Dependency, Layout, Split }
 import ./quota
 import ./splitting { Collection, Parts }

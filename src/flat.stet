@@ -54,3 +54,24 @@ pub fn pick(row: [Cell], columns: [Size]) -> Row {
 
   columns.map(column => row[column])
 }
+
+// The cells that change in a row.
+pub data RowChange { id: Int, columns: List<Size>, before: Row, after: Row }
+
+// Whether it has just the columns in which the two differ, with the cells that each has there.
+pub spec fn RowChange.turns(self, was: [Cell], now: [Cell]) -> Bool {
+  is_part(@before, was, @columns)
+    and is_part(@after, now, @columns)
+    and every column, cell in was { (now.get(column) != some(cell)) == @columns.has(column) }
+}
+
+pub fn row_change(id: Int, before: [Cell], after: [Cell]) -> RowChange {
+  claim result.id == id and result.turns(before, after)
+
+  var columns = List<Size>()
+  for column, cell in before {
+    if cell != after[column] { columns.push(column) }
+  }
+
+  RowChange { id, before: pick(before, columns), after: pick(after, columns), columns }
+}

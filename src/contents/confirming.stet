@@ -2,33 +2,9 @@
 // confirmed what it changes.
 part of contents
 
-// The cells that change in a row because one of its keys does, as its city follows its zip code.
-pub data RelinkedRow { id: Int, columns: List<Size>, before: Row, after: Row }
-
-// Whether it has just the columns in which the two differ, with the cells that each has there.
-spec fn RelinkedRow.turns(self, was: [Cell], now: [Cell]) -> Bool {
-  flat.is_part(@before, was, @columns)
-    and flat.is_part(@after, now, @columns)
-    and every column, cell in was { (now.get(column) != some(cell)) == @columns.has(column) }
-}
-
-fn relinked_row(id: Int, before: [Cell], after: [Cell]) -> RelinkedRow {
-  claim result.id == id and result.turns(before, after)
-
-  var columns = List<Size>()
-  for column, cell in before {
-    if cell != after[column] { columns.push(column) }
-  }
-
-  RelinkedRow { id, before: pick(before, columns), after: pick(after, columns), columns }
-}
-
-// All that a write does to other rows.
-pub data Effects is Json {
-  table_id: Text,
-  changes: List<SharedChange>,
-  relinked: List<RelinkedRow>,
-}
+// All that a write does to other rows. `relinked` has the cells that change in a row because one of
+// its keys does, as its city follows its zip code.
+pub data Effects is Json { table_id: Text, changes: List<SharedChange>, relinked: List<RowChange> }
 
 spec fn Effects.lists(self, id: Id) -> Bool {
   id.0 == @table_id and any change in @changes { change.other_rows.has(id.1) }
@@ -193,7 +169,7 @@ fn Contents.draft(self, table: Table, id: Int?, edits: Edits) -> Draft {
   var after = copy self
   applied = after.write_through(table, id, edits)
   relinked = applied.relinked.map(
-    other => relinked_row(other, @cells_of(table, other), after.cells_of(table, other))
+    other => flat.row_change(other, @cells_of(table, other), after.cells_of(table, other))
   )
   effects = Effects { table_id: table.id, changes: applied.changes, relinked }
   Draft { contents: after, written: Written { row: applied.row, effects } }

@@ -3,8 +3,8 @@ import json { Json }
 import server/http { Request, Response, SignedIn }
 import server/verbs { Verbs }
 import ../access { Table }
-import ../contents { NeedsConfirmation, RelinkedRow, SharedChange }
-import ../flat { FlatRow }
+import ../contents { NeedsConfirmation, SharedChange }
+import ../flat { FlatRow, RowChange }
 import ../state { database, write_table }
 import ./wire { NamedCells, Paging }
 
@@ -87,7 +87,7 @@ fn change_view(table: Table, change: SharedChange) -> ChangeView {
 
 data RelinkedView is Json { id: Int, before: NamedCells, after: NamedCells }
 
-fn relinked_view(table: Table, row: RelinkedRow) -> RelinkedView {
+fn relinked_view(table: Table, row: RowChange) -> RelinkedView {
   names = wire.names_of(table.header, row.columns)
   RelinkedView {
     id: row.id,
