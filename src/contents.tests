@@ -3,6 +3,7 @@ import random
 import server/saved_state
 import ./access { Catalog }
 import ./samples { Value, identifies, share_key }
+import ./settlements { Reason, Terms }
 
 type Column = Int where 0 <= it <= 4
 
@@ -511,8 +512,7 @@ test "when settled rows meet at a new key, the first one's facts are kept" {
   expect stored.row(table, 3).cells == ["jam", "ann", "N9", "Rye", "6"]
 }
 
-// The rest of this file tries longer chains of collections, and judges a write only by where it
-// ends up.
+// The next tests try longer chains of collections, and judge a write only by where it ends up.
 
 fn drawn_cell(edit rng: random.Rng, choices: Int) -> Cell {
   if rng.below(12) == 0 { "" } else { "x".repeat(1 + rng.below(choices)) }
@@ -627,4 +627,104 @@ test "a write needs no more room than the table takes before it or after it" (se
     _ = full.drawn_write(table, edit same_draws)
     expect full.all_rows(table) == roomy.all_rows(table)
   }
+}
+
+// The rest of this file judges a bulk settlement by settling its keys one at a time.
+
+fn disputed_keys(rows: [FlatRow], dependency: Dependency) -> List<Row> {
+  keys = Set.of(rows.map(row => pick(row.cells, dependency.key))).keys()
+  keys.filter(key => is_contradicted(rows_with(rows, dependency.key, key), dependency))
+}
+
+fn rows_with(rows: [FlatRow], columns: [Size], key: Row) -> List<FlatRow> {
+  rows.filter(row => pick(row.cells, columns) == key)
+}
+
+// Returns the facts that it settled on, or fails with the reason to leave the key.
+fn Contents.settle_by_vote(edit self, table: Table, terms: Terms, key: Row) -> Row {
+  if terms.skip.has(key) { fail Reason.skipped }
+  group = rows_with(@all_rows(table), terms.dependency.key, key)
+  facts = terms.dependency.facts.map<Cell>(column => {
+    if terms.choices.get(key)?.get(column) is some(chosen) { return chosen }
+    cast = group.map(row => row.cells[column]).filter(cell => identifies([cell]))
+    if cast.is_empty() { return group[0].cells[column] }
+    cast.first_where(cell => cast.count(each => each == cell) * 100 > terms.majority * cast.size)
+      else fail Reason.no_majority
+  })
+
+  var after = copy self
+  _ = after.settle(table, terms.dependency, key, facts) catch refusal {
+    expect refusal.code == "affects_other_rows"
+    fail Reason.affects_other_rows
+  }
+
+  if group.any(row => pick(after.row(table, row.id).cells, terms.dependency.key) != key) {
+    fail Reason.changes_key
+  }
+
+  self = after
+  facts
+}
+
+fn Contents.try_plan(self, table: Table, terms: Terms) {
+  entries = settlements.plan(@layout(table).value, @all_rows(table), terms)
+  expect entries.map(entry => entry.key) == disputed_keys(@all_rows(table), terms.dependency)
+
+  var in_turn = copy self
+  for entry in entries {
+    before = in_turn.all_rows(table)
+    facts = in_turn.settle_by_vote(table, terms, entry.key) catch Reason(reason) {
+      expect entry.outcome is :left(left) and left.reason == reason
+      continue
+    }
+
+    rewrites = before
+      .map(row => settlements.Rewrite {
+        id: row.id,
+        before: row.cells,
+        after: in_turn.row(table, row.id).cells,
+      })
+      .filter(rewrite => rewrite.before != rewrite.after)
+    expect entry.outcome == :settled(settlements.Settled { facts, rewrites })
+  }
+}
+
+// Any column may be the key or a fact. Most facts are chosen, since few drawn ones have a majority.
+fn Contents.drawn_terms(self, table: Table, edit rng: random.Rng) -> Terms {
+  rows = @all_rows(table)
+  key_size = if rng.below(4) == 0 { 2 } else { 1 }
+  all_columns = List<Size>.filled_by(table.header.size, column => column)
+  columns = rng.sample(all_columns, key_size + 1 + rng.below(3))
+  dependency = Dependency { key: columns[..key_size], facts: columns[key_size..] }
+  var terms = Terms { dependency, majority: if rng.below(4) == 0 { 67 } else { 50 } }
+  for key in disputed_keys(rows, dependency) {
+    if rng.below(10) == 0 {
+      terms.skip.add(key)
+      continue
+    }
+
+    for column in dependency.facts {
+      if rng.below(4) == 0 { continue }
+      known = rows[rng.below(rows.size)].cells[column]
+      terms.choices.get_or_insert(key, Map())[column] = if rng.below(4) == 0 {
+        drawn_cell(edit rng, 4)
+      } else {
+        known
+      }
+    }
+  }
+
+  terms
+}
+
+test "a plan does what settling its keys in turn would" (
+  seed: Int,
+  is_chained: Bool,
+  is_old: Bool,
+) {
+  var rng = random.new(seed)
+  (table, start) = if is_chained { chained_table(edit rng) } else { nested(crowded_rows) }
+  var stored = start
+  if is_old { stored.merge_blanks(table) }
+  for _ in 0..20 { stored.try_plan(table, stored.drawn_terms(table, edit rng)) }
 }
