@@ -7,6 +7,7 @@ part contents/collections
 part contents/confirming
 part contents/erasing
 part contents/rearranging
+part contents/settling
 part contents/shown
 part contents/writes
 
@@ -20,6 +21,7 @@ import ./access { Purpose, Table }
 import ./flat { Cell, Edits, FlatRow, Row, RowChange, pick }
 import ./layout { Dependency, Layout, Split }
 import ./quota
+import ./settlements { Entry, Rewrite, Terms }
 import ./splitting { Collection, Parts }
 
 // A table's id, and the number of one of its rows or records.

@@ -3,7 +3,7 @@ import random
 import server/saved_state
 import ./access { Catalog }
 import ./samples { Value, identifies, share_key }
-import ./settlements { Reason, Terms }
+import ./settlements { Reason }
 
 type Column = Int where 0 <= it <= 4
 
@@ -666,12 +666,13 @@ fn Contents.settle_by_vote(edit self, table: Table, terms: Terms, key: Row) -> R
   facts
 }
 
-fn Contents.try_plan(self, table: Table, terms: Terms) {
-  entries = settlements.plan(@layout(table).value, @all_rows(table), terms)
-  expect entries.map(entry => entry.key) == disputed_keys(@all_rows(table), terms.dependency)
+fn Contents.try_settle_all(edit self, table: Table, terms: Terms) {
+  start = copy self
+  plan = @preview(table, terms)
+  expect plan.entries.map(entry => entry.key) == disputed_keys(@all_rows(table), terms.dependency)
 
   var in_turn = copy self
-  for entry in entries {
+  for entry in plan.entries {
     before = in_turn.all_rows(table)
     facts = in_turn.settle_by_vote(table, terms, entry.key) catch Reason(reason) {
       expect entry.outcome is :left(left) and left.reason == reason
@@ -679,7 +680,7 @@ fn Contents.try_plan(self, table: Table, terms: Terms) {
     }
 
     rewrites = before
-      .map(row => settlements.Rewrite {
+      .map(row => Rewrite {
         id: row.id,
         before: row.cells,
         after: in_turn.row(table, row.id).cells,
@@ -687,6 +688,12 @@ fn Contents.try_plan(self, table: Table, terms: Terms) {
       .filter(rewrite => rewrite.before != rewrite.after)
     expect entry.outcome == :settled(settlements.Settled { facts, rewrites })
   }
+
+  expect @settle_all(table, terms, none) fails error.Error { status: 409, .. }
+  expect @settle_all(table, terms, plan.overwrites.confirmation()) == plan
+  expect @all_rows(table) == in_turn.all_rows(table) and @records.size() == in_turn.records.size()
+  expect @differences(start, table, written: 0)
+    == plan.overwrites.rows.flat_map(row => differing(row.id, row.columns, row.before, row.after))
 }
 
 // Any column may be the key or a fact. Most facts are chosen, since few drawn ones have a majority.
@@ -726,5 +733,64 @@ test "a plan does what settling its keys in turn would" (
   (table, start) = if is_chained { chained_table(edit rng) } else { nested(crowded_rows) }
   var stored = start
   if is_old { stored.merge_blanks(table) }
-  for _ in 0..20 { stored.try_plan(table, stored.drawn_terms(table, edit rng)) }
+  inherited = stored.shared_blanks(table)
+  for _ in 0..20 {
+    var settled = copy stored
+    settled.try_settle_all(table, stored.drawn_terms(table, edit rng))
+    settled.expect_consistent(table, inherited)
+    expect keeps_rules(stored, settled)
+  }
+}
+
+test "a plan needs room for its result, and no more" (seed: Int) {
+  var rng = random.new(seed)
+  (table, start) = chained_table(edit rng)
+  for _ in 0..10 {
+    terms = start.drawn_terms(table, edit rng)
+    code = start.preview(table, terms).overwrites.confirmation()
+    var roomy = copy start, full = copy start
+    _ = roomy.settle_all(table, terms, code)
+    _ = full.change_usage(table, usage => {
+      usage.text_bytes += 32_000_000 - roomy.text_bytes(table)
+      usage.records += 500_000 - roomy.records.size()
+    })
+
+    for (bytes, records) in [(1, 0), (0, 1)] {
+      var over = copy full
+      _ = over.change_usage(table, usage => {
+        usage.text_bytes += bytes
+        usage.records += records
+      })
+
+      expect over.preview(table, terms) fails error.Error { status: 413, .. }
+      expect over.settle_all(table, terms, code) fails error.Error { status: 413, .. }
+    }
+
+    _ = full.settle_all(table, terms, code)
+    expect full.all_rows(table) == roomy.all_rows(table)
+  }
+}
+
+test "a plan's code works just while it would make the same changes, whatever is edited meanwhile" {
+  (table, start) = nested(crowded_rows)
+  terms = Terms { dependency: Dependency { key: [3], facts: [each(0, 1, 4)] } }
+  code = start.preview(table, terms).overwrites.confirmation()
+  var at_once = copy start
+  _ = at_once.settle_all(table, terms, code)
+  previewed = at_once.differences(start, table, written: 0)
+
+  for row in 1..=crowded_rows.size {
+    for meanwhile in small_edits().filter(edits => edits.size == 1) {
+      var edited = copy start
+      edited.try_write(table, row, meanwhile)
+      var afresh = copy edited
+      afresh.try_settle_all(table, terms)
+      if afresh.differences(edited, table, written: 0) == previewed {
+        _ = edited.settle_all(table, terms, code)
+        expect edited.all_rows(table) == afresh.all_rows(table)
+      } else {
+        expect edited.settle_all(table, terms, code) fails error.Error { status: 409, .. }
+      }
+    }
+  }
 }

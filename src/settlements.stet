@@ -1,7 +1,7 @@
 // Plans how to settle all of a split's disagreements at once.
 import error
 import ./disagreements { Version }
-import ./flat { Cell, Edits, FlatRow, Row, pick }
+import ./flat { Cell, Edits, FlatRow, Row, RowChange, pick }
 import ./layout { Dependency, Layout }
 import ./quota
 import ./shared_facts { SharedFacts }
@@ -20,6 +20,8 @@ pub type Reason = skipped | no_majority | affects_other_rows | changes_key
 
 // A whole row, as it is and as it will be.
 pub data Rewrite { id: Int, before: Row, after: Row }
+
+pub fn Rewrite.change(self) -> RowChange { flat.row_change(@id, @before, @after) }
 
 pub data Settled { facts: Row, rewrites: List<Rewrite> }
 pub data Left { reason: Reason, versions: List<Version> }
