@@ -17,6 +17,7 @@ import ./routes/collections
 import ./routes/records
 import ./routes/review
 import ./routes/rows
+import ./routes/settling
 import ./routes/staff
 import ./routes/tables
 import ./state { database }
@@ -27,6 +28,7 @@ fn add_routes(edit router: http.Router<Text>) {
   rows.add_routes(edit router)
   staff.add_routes(edit router)
   review.add_routes(edit router)
+  settling.add_routes(edit router)
   collections.add_routes(edit router)
   records.add_routes(edit router)
   router.health("/healthz", () => true)

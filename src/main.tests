@@ -11,6 +11,10 @@ import ./scenes { id_of, log_in, sign_up, split_orders, upload, with_server }
 // break.
 fn marked(body: Str, name: Str) -> Text { body.replace("#", name) }
 
+const bulk_settlement = `{"key":["customer","zip"],"facts":["address","item"],"majority":60,`
+  + `"choices":[{"key":{"customer":"bo #","zip":"n3 #"},"facts":{"address":"ash #"}}],`
+  + `"skip":[{"customer":"ann #","zip":"n1 #"}]}`
+
 // The tests that take this find every route by themselves, and copy these requests.
 fn set_up_customer(name: Str) -> Customer {
   (owner, spare) = (sign_up(name), log_in(name))
@@ -31,6 +35,7 @@ fn set_up_customer(name: Str) -> Customer {
     ("POST", "rows", `{"cells":{"customer":"bo #","address":"oak #","zip":"n3 #"}}`),
     ("PATCH", "rows/3", `{"cells":{"item":"pie #","customer":"bo #"}}`),
     ("GET", "disagreements?key=customer&key=zip&facts=address&facts=item", ""),
+    ("POST", "settlements/preview?from=1&limit=5&only=left", bulk_settlement),
     (
       "POST",
       "settle",
@@ -52,6 +57,7 @@ fn set_up_customer(name: Str) -> Customer {
       (clerk, "/tables/:id/disagreements"),
       (clerk, "/tables/:id/proposals"),
       (clerk, "/tables/:id/settle"),
+      (clerk, "/tables/:id/settlements/*"),
       (clerk, "DELETE /tables/:id/collections/:name"),
       (clerk, "POST /tables/:id/collections"),
     ],

@@ -28,6 +28,9 @@ pub data Left { reason: Reason, versions: List<Version> }
 pub type Outcome = settled(Settled) | left(Left)
 pub data Entry { key: Row, first_row: Int, outcome: Outcome }
 
+// Where it sorts in the plan. As with a version's, a page can start from this.
+pub fn Entry.place(self) -> List<Int> { [@first_row] }
+
 // Has an entry for each key with disagreements, in the order of their first rows. An entry changes
 // only rows with its own key, which they keep, so no entry changes another's votes.
 pub fn plan(layout: Layout, rows: [FlatRow], terms: Terms) -> List<Entry> {

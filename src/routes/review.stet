@@ -1,5 +1,4 @@
 // The routes by which a developer gets a table ready to split.
-import error
 import json { Json }
 import server/http { Request, Response, SignedIn }
 import server/verbs { Verbs }
@@ -87,15 +86,6 @@ data Question is http.Query {
 data DisagreementList { disagreements: List<VersionView>, next: Text? }
 DisagreementList is Json { writes_null = true }
 
-fn cursor_of(place: [Int]) -> Text { place.map(part => "{part}").join(".") }
-
-fn place_of(cursor: Str) -> List<Int> {
-  if cursor.is_empty() { return [] }
-  cursor.split('.')
-    .list()
-    .map(part => error.check_field("from", part.to_int(), "isn't a page's `next`"))
-}
-
 fn list_disagreements(
   caller: SignedIn<Text>,
   request: Request,
@@ -106,11 +96,11 @@ fn list_disagreements(
     table = state.catalog.open(caller, id, :manage)
     dependency = wire.dependency_of(table.header, question.key, question.facts)
     versions = disagreements.find(dependency, state.contents.all_rows(table))
-    from = place_of(question.from)
+    from = wire.place_of(question.from)
     rest = versions[versions.partition_point(version => version.place() < from)..]
     DisagreementList {
       disagreements: wire.version_views(table.header, dependency, rest.first_items(question.limit)),
-      next: rest.get(question.limit).map(version => cursor_of(version.place())),
+      next: rest.get(question.limit).map(version => wire.cursor_of(version.place())),
     }
   })
 }

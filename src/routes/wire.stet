@@ -69,3 +69,12 @@ pub fn version_views(
     rows: version.rows,
   })
 }
+
+pub fn cursor_of(place: [Int]) -> Text { place.map(part => "{part}").join(".") }
+
+pub fn place_of(cursor: Str) -> List<Int> {
+  if cursor.is_empty() { return [] }
+  cursor.split('.')
+    .list()
+    .map(part => error.check_field("from", part.to_int(), "isn't a page's `next`"))
+}

@@ -1,0 +1,157 @@
+// Settling all of a split's disagreements at once.
+import error
+import format
+import json { Json }
+import server/http { Request, SignedIn }
+import server/verbs { Verbs }
+import ../contents { Plan }
+import ../flat { Cell, Edits, Header, Name, Row }
+import ../layout { Dependency }
+import ../settlements { Entry, Reason, Terms }
+import ../state { database }
+import ../votes { Majority }
+import ./wire { NamedCells, PageSize, VersionView }
+
+pub fn add_routes(edit router: http.Router<Text>) {
+  router.with(wire.whole_table, group => {
+    group.read("POST /tables/:id/settlements/preview", preview)
+  })
+}
+
+data Choice { key: NamedCells, facts: NamedCells }
+
+data Asked is Json {
+  key: List<Text>,
+  facts: List<Text>,
+  majority: Majority = 50,
+  choices: List<Choice> = [],
+  skip: List<NamedCells> = [],
+}
+
+fn Asked.terms(self, header: Header) -> Terms {
+  dependency = wire.dependency_of(header, @key, @facts)
+  choices = Map.of(@choices, choice => (@key_of(choice.key), @edits_of(header, choice.facts)))
+  skip = Set.of(@skip.map(key => @key_of(key)))
+  if Set.of(choices.keys()).union(skip).size < @choices.size + @skip.size {
+    fail error.bad_request("Name each key only once in `choices` and `skip`.", code: "repeated_key")
+  }
+
+  Terms { dependency, majority: @majority, choices, skip }
+}
+
+fn Asked.key_of(self, named: NamedCells) -> Row {
+  cells = @key.filter_map(name => named.get(name))
+  if cells.size != @key.size or named.size != @key.size {
+    fail error.bad_request("A choice or a skip names just the key's columns.", code: "bad_columns")
+  }
+
+  cells
+}
+
+fn Asked.edits_of(self, header: Header, named: NamedCells) -> Edits {
+  if named.is_empty() or named.any((name, _) => not @facts.has(name)) {
+    fail error.bad_request("A choice names some or all of the facts.", code: "bad_columns")
+  }
+
+  wire.edits_of(header, named)
+}
+
+data Counts is Json { keys_settled: Int, keys_left: Int, rows_changed: Int, cells_changed: Int }
+
+fn counts_of(plan: Plan) -> Counts {
+  Counts {
+    keys_settled: plan.entries.count(entry => entry.outcome is :settled(_)),
+    keys_left: plan.entries.count(entry => entry.outcome is :left(_)),
+    rows_changed: plan.overwrites.rows.size,
+    cells_changed: plan.overwrites.rows.sum(row => row.columns.size),
+  }
+}
+
+data ChangeView { column: Name, before: Cell, after: Cell, rows: List<Int> }
+ChangeView is Json { writes_null = true }
+
+// Alike changes are grouped, in the order of their columns and then of their first rows.
+fn change_views(header: Header, rewrites: [settlements.Rewrite]) -> List<ChangeView> {
+  var alike = Map<(Size, Cell, Cell), List<Int>>()
+  for column in 0..header.size {
+    for rewrite in rewrites {
+      (before, after) = (rewrite.before[column], rewrite.after[column])
+      if before != after {
+        alike.get_or_insert((column, before, after), []).push(rewrite.id)
+      }
+    }
+  }
+
+  alike.map(((column, before, after), rows) => ChangeView {
+    column: header[column],
+    before,
+    after,
+    rows,
+  })
+}
+
+// It has either `facts` and `changes`, or `reason` and `versions`.
+data EntryView is Json {
+  key: NamedCells,
+  facts: NamedCells? = none,
+  changes: List<ChangeView>? = none,
+  reason: Reason? = none,
+  versions: List<VersionView>? = none,
+}
+
+fn entry_view(header: Header, dependency: Dependency, entry: Entry) -> EntryView {
+  key = wire.named(wire.names_of(header, dependency.key), entry.key)
+  match entry.outcome {
+    :settled(settled) => EntryView {
+      key,
+      facts: wire.named(wire.names_of(header, dependency.facts), settled.facts),
+      changes: change_views(header, settled.rewrites),
+    }
+    :left(left) => EntryView {
+      key,
+      reason: left.reason,
+      versions: wire.version_views(header, dependency, left.versions),
+    }
+  }
+}
+
+type Filter = left
+data Paging is http.Query { from: Text = "", limit: PageSize = 100, only: Filter? = none }
+
+data Preview { counts: format.Flat<Counts>, confirm: Text, entries: List<EntryView>, next: Text? }
+Preview is Json { writes_null = true }
+
+fn preview(
+  caller: SignedIn<Text>,
+  request: Request,
+  id: Str,
+  paging: Paging,
+  asked: Asked,
+) -> Preview {
+  database.read(request, state => {
+    table = state.catalog.open(caller, id, :manage)
+    (terms, from) = (asked.terms(table.header), wire.place_of(paging.from))
+    plan = state.contents.preview(table, terms)
+
+    var entries = List<EntryView>(), next: Text? = none
+    for entry in plan.entries {
+      if entry.place() < from or (paging.only is :left and entry.outcome is :settled(_)) {
+        continue
+      }
+
+      if entries.size == paging.limit {
+        next = wire.cursor_of(entry.place())
+        break
+      }
+
+      entries.push(entry_view(table.header, terms.dependency, entry))
+    }
+
+    Preview {
+      counts: format.Flat(counts_of(plan)),
+      confirm: plan.overwrites.confirmation(),
+      entries,
+      next,
+    }
+  })
+}

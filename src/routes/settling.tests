@@ -1,0 +1,224 @@
+import server/scenarios { Reply, TestClient }
+import ../scenes { id_of, sign_up, upload, with_server }
+
+// The ticket's table B.
+fn upload_sheet(owner: TestClient) -> Text {
+  upload(
+    owner,
+    `["item","customer","address","phone"]`,
+    """
+      [["tea", "ann", "1 Elm", "555"], ["jam", "ann", "1 Elm", null], ["pie", "ann", "1 Elm St", null],
+       ["bun", "bo", "2 Oak", "777"], ["egg", "bo", "9 Ash", "777"],
+       ["ham", null, "5 Fir", null], ["nut", null, "6 Yew", null],
+       ["oil", "cy", "3 Ivy", ""], ["fig", "cy", "3 Ivy", null],
+       ["rye", "di", "4 Bay", "888"], ["oat", "di", "4 Bay", "888"]]
+      """,
+  )
+}
+
+// A request for table B, with any further fields.
+fn by_customer(more: Str = "") -> Text {
+  `{"key":["customer"],"facts":["address","phone"]`
+    + (if more == "" { "" } else { "," })
+    + more
+    + "}"
+}
+
+fn counts(reply: Reply) -> List<Int> {
+  names: List<Text> = ["keys_settled", "keys_left", "rows_changed", "cells_changed"]
+  names.map(name => reply.int_at(name))
+}
+
+const anns_entry = `{"key":{"customer":"ann"},"facts":{"address":"1 Elm","phone":"555"},"changes":[`
+  + `{"column":"address","before":"1 Elm St","after":"1 Elm","rows":[3]},`
+  + `{"column":"phone","before":null,"after":"555","rows":[2,3]}]}`
+
+const bos_entry = `{"key":{"customer":"bo"},"reason":"no_majority","versions":[`
+  + `{"key":{"customer":"bo"},"facts":{"address":"2 Oak","phone":"777"},"rows":[4]},`
+  + `{"key":{"customer":"bo"},"facts":{"address":"9 Ash","phone":"777"},"rows":[5]}]}`
+
+const cys_entry = `{"key":{"customer":"cy"},"facts":{"address":"3 Ivy","phone":""},"changes":[`
+  + `{"column":"phone","before":null,"after":"","rows":[9]}]}`
+
+test "a preview lists every key that disagrees, in pages, and changes nothing" with scenarios {
+  with_server(() => {
+    dev = sign_up("dev")
+    sheet = upload_sheet(dev)
+    (path, before) = ("{sheet}/settlements/preview", dev.get("{sheet}/csv").body)
+    whole = dev.post(path, by_customer())
+    expect counts(whole) == [2, 1, 3, 4] and whole.json_at("next") == "null"
+    expect whole.json_at("entries") == "[{anns_entry},{bos_entry},{cys_entry}]"
+
+    first = dev.post("{path}?limit=1", by_customer())
+    second = dev.post("{path}?limit=1&from={first.text_at("next")}", by_customer())
+    third = dev.post("{path}?limit=1&from={second.text_at("next")}", by_customer())
+    left = dev.post("{path}?limit=1&only=left", by_customer())
+    for (page, entry) in [
+      (first, anns_entry),
+      (second, bos_entry),
+      (third, cys_entry),
+      (left, bos_entry),
+    ] {
+      expect page.json_at("entries") == "[{entry}]"
+      expect counts(page) == [2, 1, 3, 4] and page.text_at("confirm") == whole.text_at("confirm")
+    }
+
+    expect third.json_at("next") == "null" and left.json_at("next") == "null"
+    expect dev.get("{sheet}/csv").body == before
+    for query in ["from=x", "limit=0", "limit=1001", "only=settled"] {
+      expect dev.post("{path}?{query}", by_customer()).status() == 400
+    }
+
+    // Settling the first page's key doesn't move the second page.
+    _ = dev.post("{sheet}/settle", `{"key":{"customer":"ann"},"facts":{"address":"a","phone":"b"}}`)
+    expect dev.post("{path}?from={first.text_at("next")}", by_customer()).json_at("entries")
+      == "[{bos_entry},{cys_entry}]"
+  })
+}
+
+test "only the owner may settle in bulk" with scenarios {
+  with_server(() => {
+    (dev, clerk, stranger) = (sign_up("dev"), sign_up("clerk"), sign_up("stranger"))
+    sheet = upload_sheet(dev)
+    _ = dev.put("{sheet}/staff/{id_of(clerk)}", "")
+    for route in ["settlements/preview"] {
+      expect clerk.post("{sheet}/{route}", by_customer()).status() == 403
+      expect stranger.post("{sheet}/{route}", by_customer()).status() == 404
+    }
+  })
+}
+
+test "a key is left if it's skipped, or if any fact lacks the majority" with scenarios {
+  with_server(() => {
+    dev = sign_up("dev")
+    path = "{upload_sheet(dev)}/settlements/preview"
+    expect dev.post(path, by_customer(`"majority":66`)).body == dev.post(path, by_customer()).body
+
+    strict = dev.post(path, by_customer(`"majority":67`))
+    expect counts(strict) == [1, 2, 1, 1] and strict.text_at("entries.0.reason") == "no_majority"
+
+    skipping = dev.post(path, by_customer(`"skip":[{"customer":"cy"}]`))
+    expect counts(skipping) == [1, 2, 2, 3] and skipping.text_at("entries.2.reason") == "skipped"
+    expect dev.post(path, by_customer(`"skip":[{"customer":"bo"}]`)).text_at("entries.1.reason")
+      == "skipped"
+  })
+}
+
+test "a choice replaces the vote on just the facts that it names, and may be blank" with scenarios {
+  with_server(() => {
+    dev = sign_up("dev")
+    path = "{upload_sheet(dev)}/settlements/preview"
+    for phone in ["null", `""`] {
+      choice = `"choices":[{"key":{"customer":"ann"},"facts":{"phone":#}}]`.replace("#", phone)
+      expect dev.post(path, by_customer(choice)).json_at("entries.0.facts")
+        == `{"address":"1 Elm","phone":#}`.replace("#", phone)
+    }
+  })
+}
+
+test "a request that doesn't fit gets 400, and one for a key with no entry gets 409"
+    with scenarios {
+  with_server(() => {
+    dev = sign_up("dev")
+    path = "{upload_sheet(dev)}/settlements/preview"
+    for_bo = `{"key":{"customer":"bo"},"facts":{"address":"9 Ash"}}`
+    for more in [
+      `"majority":49`,
+      `"majority":100`,
+      `"majority":66.5`,
+      `"skip":[{"customer":"bo"}],"choices":[` + for_bo + "]",
+      `"choices":[` + "{for_bo},{for_bo}]",
+      `"skip":[{"customer":"di"},{"customer":"di"}]`,
+      `"skip":[{}]`,
+      `"skip":[{"item":"tea"}]`,
+      `"skip":[{"customer":"bo","item":"bun"}]`,
+      `"choices":[{"key":{"customer":"bo"},"facts":{}}]`,
+      `"choices":[{"key":{"customer":"bo"},"facts":{"item":"bun"}}]`,
+      `"choices":[{"key":{"customer":"bo"},"facts":{"customer":"bo"}}]`,
+    ] {
+      expect dev.post(path, by_customer(more)).status() == 400
+    }
+
+    expect dev.post(path, `{"key":["customer"],"facts":["customer"]}`).status() == 400
+    for more in [
+      `"skip":[{"customer":"di"}]`,
+      `"skip":[{"customer":null}]`,
+      `"choices":[{"key":{"customer":"ed"},"facts":{"phone":"1"}}]`,
+    ] {
+      refusal = dev.post(path, by_customer(more))
+      expect refusal.status() == 409 and refusal.text_at("error") == "nothing_to_settle"
+    }
+  })
+}
+
+test "a key's columns may come in any order, and changes come in the table's" with scenarios {
+  with_server(() => {
+    dev = sign_up("dev")
+    rows =
+      `[["1","2","z","p"],["1","2","y","q"],["1","2","z","q"],["2","1","x","p"],["2","1","y","p"]]`
+    path = "{upload(dev, `["a","b","c","d"]`, rows)}/settlements/preview"
+    asked =
+      `{"key":["a","b"],"facts":["d","c"],"choices":[{"key":{"b":"2","a":"1"},"facts":{"c":"n"}}]}`
+    expect dev.post(path, asked).json_at("entries.0.changes")
+      == `[{"column":"c","before":"z","after":"n","rows":[1,3]},`
+        + `{"column":"c","before":"y","after":"n","rows":[2]},`
+        + `{"column":"d","before":"p","after":"q","rows":[1]}]`
+  })
+}
+
+// Uploads rows of customer, zip and city, and splits them by zip -> city.
+fn split_by_zip(owner: TestClient, rows: Str) -> Text {
+  path = upload(owner, `["customer","zip","city"]`, rows)
+  zips = `{"name":"zips","key":["zip"],"facts":["city"]}`
+  expect owner.post("{path}/collections", zips).status() == 201
+  path
+}
+
+test "a settled zip code brings its city, and a city that others show is left" with scenarios {
+  with_server(() => {
+    dev = sign_up("dev")
+    rows = `[["ann","100","Rye"],["ann","100","Rye"],["ann","200","Ely"],["bo","200","Ely"]]`
+    sheet = split_by_zip(dev, rows)
+    cities = dev.post("{sheet}/settlements/preview", `{"key":["customer"],"facts":["city"]}`)
+    expect cities.text_at("entries.0.reason") == "affects_other_rows"
+
+    zips = dev.post("{sheet}/settlements/preview", `{"key":["customer"],"facts":["zip"]}`)
+    expect counts(zips) == [1, 0, 1, 2]
+    expect zips.json_at("entries.0.changes")
+      == `[{"column":"zip","before":"200","after":"100","rows":[3]},`
+        + `{"column":"city","before":"Ely","after":"Rye","rows":[3]}]`
+  })
+}
+
+const movers = `[["ann","100","Rye"],["ann","101","Ely"],["bo","102","Ayr"],["bo","103","Ayr"]]`
+
+test "each entry finds the table as the earlier ones left it" with scenarios {
+  (first, expected_counts) = each(
+    (`"choices":[{"key":{"customer":"ann"},"facts":{"zip":"300"}},`, [2, 0, 4, 7]),
+    (`"skip":[{"customer":"ann"}],"choices":[`, [1, 1, 2, 2]),
+  )
+  asked = `{"key":["customer"],"facts":["zip"],#{"key":{"customer":"bo"},"facts":{"zip":"300"}}]}`.replace(
+    "#",
+    first,
+  )
+  with_server(() => {
+    dev = sign_up("dev")
+    sheet = split_by_zip(dev, movers)
+    expect counts(dev.post("{sheet}/settlements/preview", asked)) == expected_counts
+  })
+}
+
+test "a key is left if settling it would change it" with scenarios {
+  with_server(() => {
+    dev = sign_up("dev")
+    path = "{split_by_zip(dev, movers)}/settlements/preview"
+    voted = dev.post(path, `{"key":["city"],"facts":["zip"]}`)
+    expect voted.int_at("entries.size") == 1 and voted.text_at("entries.0.key.city") == "Ayr"
+    expect voted.text_at("entries.0.reason") == "no_majority"
+
+    asked =
+      `{"key":["city"],"facts":["zip"],"choices":[{"key":{"city":"Ayr"},"facts":{"zip":"100"}}]}`
+    chosen = dev.post(path, asked)
+    expect counts(chosen) == [0, 1, 0, 0] and chosen.text_at("entries.0.reason") == "changes_key"
+  })
+}
