@@ -3,7 +3,7 @@ import server/access_test { Customer }
 import server/request_search
 import server/scenarios { anonymous }
 import server/two_worlds
-import ./scenes { id_of, log_in, sign_up, split_orders, upload, with_server }
+import ./scenes { confirmed, id_of, log_in, sign_up, split_orders, upload, with_code, with_server }
 
 // A leak is recognized by the customer's name, so it goes in place of each # of a request's body.
 // No cell begins with it: the access test pastes one customer's CSV download into the other's
@@ -11,9 +11,23 @@ import ./scenes { id_of, log_in, sign_up, split_orders, upload, with_server }
 // break.
 fn marked(body: Str, name: Str) -> Text { body.replace("#", name) }
 
-const bulk_settlement = `{"key":["customer","zip"],"facts":["address","item"],"majority":60,`
-  + `"choices":[{"key":{"customer":"bo #","zip":"n3 #"},"facts":{"address":"ash #"}}],`
-  + `"skip":[{"customer":"ann #","zip":"n1 #"}]}`
+// Settles a table of its own in bulk, and leaves it so that the same requests work again.
+fn set_up_settlement(owner: scenarios.TestClient, name: Str) {
+  rows = `[["a #","n #","x #",null],["a #","n #","y #",null],["b #","n #","x #",null],`
+    + `["b #","n #","y #",null],["c #","n #","x #",null],["c #","n #","y #",null]]`
+  sheet = upload(owner, `["customer","zip","address","item"]`, marked(rows, name))
+  asked = marked(
+    `{"key":["customer","zip"],"facts":["address","item"],"majority":60,`
+      + `"choices":[{"key":{"customer":"a #","zip":"n #"},"facts":{"address":"x #","item":null}}],`
+      + `"skip":[{"customer":"b #","zip":"n #"},{"customer":"c #","zip":"n #"}]}`,
+    name,
+  )
+
+  preview = owner.post("{sheet}/settlements/preview?from=1&limit=5&only=left", asked)
+  applied = owner.post("{sheet}/settlements", with_code(asked, preview.text_at("confirm")))
+  expect applied.status() == 200
+  _ = owner.patch("{sheet}/rows/2", marked(`{"cells":{"address":"y #"}}`, name))
+}
 
 // The tests that take this find every route by themselves, and copy these requests.
 fn set_up_customer(name: Str) -> Customer {
@@ -35,7 +49,6 @@ fn set_up_customer(name: Str) -> Customer {
     ("POST", "rows", `{"cells":{"customer":"bo #","address":"oak #","zip":"n3 #"}}`),
     ("PATCH", "rows/3", `{"cells":{"item":"pie #","customer":"bo #"}}`),
     ("GET", "disagreements?key=customer&key=zip&facts=address&facts=item", ""),
-    ("POST", "settlements/preview?from=1&limit=5&only=left", bulk_settlement),
     (
       "POST",
       "settle",
@@ -49,6 +62,7 @@ fn set_up_customer(name: Str) -> Customer {
     expect owner.call(method, marked("{orders}/{path}", name), marked(body, name)).status() < 300
   }
 
+  set_up_settlement(owner, name)
   Customer {
     people: [owner, clerk],
     refused: [
@@ -89,6 +103,8 @@ test "nobody else can tell that Ann has a table" with scenarios {
     own = upload(bo, `["a","b"]`, `[["a","b"]]`)
     _ = bo.post("{own}/collections", `{"name":"a","key":["a"],"facts":["b"]}`)
     _ = bo.patch("{own}/collections/a/1", `{"cells":{"b":"a"}}`)
+    _ = bo.patch("{own}/rows/1", `{"cells":{"b":"a"}}`)
+    _ = bo.post("{own}/settlements", confirmed(bo, own, `{"key":["a"],"facts":["b"]}`))
     _ = worlds.secretly(
       owner: ann,
       outsiders: [bo, anonymous()],
@@ -116,18 +132,21 @@ test "staff can't tell what's in their developer's other table" with scenarios {
     expect bo.patch("{open}/rows/1", `{"cells":{"b":"a"}}`).status() == 200
     expect bo.post("{open}/rows", `{"cells":{"a":"a","b":"b"}}`).status() == 409
     expect bo.post("{open}/rows", `{"cells":{"a":"b"}}`).status() == 201
+    asked = confirmed(ann, open, `{"key":["a"],"facts":["b"]}`)
+    expect bo.post("{open}/settlements", asked).status() == 403
   })
 }
 
 type Loss = other_deleted | other_left | deleted | left
 
 test "a repeated write gets its first reply just while its caller has that table" with scenarios {
-  (method, path, body, is_for_staff) = each(
+  (method, path, asked, is_for_staff) = each(
     ("POST", "rows", `{"cells":{"customer":"ann"}}`, true),
     ("PATCH", "rows/1", `{"cells":{"item":"ham"}}`, true),
     ("DELETE", "rows/1", "", true),
     ("PATCH", "collections/customers/1", `{"cells":{"address":"9 Ash"}}`, true),
     ("POST", "settle", `{"key":{"customer":"ann"},"facts":{"item":"ham"}}`, false),
+    ("POST", "settlements", `{"key":["customer"],"facts":["item"]}`, false),
     ("POST", "collections", `{"name":"a","key":["item"],"facts":["customer"]}`, false),
     ("DELETE", "collections/customers", "", false),
   )
@@ -138,6 +157,7 @@ test "a repeated write gets its first reply just while its caller has that table
     for table in [orders, other] { _ = dev.put("{table}/staff/{id}", "") }
     _ = dev.delete("{orders}/rows/3")  // Now an item determines its customer.
 
+    body = if path == "settlements" { confirmed(dev, orders, asked) } else { asked }
     retrying = (if is_for_staff { clerk } else { dev }).with_header("idempotency-key", "k")
     first = retrying.call(method, "{orders}/{path}", body)
     removal = dev.delete(match loss {

@@ -41,3 +41,12 @@ pub fn split_orders(owner: TestClient) -> Text {
   expect split_customers(owner, orders).status() == 201
   orders
 }
+
+// A request to settle in bulk, with the code from its preview.
+pub fn confirmed(owner: TestClient, sheet: Str, asked: Str) -> Text {
+  with_code(asked, owner.post("{sheet}/settlements/preview", asked).text_at("confirm"))
+}
+
+pub fn with_code(asked: Str, code: Str) -> Text {
+  `{"confirm":"#",`.replace("#", code) + asked[1..]
+}

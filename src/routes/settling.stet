@@ -2,19 +2,20 @@
 import error
 import format
 import json { Json }
-import server/http { Request, SignedIn }
+import server/http { Request, Response, SignedIn }
 import server/verbs { Verbs }
 import ../contents { Plan }
 import ../flat { Cell, Edits, Header, Name, Row }
 import ../layout { Dependency }
 import ../settlements { Entry, Reason, Terms }
-import ../state { database }
+import ../state { database, write_table }
 import ../votes { Majority }
 import ./wire { NamedCells, PageSize, VersionView }
 
 pub fn add_routes(edit router: http.Router<Text>) {
   router.with(wire.whole_table, group => {
     group.read("POST /tables/:id/settlements/preview", preview)
+    group.write("POST /tables/:id/settlements", apply)
   })
 }
 
@@ -153,5 +154,14 @@ fn preview(
       entries,
       next,
     }
+  })
+}
+
+data Confirmed is Json { asked: format.Flat<Asked>, confirm: Text? = none }
+
+fn apply(caller: SignedIn<Text>, request: Request, id: Str, body: Confirmed) -> Response {
+  write_table(request, caller, id, :manage, (state, _, table) => {
+    plan = state.contents.settle_all(table, body.asked.value.terms(table.header), body.confirm)
+    http.json_of(200, counts_of(plan))
   })
 }

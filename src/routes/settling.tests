@@ -1,5 +1,6 @@
+import tasks
 import server/scenarios { Reply, TestClient }
-import ../scenes { id_of, sign_up, upload, with_server }
+import ../scenes { confirmed, id_of, sign_up, upload, with_code, with_server }
 
 // The ticket's table B.
 fn upload_sheet(owner: TestClient) -> Text {
@@ -81,7 +82,7 @@ test "only the owner may settle in bulk" with scenarios {
     (dev, clerk, stranger) = (sign_up("dev"), sign_up("clerk"), sign_up("stranger"))
     sheet = upload_sheet(dev)
     _ = dev.put("{sheet}/staff/{id_of(clerk)}", "")
-    for route in ["settlements/preview"] {
+    for route in ["settlements/preview", "settlements"] {
       expect clerk.post("{sheet}/{route}", by_customer()).status() == 403
       expect stranger.post("{sheet}/{route}", by_customer()).status() == 404
     }
@@ -118,14 +119,16 @@ test "a choice replaces the vote on just the facts that it names, and may be bla
 
 test "a request that doesn't fit gets 400, and one for a key with no entry gets 409"
     with scenarios {
+  route = each("settlements/preview", "settlements")
   with_server(() => {
     dev = sign_up("dev")
-    path = "{upload_sheet(dev)}/settlements/preview"
+    path = "{upload_sheet(dev)}/{route}"
     for_bo = `{"key":{"customer":"bo"},"facts":{"address":"9 Ash"}}`
     for more in [
       `"majority":49`,
       `"majority":100`,
       `"majority":66.5`,
+      `"skips":[{"customer":"bo"}]`,
       `"skip":[{"customer":"bo"}],"choices":[` + for_bo + "]",
       `"choices":[` + "{for_bo},{for_bo}]",
       `"skip":[{"customer":"di"},{"customer":"di"}]`,
@@ -174,6 +177,10 @@ fn split_by_zip(owner: TestClient, rows: Str) -> Text {
   path
 }
 
+fn rows_of(owner: TestClient, sheet: Str) -> Text {
+  owner.get("{sheet}/csv").body.lines()[1..].join(" ")
+}
+
 test "a settled zip code brings its city, and a city that others show is left" with scenarios {
   with_server(() => {
     dev = sign_up("dev")
@@ -187,15 +194,27 @@ test "a settled zip code brings its city, and a city that others show is left" w
     expect zips.json_at("entries.0.changes")
       == `[{"column":"zip","before":"200","after":"100","rows":[3]},`
         + `{"column":"city","before":"Ely","after":"Rye","rows":[3]}]`
+
+    asked = with_code(`{"key":["customer"],"facts":["zip"]}`, zips.text_at("confirm"))
+    expect counts(dev.post("{sheet}/settlements", asked)) == [1, 0, 1, 2]
+    expect rows_of(dev, sheet) == "ann,100,Rye ann,100,Rye ann,100,Rye bo,200,Ely"
   })
 }
 
 const movers = `[["ann","100","Rye"],["ann","101","Ely"],["bo","102","Ayr"],["bo","103","Ayr"]]`
 
 test "each entry finds the table as the earlier ones left it" with scenarios {
-  (first, expected_counts) = each(
-    (`"choices":[{"key":{"customer":"ann"},"facts":{"zip":"300"}},`, [2, 0, 4, 7]),
-    (`"skip":[{"customer":"ann"}],"choices":[`, [1, 1, 2, 2]),
+  (first, expected_counts, expected_rows) = each(
+    (
+      `"choices":[{"key":{"customer":"ann"},"facts":{"zip":"300"}},`,
+      [2, 0, 4, 7],
+      "ann,300,Rye ann,300,Rye bo,300,Rye bo,300,Rye",
+    ),
+    (
+      `"skip":[{"customer":"ann"}],"choices":[`,
+      [1, 1, 2, 2],
+      "ann,100,Rye ann,101,Ely bo,300,Ayr bo,300,Ayr",
+    ),
   )
   asked = `{"key":["customer"],"facts":["zip"],#{"key":{"customer":"bo"},"facts":{"zip":"300"}}]}`.replace(
     "#",
@@ -205,6 +224,8 @@ test "each entry finds the table as the earlier ones left it" with scenarios {
     dev = sign_up("dev")
     sheet = split_by_zip(dev, movers)
     expect counts(dev.post("{sheet}/settlements/preview", asked)) == expected_counts
+    expect counts(dev.post("{sheet}/settlements", confirmed(dev, sheet, asked))) == expected_counts
+    expect rows_of(dev, sheet) == expected_rows
   })
 }
 
@@ -220,5 +241,135 @@ test "a key is left if settling it would change it" with scenarios {
       `{"key":["city"],"facts":["zip"],"choices":[{"key":{"city":"Ayr"},"facts":{"zip":"100"}}]}`
     chosen = dev.post(path, asked)
     expect counts(chosen) == [0, 1, 0, 0] and chosen.text_at("entries.0.reason") == "changes_key"
+  })
+}
+
+const bos_address = `"choices":[{"key":{"customer":"bo"},"facts":{"address":"9 Ash"}}]`
+
+test "a code outlasts edits that leave its changes alone, and then the split goes through"
+    with scenarios {
+  with_server(() => {
+    (dev, clerk) = (sign_up("dev"), sign_up("clerk"))
+    sheet = upload_sheet(dev)
+    _ = dev.put("{sheet}/staff/{id_of(clerk)}", "")
+    previewed = dev.post("{sheet}/settlements/preview", by_customer(bos_address))
+    expect counts(previewed) == [3, 0, 4, 5]
+
+    expect clerk.patch("{sheet}/rows/10", `{"cells":{"item":"soy"}}`).status() == 200
+    cod = `{"cells":{"item":"cod","customer":"ann","address":"1 Elm","phone":"555"}}`
+    expect clerk.post("{sheet}/rows", cod).status() == 201
+
+    code = previewed.text_at("confirm")
+    applied = dev.post("{sheet}/settlements", with_code(by_customer(bos_address), code))
+    expect applied.status() == 200
+    expect applied.body == `{"keys_settled":3,"keys_left":0,"rows_changed":4,"cells_changed":5}`
+    expect rows_of(dev, sheet)
+      == "tea,ann,1 Elm,555 jam,ann,1 Elm,555 pie,ann,1 Elm,555 bun,bo,9 Ash,777 egg,bo,9 Ash,777 "
+        + `ham,,5 Fir, nut,,6 Yew, oil,cy,3 Ivy,"" fig,cy,3 Ivy,"" `
+        + "soy,di,4 Bay,888 oat,di,4 Bay,888 cod,ann,1 Elm,555"
+
+    again = dev.post("{sheet}/settlements", with_code(by_customer(), code))
+    expect again.status() == 409 and again.text_at("error") == "plan_changed"
+    customers = `{"name":"customers","key":["customer"],"facts":["address","phone"]}`
+    split = dev.post("{sheet}/collections", customers)
+    expect split.status() == 201 and split.int_at("record_count") == 6
+
+    // A plan that changes nothing needs its code too.
+    expect dev.post("{sheet}/settlements", by_customer()).status() == 409
+    expect counts(dev.post("{sheet}/settlements", confirmed(dev, sheet, by_customer())))
+      == [0, 0, 0, 0]
+  })
+}
+
+const phoneless_order = `{"cells":{"item":"cod","customer":"ann","address":"1 Elm","phone":null}}`
+
+test "a missing or stale code changes nothing, and gets no new one" with scenarios {
+  with_server(() => {
+    dev = sign_up("dev")
+    sheet = upload_sheet(dev)
+    stale = confirmed(dev, sheet, by_customer())
+    _ = dev.post("{sheet}/rows", phoneless_order)
+    before = rows_of(dev, sheet)
+    fresh = dev.post("{sheet}/settlements/preview", by_customer())
+    expect counts(fresh) == [2, 1, 4, 5]
+
+    code = fresh.text_at("confirm")
+    for asked in [stale, by_customer()] {
+      refusal = dev.post("{sheet}/settlements", asked)
+      expect refusal.status() == 409 and refusal.text_at("error") == "plan_changed"
+      expect not refusal.contains(code) and rows_of(dev, sheet) == before
+    }
+
+    expect counts(dev.post("{sheet}/settlements", with_code(by_customer(), code))) == [2, 1, 4, 5]
+  })
+}
+
+test "a code is for one table, and for any request that makes the same changes" with scenarios {
+  with_server(() => {
+    dev = sign_up("dev")
+    (sheet, twin) = (upload_sheet(dev), upload_sheet(dev))
+    asked = confirmed(dev, sheet, by_customer())
+    expect dev.post("{twin}/settlements", asked).text_at("error") == "plan_changed"
+
+    // Row 1 gave Ann her phone, and Cy now comes first.
+    _ = dev.patch("{sheet}/rows/1", `{"cells":{"customer":"cy","address":"3 Ivy","phone":""}}`)
+    _ = dev.post("{sheet}/rows", phoneless_order.replace("null", `"555"`))
+    reworded =
+      asked.replace(`["address","phone"]`, `["phone","address"],"skip":[{"customer":"bo"}]`)
+    expect counts(dev.post("{sheet}/settlements", reworded)) == [2, 1, 3, 4]
+  })
+}
+
+test "a plan that would make the table too large gets 413 from both routes" with scenarios {
+  with_server(() => {
+    dev = sign_up("dev")
+    rows = `[["ann","#"]`.replace("#", "x".repeat(100_000)) + `,["ann",null]`.repeat(320) + "]"
+    sheet = upload(dev, `["customer","address"]`, rows)
+    for route in ["settlements/preview", "settlements"] {
+      refusal = dev.post("{sheet}/{route}", `{"key":["customer"],"facts":["address"]}`)
+      expect refusal.status() == 413 and refusal.text_at("error") == "table_too_large"
+    }
+  })
+}
+
+test "when staff overwrite a cell as a plan for it is applied, their edit is never lost"
+    with scenarios {
+  with_server(() => {
+    (dev, clerk) = (sign_up("dev"), sign_up("clerk"))
+    sheet = upload_sheet(dev)
+    _ = dev.put("{sheet}/staff/{id_of(clerk)}", "")
+    asked = confirmed(dev, sheet, by_customer())
+    statuses = simulate(
+      only: [],
+      () => tasks.all(
+        () => dev.post("{sheet}/settlements", asked).status(),
+        () => clerk.patch("{sheet}/rows/3", `{"cells":{"address":"7 Box"}}`).status(),
+      ),
+    )
+
+    expect statuses is (200, 200) | (409, 200)
+    expect dev.get("{sheet}/rows/3").text_at("cells.address") == "7 Box"
+    expect dev.get("{sheet}/rows/9").json_at("cells.phone")
+      == if statuses.0 == 200 { `""` } else { "null" }
+  })
+}
+
+test "whatever fails, a plan is saved whole or not at all, and a retry gets its counts"
+    with scenarios {
+  with_server(() => {
+    dev = sign_up("dev")
+    sheet = split_by_zip(dev, movers)
+    choices = `[{"key":{"customer":"ann"},"facts":{"zip":"100"}},{"key":{"customer":"bo"},"facts":{"zip":"101"}}]`
+    asked = confirmed(dev, sheet, `{"key":["customer"],"facts":["zip"],"choices":` + choices + "}")
+    (before, settled) = (rows_of(dev, sheet), "ann,100,Rye ann,100,Rye bo,101,Ayr bo,101,Ayr")
+    retrying = dev.with_header("idempotency-key", "k")
+    reply = simulate(() => retrying.post("{sheet}/settlements", asked))
+
+    scenarios.power_loss()
+    scenarios.start([])
+    after = rows_of(dev, sheet)
+    expect after == settled or (after == before and reply.end is not :status(200))
+    expect counts(retrying.post("{sheet}/settlements", asked)) == [2, 0, 3, 4]
+    expect rows_of(dev, sheet) == settled
   })
 }
