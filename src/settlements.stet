@@ -31,6 +31,17 @@ pub data Entry { key: Row, first_row: Int, outcome: Outcome }
 // Where it sorts in the plan. As with a version's, a page can start from this.
 pub fn Entry.place(self) -> List<Int> { [@first_row] }
 
+// All that the entries rewrite, in the order of the rows.
+pub fn rewrites_in(entries: [Entry]) -> List<Rewrite> {
+  var rewrites = List<Rewrite>()
+  for entry in entries {
+    if entry.outcome is :settled(settled) { rewrites.extend(settled.rewrites) }
+  }
+
+  rewrites.sort_by_int(rewrite => rewrite.id)
+  rewrites
+}
+
 // Has an entry for each key with disagreements, in the order of their first rows. An entry changes
 // only rows with its own key, which they keep, so no entry changes another's votes.
 pub fn plan(layout: Layout, rows: [FlatRow], terms: Terms) -> List<Entry> {

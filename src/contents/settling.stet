@@ -32,32 +32,17 @@ data SettledDraft { contents: Contents, plan: Plan }
 
 fn Contents.settled_draft(self, table: Table, terms: Terms) -> SettledDraft {
   entries = settlements.plan(@layout(table).value, @all_rows(table), terms)
-  start = @usage_of(table)
-  var draft = copy self, left = Set<Int>(), changes = List<RowChange>()
-  for entry in entries {
-    :settled(settled) = entry.outcome else continue
-    draft.put_rewrites(table, settled.rewrites, start, edit left)
-    changes.append(settled.rewrites.map(rewrite => rewrite.change()))
-  }
-
-  draft.remove_unused(table, left.keys())
-  grown = changes.sum(change => growth(change.before, change.after))
-  draft.count_growth(table, rows: 0, text_bytes: grown)
-
-  changes.sort_by_int(change => change.id)
-  overwrites = Overwrites { table_id: table.id, rows: changes }
+  rewrites = settlements.rewrites_in(entries)
+  var draft = copy self
+  draft.put_rewrites(table, rewrites)
+  overwrites = Overwrites { table_id: table.id, rows: rewrites.map(rewrite => rewrite.change()) }
   SettledDraft { contents: draft, plan: Plan { entries, overwrites } }
 }
 
-// Stores one key's rows. Each may change a record for those that come after it, and for no others.
-fn Contents.put_rewrites(
-  edit self,
-  table: Table,
-  rewrites: [Rewrite],
-  start: Usage,
-  edit left: Set<Int>,
-) {
-  var waiting = Set.of(rewrites.map(rewrite => rewrite.id))
+// A row may change a record for rows that are still waiting, which then get their own cells.
+fn Contents.put_rewrites(edit self, table: Table, rewrites: [Rewrite]) {
+  start = @usage_of(table)
+  var waiting = Set.of(rewrites.map(rewrite => rewrite.id)), left = Set<Int>()
   for rewrite in rewrites {
     if not waiting.swap_remove(rewrite.id) { panic("a plan rewrites a row only once") }
     changes = @put_row(table, FlatRow { id: rewrite.id, cells: rewrite.after }, edit left)
@@ -67,4 +52,8 @@ fn Contents.put_rewrites(
 
     quota.check_records(@usage_of(table).last_record_id - start.last_record_id)
   }
+
+  @remove_unused(table, left.keys())
+  grown = rewrites.sum(rewrite => growth(rewrite.before, rewrite.after))
+  @count_growth(table, rows: 0, text_bytes: grown)
 }
