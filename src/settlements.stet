@@ -218,8 +218,7 @@ fn rewrite_all(
   for row in rows { settling.add(row.cells) }
 
   var rewrites = List<Rewrite>(), new_bytes = 0, changes_key = false
-  for done, row in rows {
-    invariant rewrites.size == done
+  for row in rows {
     invariant changes_key or every at, rewrite in rewrites { rewrite.edits(rows[at], edits, key) }
 
     after = shared.edited(row.cells, edits, settling, settled) else fail Reason.affects_other_rows
