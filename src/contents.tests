@@ -686,6 +686,7 @@ fn Contents.try_settle_all(edit self, table: Table, terms: Terms) {
         after: in_turn.row(table, row.id).cells,
       })
       .filter(rewrite => rewrite.before != rewrite.after)
+      .map(rewrite => Frozen.of(rewrite))
     expect entry.outcome == :settled(settlements.Settled { facts, rewrites })
   }
 

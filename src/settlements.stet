@@ -18,12 +18,13 @@ pub data Terms {
 
 pub type Reason = skipped | no_majority | affects_other_rows | changes_key
 
-// A whole row, as it is and as it will be.
+// A whole row, as it is and as it will be. Lists share these, since a plan may have the whole
+// table.
 pub data Rewrite { id: Int, before: Row, after: Row }
 
 pub fn Rewrite.change(self) -> RowChange { flat.row_change(@id, @before, @after) }
 
-pub data Settled { facts: Row, rewrites: List<Rewrite> }
+pub data Settled { facts: Row, rewrites: List<Frozen<Rewrite>> }
 pub data Left { reason: Reason, versions: List<Version> }
 pub type Outcome = settled(Settled) | left(Left)
 pub data Entry { key: Row, first_row: Int, outcome: Outcome }
@@ -61,7 +62,7 @@ pub spec fn Settled.invents_nothing(self, key: Row, terms: Terms, rows: [FlatRow
 }
 
 // All that the entries rewrite, in the order of the rows.
-pub fn rewrites_in(entries: [Entry]) -> List<Rewrite> {
+pub fn rewrites_in(entries: [Entry]) -> List<Frozen<Rewrite>> {
   claim every rewrite in result {
     any entry in entries {
       entry.outcome is :settled(settled) and settled.rewrites.has(rewrite)
@@ -74,7 +75,7 @@ pub fn rewrites_in(entries: [Entry]) -> List<Rewrite> {
     }
   }
 
-  var rewrites = List<Rewrite>()
+  var rewrites = List<Frozen<Rewrite>>()
   for entry in entries {
     if entry.outcome is :settled(settled) { rewrites.extend(settled.rewrites) }
   }
@@ -209,7 +210,7 @@ fn rewrite_all(
   key: [Size],
   rows: [FlatRow],
   edits: Edits,
-) -> List<Rewrite> {
+) -> List<Frozen<Rewrite>> {
   claim if succeeds {
     result.size == rows.size and every at, rewrite in result { rewrite.edits(rows[at], edits, key) }
   }
@@ -217,7 +218,7 @@ fn rewrite_all(
   var settling = SharedFacts(layout), settled = SharedFacts(layout)
   for row in rows { settling.add(row.cells) }
 
-  var rewrites = List<Rewrite>(), new_bytes = 0, changes_key = false
+  var rewrites = List<Frozen<Rewrite>>(), new_bytes = 0, changes_key = false
   for row in rows {
     invariant changes_key or every at, rewrite in rewrites { rewrite.edits(rows[at], edits, key) }
 
@@ -232,7 +233,7 @@ fn rewrite_all(
     }
 
     settled.add(after)
-    rewrites.push(Rewrite { id: row.id, before: row.cells, after })
+    rewrites.push(Frozen.of(Rewrite { id: row.id, before: row.cells, after }))
   }
 
   if changes_key { fail Reason.changes_key }

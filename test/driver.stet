@@ -9,7 +9,7 @@ data Joined is Json { token: Text }
 
 pub fn call(api: web.Client, method: Str, path: Url, body: Str, status: u16) -> Text {
   content: web.Body = if body.is_empty() { :empty } else { :bytes("application/json", body.bytes) }
-  request = web.Request { method, body: content, timeout: 130s, max_body: 64 << 20 }
+  request = web.Request { method, body: content, timeout: 130s, max_body: 512 << 20 }
   :response(response) = api.send(path, request) else panic("there was no response")
   if response.status != status { panic("expected {status}, but got {response.status}") }
   response.lossy_text()

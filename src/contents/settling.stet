@@ -131,7 +131,7 @@ fn Contents.settled_draft(self, table: Table, terms: Terms) -> SettledDraft {
 }
 
 // A row may change a record for rows that are still waiting, which then get their own cells.
-fn Contents.put_rewrites(edit self, table: Table, rewrites: [Rewrite]) {
+fn Contents.put_rewrites(edit self, table: Table, rewrites: [Frozen<Rewrite>]) {
   claim if succeeds {
     every rewrite in rewrites { @shown((table.id, rewrite.id)) == rewrite.after }
   }

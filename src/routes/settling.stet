@@ -7,7 +7,7 @@ import server/verbs { Verbs }
 import ../contents { Plan }
 import ../flat { Cell, Edits, Header, Name, Row }
 import ../layout { Dependency }
-import ../settlements { Entry, Reason, Terms }
+import ../settlements { Entry, Reason, Rewrite, Terms }
 import ../state { database, write_table }
 import ../votes { Majority }
 import ./wire { NamedCells, PageSize, VersionView }
@@ -72,23 +72,21 @@ data ChangeView { column: Name, before: Cell, after: Cell, rows: List<Int> }
 ChangeView is Json { writes_null = true }
 
 // Alike changes are grouped, in the order of their columns and then of their first rows.
-fn change_views(header: Header, rewrites: [settlements.Rewrite]) -> List<ChangeView> {
-  var alike = Map<(Size, Cell, Cell), List<Int>>()
-  for column in 0..header.size {
+fn change_views(header: Header, rewrites: [Frozen<Rewrite>]) -> List<ChangeView> {
+  var views = List<ChangeView>()
+  for column, name in header {
+    var alike = Map<(Cell, Cell), List<Int>>()
     for rewrite in rewrites {
       (before, after) = (rewrite.before[column], rewrite.after[column])
-      if before != after {
-        alike.get_or_insert((column, before, after), []).push(rewrite.id)
-      }
+      if before != after { alike.get_or_insert((before, after), []).push(rewrite.id) }
+    }
+
+    for (before, after), rows in alike {
+      views.push(ChangeView { column: name, before, after, rows })
     }
   }
 
-  alike.map(((column, before, after), rows) => ChangeView {
-    column: header[column],
-    before,
-    after,
-    rows,
-  })
+  views
 }
 
 // It has either `facts` and `changes`, or `reason` and `versions`.
