@@ -61,6 +61,7 @@
   frees. But once one key's new rows pass the limit on text by themselves, the plan gets 413, unless
   one of the rows so far has given a reason to leave that key.
 - A preview's changes are in the order of the table's columns, whatever order `facts` has.
+- A record keeps its number if one entry takes its last row away and another gives it a row.
 - A plan's code depends only on the table and on the cells that change, so another request that makes
   the same changes can use it. A plan that changes nothing needs its code too.
 - A proposal never has a key that doesn't repeat, or a column that's the same in every row. A key has
