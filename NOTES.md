@@ -1,9 +1,13 @@
 # Notes
 
 ## Open questions for the owner
-- **Should a code still work if staff fix a key that the request names?** We say no: naming a key with
-  no entry gets 409 `nothing_to_settle`, whatever the code. If it was a skipped key, take it out of the
-  request, and the same code works.
+- **May a record with several rows be renamed to a blank key?** We say no, with 409 `blank_key`: it would
+  keep its rows, and they'd share its facts by a blank key, against rule 6. A record with one row may be.
+- **What if the renamed column is a fact that other rows share?** Say that taxes are kept by item and zip,
+  and the zip is a customer's fact. Renaming (tea, 100) to (tea, 101) would move Ann's jam order too,
+  against rule 12. We refuse it, with 409 `affects_other_rows`.
+- **Is it a merge if the new key is known to another collection?** We say no. Renaming the price (P1, S)
+  to (P2, S) moves its rows to the product P2, and they take its facts, as in a flat write.
 
 ## Rules that must always hold
 1. Joining the collections gives my flat table back exactly: the same rows in the same order,
@@ -19,6 +23,8 @@
 9. Settling in bulk changes exactly the cells that its preview listed, or nothing at all.
 10. Afterward every settled key's rows agree on those facts, and every other row is as it was.
 11. A fact that's settled in bulk is one that I chose, or one that a row with that key already had.
+12. A rename reaches every row of that record, and changes no other row.
+13. A refused rename changes nothing, not even the facts that were sent with it.
 
 ## Other rules that a user would notice
 - A cell is text or null. A JSON number is refused, so that 1.50 and 007 stay as they were written.
@@ -38,9 +44,10 @@
   the facts that the write doesn't name, as its own. If a write to another row blanks it, it keeps
   them all.
 - Rows that were stored under one blank-keyed record stay listed under it, and an edit of that record
-  reaches them all. A flat write or a settlement that changes such a row's facts there moves that row
-  alone to a new record. So does an undo that gives it other facts than the record's first row. To give
-  each row its own, undo the split and apply it again. Proposals count each such row as a record.
+  reaches them all, even one that gives it another blank key. A flat write, a settlement or another
+  record's rename that changes such a row's facts there moves that row alone to a new record. So does an
+  undo that gives it other facts than the record's first row. To give each row its own, undo the split
+  and apply it again. Proposals count each such row as a record.
 - A fact that a flat write doesn't name follows the row's key. So an order that's moved to a known
   customer gets their address, and one that's moved to a new customer keeps its own. In a new row,
   any other cell that's left out is null.
@@ -50,12 +57,19 @@
 - A confirmation lapses if the record, the set of affected rows, or anything that would follow on
   those rows through another collection has changed since the warning. The caller then gets a new
   warning.
-- Editing a record in its collection needs no confirmation. Its key can't be changed there.
+- Editing a record in its collection needs no confirmation, even to rename its key. It keeps its number
+  and its rows, and its old key is then unknown. A key that identifies another of that collection's
+  records gets 409 `key_taken`, which a blank key never does.
+- A record of another collection that has the renamed column in its key is renamed too, and keeps its
+  number, if all its rows go and its new key is free. Otherwise the rows follow their key.
+- A rename is refused for 400, `key_taken` or `blank_key` before `affects_other_rows` or 413.
 - Settling needs no confirmation, and is refused if it would change a row with another key. If a
   settled fact is itself a key, what it determines follows, as in a flat write. Where several rows
   come to a key that's new, they all get the first one's facts.
 - In a bulk settlement, a choice or a skip names exactly the key's columns, in any order, and a choice
   names at least one of the facts and nothing else. A blank key has no entry.
+- Naming a key that staff have since fixed gets 409 `nothing_to_settle`, whatever the code. If it was a
+  skipped key, take it out of the request, and the same code works.
 - A bulk settlement's refusals come in the order 400, `nothing_to_settle`, 413 and `plan_changed`.
 - A table's limits apply to the result of the whole plan, so one entry may use the room that a later one
   frees. But once one key's new rows pass the limit on text by themselves, the plan gets 413, unless
