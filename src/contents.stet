@@ -209,9 +209,14 @@ pub fn Contents.guard_changes(self, before: Contents, edit tx: Tx, may: fn(Str, 
   })
 
   touched_records.add_all(joined_records)
-  _ = @records.all_changes(before.records, (id, _, _) => {
+  var blanked_records = Set<Id>()
+  _ = @records.all_changes(before.records, (id, was, now) => {
     edited_tables.add(id.0)
     touched_records.add(id)
+    if was is some(from) and now is some(to) and is_blanked(from.key, to.key) {
+      blanked_records.add(id)
+    }
+
     true
   })
 
@@ -219,7 +224,7 @@ pub fn Contents.guard_changes(self, before: Contents, edit tx: Tx, may: fn(Str, 
   var links_hold = true, blanks_apart = true
   for id in touched_records {
     is_blank = @records.read(id, record => flat.is_blank(record.key))
-    must_be_alone = is_blank == true and joined_records.has(id)
+    must_be_alone = is_blank == true and (joined_records.has(id) or blanked_records.has(id))
     users = @count_users(id, up_to: if must_be_alone { 2 } else { 1 })
     if (is_blank is none) != (users == 0) { links_hold = false }
     if users > 1 { blanks_apart = false }
@@ -234,6 +239,10 @@ pub fn Contents.guard_changes(self, before: Contents, edit tx: Tx, may: fn(Str, 
   by_owner = @layouts.all_changes(before.layouts, (id, _, _) => may(id, :manage))
     and @erasures.all_changes(before.erasures, (id, was, _) => was is not none or may(id, :manage))
   tx.guard_rule("only its owner restructures a table, or has it erased", by_owner)
+}
+
+fn is_blanked(key: [Cell], new_key: [Cell]) -> Bool {
+  not flat.is_blank(key) and flat.is_blank(new_key)
 }
 
 // The links that `to` has and `from` doesn't.

@@ -453,6 +453,14 @@ test "the rule refuses to put two guests under one record" {
   expect not keeps_rules(before, merged)
 }
 
+test "the rule refuses to blank the key of a record that rows share" {
+  (table, before) = guests([["tea", "ann", "1 Elm"], ["jam", "ann", "1 Elm"], ["pie", "bo", none]])
+  (record, is_shared) = each((1, true), (2, false))
+  var blanked = copy before
+  expect blanked.records.update((table.id, record), stored => stored.key = [none])
+  expect keeps_rules(before, blanked) == not is_shared
+}
+
 test "a guest's record counts toward the limit" {
   (table, start) = guests([["tea", "ann", "1 Elm"], ["jam", "ann", "1 Elm"], ["pie", none, none]])
   var full = start
