@@ -7,6 +7,7 @@ part contents/collections
 part contents/confirming
 part contents/erasing
 part contents/rearranging
+part contents/renaming
 part contents/settling
 part contents/shown
 part contents/writes

@@ -47,23 +47,30 @@ pub fn Contents.record(self, table: Table, split: Split, number: Int) -> Record 
 }
 
 // Whoever edits a record means to change it for all its rows, so there's nothing to confirm. The
-// edits may repeat its key.
+// edits may repeat its key, or rename it.
 pub fn Contents.edit_record(edit self, table: Table, split: Split, number: Int, edits: Edits) {
   record = @record(table, split, number)
   key_size = split.dependency.key.size
   (key, before) = (record.cells[..key_size], record.cells[key_size..])
-  var facts = copy before
+  var edited = StoredRecord { collection: split.name, key, facts: before }
   for column, cell in edits {
-    if split.dependency.key.find(column) is some(at) and key[at] == cell { continue }
-    position = split.dependency.facts.find(column)
-      else fail error.bad_request("Only a record's facts can be edited here.", code: "not_a_fact")
-
-    facts[position] = cell
+    if split.dependency.key.find(column) is some(at) {
+      edited.key[at] = cell
+    } else if split.dependency.facts.find(column) is some(at) {
+      edited.facts[at] = cell
+    } else {
+      fail error.bad_request(
+        "Only a record's key and facts can be edited here.",
+        code: "not_a_fact",
+      )
+    }
   }
 
+  if edited.key != key { return @rename(table, split, number, edited, edits) }
+
   id = (table.id, number)
-  change = SharedChange { split, key, before, after: facts, other_rows: @rows_using(id) }
-  @records.put(id, StoredRecord { collection: split.name, key, facts })
+  change = SharedChange { split, key, before, after: edited.facts, other_rows: @rows_using(id) }
+  @records.put(id, edited)
 
   var left = Set<Int>(), grown = change.growth()
   if change.alters_a_key(@layout(table).value) {
