@@ -15,6 +15,7 @@ type Step =
   | split(Column, Column, List<Column>)
   | undo(u8)
   | edit_record(u8, u8, Value)
+  | rename(u8, u8, List<(Column, Value)>)
   | settle(u8, Column, Column, List<(Column, Value)>)
 
 fn new_tx() -> Tx { saved_state.fake_tx("dev", Moment.epoch()) }
@@ -203,6 +204,40 @@ fn Contents.try_settle(edit self, table: Table, columns: [Size], key: Row, edits
   }
 }
 
+// A rename edits each of the record's rows, unless it has one of the three reasons not to.
+fn Contents.try_rename(edit self, table: Table, split: Split, number: Int, edits: Edits) {
+  (before, links, key) = (@all_rows(table), @links_in(table, split), split.dependency.key)
+  own = before.filter(row => links[before.find(row) else panic("it's listed")] == number)
+  (old_key, new_key) = (pick(own[0].cells, key), pick(flat.edited(own[0].cells, edits), key))
+  if new_key == old_key { return }
+
+  var named = copy edits
+  for at, column in key { named[column] = new_key[at] }
+  by_hand = settled_by_hand(@layout(table).value, before, own.map(row => row.id), named)
+  reason: Str? = if identifies(new_key) and not rows_with(before, key, new_key).is_empty() {
+    "key_taken"
+  } else if identifies(old_key) and not identifies(new_key) and own.size > 1 {
+    "blank_key"
+  } else if @layout(table).splits.any(each => is_contradicted(by_hand, each.dependency)) {
+    "affects_other_rows"
+  } else {
+    none
+  }
+
+  @edit_record(table, split, number, edits) catch refusal {
+    expect refusal.status == 409 and refusal.code == reason
+    expect @all_rows(table) == before
+    return
+  }
+
+  expect reason is none and @all_rows(table) == by_hand
+  expect @links_in(table, split) == links
+  for at, row in before {
+    now = @row(table, row.id)
+    expect if links[at] == number { pick(now.cells, key) == new_key } else { now == row }
+  }
+}
+
 fn Contents.take_step(edit self, table: Table, step: Step) {
   rows = @all_rows(table)
   splits = copy @layout(table).splits
@@ -234,6 +269,11 @@ fn Contents.take_step(edit self, table: Table, step: Step) {
         is_its_row = links[at] == record.id
         expect if is_its_row { now.cells[column] == value.cell() } else { now == row }
       }
+    }
+    :rename(which, row, values) if splits.size > 0 and rows.size > 0 => {
+      split = splits[which % splits.size]
+      edits = edits_of(values.filter(((column, _)) => split.dependency.columns().has(column)))
+      @try_rename(table, split, @links_in(table, split)[row % rows.size], edits)
     }
     :settle(row, first, second, values) if rows.size > 0 => {
       key = Set<Size>.of([first, second]).keys()
@@ -526,12 +566,18 @@ fn drawn_cell(edit rng: random.Rng, choices: Int) -> Cell {
   if rng.below(12) == 0 { "" } else { "x".repeat(1 + rng.below(choices)) }
 }
 
-// Three free columns, and four that are each split out by the column before and a free one.
-fn chained_table(edit rng: random.Rng) -> (Table, Contents) {
+// Three free columns, and four that are each split out by the column before and a free one. In a
+// tangled table, any one or two earlier columns may be the key, so keys overlap in every way.
+fn chained_table(edit rng: random.Rng, is_tangled: Bool = false) -> (Table, Contents) {
   var rows = List<Row>.filled_by(12, _ => List<Cell>.filled_by(3, _ => drawn_cell(edit rng, 3)))
   var dependencies = List<Dependency>()
   for column in 3..7 {
-    key = Set<Size>.of([column - 1, rng.below(3)]).keys()
+    key = if is_tangled {
+      Set<Size>.of([rng.below(column), rng.below(column)]).keys()
+    } else {
+      Set<Size>.of([column - 1, rng.below(3)]).keys()
+    }
+
     var facts = Map<Row, Cell>()
     for edit row in rows {
       row.push(facts.get_or_insert(pick(row, key), drawn_cell(edit rng, 9)))
@@ -635,6 +681,48 @@ test "a write needs no more room than the table takes before it or after it" (se
     _ = full.drawn_write(table, edit same_draws)
     expect full.all_rows(table) == roomy.all_rows(table)
   }
+}
+
+// One or two of the split's columns. Half of the cells are ones that some row has.
+fn Contents.drawn_rename(self, table: Table, split: Split, edit rng: random.Rng) -> Edits {
+  Map.of(rng.sample(split.dependency.columns(), 1 + rng.below(2)), column => {
+    known = @row(table, 1 + rng.below(12)).cells[column]
+    (column, if rng.below(2) == 0 { drawn_cell(edit rng, 9) } else { known })
+  })
+}
+
+test "a rename does what editing its rows would, or nothing" (seed: Int, is_old: Bool) {
+  var rng = random.new(seed)
+  (table, apart) = chained_table(edit rng, is_tangled: true)
+  var start = apart
+  if is_old { start.merge_blanks(table) }
+  inherited = start.shared_blanks(table)
+  for _ in 0..50 {
+    split = copy start.layout(table).splits[rng.below(4)]
+    number = start.links_in(table, split)[rng.below(12)]
+    var stored = copy start
+    stored.try_rename(table, split, number, start.drawn_rename(table, split, edit rng))
+    stored.expect_consistent(table, inherited)
+    expect keeps_rules(start, stored)
+  }
+}
+
+test "a rename needs room for its key on each of its rows, and no more" {
+  (table, start) = nested_orders()
+  zips = start.split_named(table, "c23")
+  number = start.links_in(table, zips)[0]
+  var full = start
+  _ = full.change_usage(table, usage => {
+    usage.text_bytes = 32_000_000 - 2
+    usage.records = 500_000
+  })
+
+  before = full.all_rows(table)
+  too_long = Map<Size, Cell>.of_pairs([(2, "N100")])
+  expect full.edit_record(table, zips, number, too_long) fails error.Error { status: 413, .. }
+  expect full.all_rows(table) == before
+  full.try_rename(table, zips, number, Map<Size, Cell>.of_pairs([(2, "N10")]))
+  expect full.row(table, 2).cells[2] == "N10"
 }
 
 // The rest of this file judges a bulk settlement by settling its keys one at a time.
