@@ -224,6 +224,7 @@ fn Contents.try_rename(edit self, table: Table, split: Split, number: Int, edits
     none
   }
 
+  start = copy self
   @edit_record(table, split, number, edits) catch refusal {
     expect refusal.status == 409 and refusal.code == reason
     expect @all_rows(table) == before
@@ -235,6 +236,24 @@ fn Contents.try_rename(edit self, table: Table, split: Split, number: Int, edits
   for at, row in before {
     now = @row(table, row.id)
     expect if links[at] == number { pick(now.cells, key) == new_key } else { now == row }
+  }
+
+  @expect_numbers_kept(start, table, key.filter(at => named.get(at) != some(own[0].cells[at])))
+}
+
+// Where a renamed column is in the key, rows that have a record to themselves both before and after
+// have the same one, unless their key is one that was known.
+fn Contents.expect_numbers_kept(self, before: Contents, table: Table, renamed: [Size]) {
+  for split in @layout(table).splits {
+    key = split.dependency.key
+    if not key.any(column => renamed.has(column)) { continue }
+    (old_links, links) = (before.links_in(table, split), @links_in(table, split))
+    for at, row in @all_rows(table) {
+      is_known = before.all_rows(table).any(was => share_key(was.cells, row.cells, key))
+      is_together =
+        before.rows_using((table.id, old_links[at])) == @rows_using((table.id, links[at]))
+      expect is_known or not is_together or links[at] == old_links[at]
+    }
   }
 }
 

@@ -125,6 +125,7 @@ test "a key that's another collection's fact is renamed there too" with scenario
 }
 
 const prices = `{"name":"prices","key":["sku","size"],"facts":["price"]}`
+const products = `{"name":"products","key":["sku"],"facts":["product"]}`
 
 test "either column of a key can be renamed, or both" with scenarios {
   with_server(() => {
@@ -144,10 +145,23 @@ test "rows that a rename brings to another collection's key take its facts" with
   with_server(() => {
     dev = sign_up("dev")
     rows = `[["P1","S","4","tea"],["P1","L","6","tea"],["P2","L","7","jam"]]`
-    products = `{"name":"products","key":["sku"],"facts":["product"]}`
     sheet = split_sheet(dev, `["sku","size","price","product"]`, rows, [prices, products])
     expect send(dev, sheet, "prices/1", `{"sku":"P2"}`).status() == 200
     expect rows_of(dev, sheet) == "P2,S,4,jam P1,L,6,tea P2,L,7,jam"
+  })
+}
+
+test "other records whose key has the renamed column keep their numbers too" with scenarios {
+  with_server(() => {
+    dev = sign_up("dev")
+    rows = `[["P1","S","4","tea"],["P1","L","6","tea"],["P1",null,"5","tea"],["P2","L","7","jam"]]`
+    sheet = split_sheet(dev, `["sku","size","price","product"]`, rows, [products, prices])
+    base = dev.get("{sheet}/base").body
+    expect send(dev, sheet, "products/1", `{"sku":"Q1"}`).status() == 200
+    expect rows_of(dev, sheet) == "Q1,S,4,tea Q1,L,6,tea Q1,,5,tea P2,L,7,jam"
+    expect dev.get("{sheet}/base").body == base.replace("P1", "Q1")
+    expect dev.post("{sheet}/rows", `{"cells":{"sku":"P1","size":"S"}}`).json_at("cells")
+      == `{"sku":"P1","size":"S","price":null,"product":null}`
   })
 }
 

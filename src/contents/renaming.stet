@@ -26,9 +26,12 @@ fn Contents.rename(
   var named = copy edits
   for at, column in split.dependency.key { named[column] = renamed.key[at] }
 
+  ids = @rows_using(id)
+  rows = ids.map(row => FlatRow { id: row, cells: @cells_of(table, row) })
+  changed = split.dependency.key.filter(column => named.get(column) != some(rows[0].cells[column]))
   var draft = copy self
   draft.records.put(id, renamed)
-  draft.put_renamed_rows(table, @rows_using(id).map(row => @row(table, row)), named)
+  draft.put_renamed_rows(table, rows, named, @own_records(table, Set.of(ids), changed))
   self = draft
 }
 
@@ -38,13 +41,32 @@ fn Contents.would_share_blank(self, id: Id, new_key: [Cell]) -> Bool {
     and @count_users(id, up_to: 2) > 1
 }
 
+// The records that only these rows use, and that have one of these columns in their key.
+fn Contents.own_records(self, table: Table, rows: Set<Int>, columns: [Size]) -> Set<Int> {
+  var found = Set<Int>()
+  for at, split in @layout(table).splits {
+    if not split.dependency.key.any(column => columns.has(column)) { continue }
+    links = Set.of(rows.map(row => @link_of((table.id, row), at)))
+    found.add_all(links.filter(link => @rows_using((table.id, link)).all(row => rows.has(row))))
+  }
+
+  found
+}
+
 // `rows` are as they were before the rename. As in `settle`, each goes straight to how it ends up.
-fn Contents.put_renamed_rows(edit self, table: Table, rows: [FlatRow], edits: Edits) {
+fn Contents.put_renamed_rows(
+  edit self,
+  table: Table,
+  rows: [FlatRow],
+  edits: Edits,
+  take own_records: Set<Int>,
+) {
   start = @usage_of(table)
   var waiting = Set.of(rows.map(row => row.id)), left = Set<Int>(), old_bytes = 0, new_bytes = 0
   for was in rows {
     waiting.swap_remove(was.id)
     row = FlatRow { id: was.id, cells: @following_keys(table, was.cells, edits) }
+    @carry_records(table, row, edit own_records)
     if not affected_rows(@put_row(table, row, edit left)).all(other => waiting.has(other)) {
       fail error.conflict(
         "Row {row.id} has part of that key as a fact that other records' rows share. Edit that row instead.",
@@ -59,4 +81,17 @@ fn Contents.put_renamed_rows(edit self, table: Table, rows: [FlatRow], edits: Ed
 
   @remove_unused(table, left.keys())
   @count_growth(table, rows: 0, text_bytes: new_bytes - old_bytes)
+}
+
+// Gives the row's records in `movable` the keys that it's about to have, where those are free, so
+// that they keep their numbers. A record can go only with the first of its rows.
+fn Contents.carry_records(edit self, table: Table, row: FlatRow, edit movable: Set<Int>) {
+  for at, split in @layout(table).splits {
+    id: Id = (table.id, @link_of((table.id, row.id), at))
+    if not movable.swap_remove(id.1) { continue }
+    key = pick(row.cells, split.dependency.key)
+    if @find_record(table, split.name, key) is none and not @would_share_blank(id, key) {
+      if not @records.update(id, record => record.key = key) { panic("every link has its record") }
+    }
+  }
 }
