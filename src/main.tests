@@ -58,6 +58,7 @@ fn set_up_customer(name: Str) -> Customer {
     ("POST", "collections", `{"name":"zips-#","key":["address"],"facts":["zip"]}`),
     ("DELETE", "collections/zips-#", ""),
     ("PATCH", "collections/of-#/1", `{"cells":{"address":"fir #","zip":"n2 #"}}`),
+    ("PATCH", "collections/of-#/1", `{"cells":{"customer":"anna #"}}`),
   ] {
     expect owner.call(method, marked("{orders}/{path}", name), marked(body, name)).status() < 300
   }

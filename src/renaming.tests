@@ -1,4 +1,5 @@
 // Renaming a record's key, through the routes.
+import tasks
 import server/scenarios { TestClient }
 import ./scenes { id_of, sign_up, upload, with_server }
 
@@ -195,5 +196,52 @@ test "a record with one row can be given a blank key, and a name again" with sce
     expect is_refusal(send(dev, sheet, "customers/3", `{"customer":"ann"}`), 409, "key_taken")
     expect send(dev, sheet, "customers/3", `{"customer":"bo"}`).int_at("id") == 3
     expect rows_of(dev, sheet) == "tea,ann,100,Rye jam,ann,100,Rye bun,,100,Rye egg,bo,200,Ely"
+  })
+}
+
+test "a repeated rename gets its first reply, and doesn't undo a later one" with scenarios {
+  with_server(() => {
+    dev = sign_up("dev")
+    sheet = customers_and_zips(dev)
+    retrying = dev.with_header("idempotency-key", "k")
+    first = send(retrying, sheet, "customers/1", `{"customer":"Ann"}`)
+    expect send(dev, sheet, "customers/1", `{"customer":"anna"}`).status() == 200
+
+    again = send(retrying, sheet, "customers/1", `{"customer":"Ann"}`)
+    expect again.status() == 200 and again.body == first.body
+    expect rows_of(dev, sheet) == unchanged.replace("ann", "anna")
+  })
+}
+
+test "when two records are given one key at once, only one gets it" with scenarios {
+  with_server(() => {
+    dev = sign_up("dev")
+    sheet = customers_and_zips(dev)
+    statuses = simulate(only: [], () => {
+      tasks.map_index(2, i => send(dev, sheet, "customers/{i + 1}", `{"customer":"di"}`).status())
+    })
+
+    expect statuses.sorted() == [200, 409]
+    expect rows_of(dev, sheet)
+      == unchanged.replace(if statuses[0] == 200 { "ann" } else { "bo" }, "di")
+  })
+}
+
+test "whatever fails, a rename reaches all its rows or none, and is kept if acknowledged"
+    with scenarios {
+  with_server(() => {
+    dev = sign_up("dev")
+    sheet = customers_and_zips(dev)
+    reply = simulate(() => send(dev, sheet, "zips/4", `{"zip":"101","city":"Diss"}`))
+
+    scenarios.power_loss()
+    scenarios.start([])
+    after = rows_of(dev, sheet)
+    if reply.end is :status(200) or after != unchanged {
+      expect after == unchanged.replace("100,Rye", "101,Diss")
+    }
+
+    expect dev.get("{sheet}/collections/zips/4").text_at("cells.zip")
+      == if after == unchanged { "100" } else { "101" }
   })
 }
