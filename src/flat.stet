@@ -41,6 +41,15 @@ pub fn edited(take row: Row, edits: Edits) -> Row {
   row
 }
 
+// Makes those of the edits that are for these columns, which `cells` are in.
+pub fn edited_part(cells: [Cell], columns: [Size], edits: Edits) -> Row {
+  claim result.size == columns.size and every at, column in columns {
+    if edits.get(column) is some(cell) { result[at] == cell } else { result[at] == cells[at] }
+  }
+
+  List<Cell>.filled_by(columns.size, at => edits.get(columns[at]) else cells[at])
+}
+
 pub fn text_bytes(row: [Cell]) -> Int { row.sum(cell => cell?.size else 0) }
 
 // Whether `cells` are those that `row` has in these columns.

@@ -49,21 +49,25 @@ pub fn Contents.record(self, table: Table, split: Split, number: Int) -> Record 
 // Whoever edits a record means to change it for all its rows, so there's nothing to confirm. The
 // edits may repeat its key, or rename it.
 pub fn Contents.edit_record(edit self, table: Table, split: Split, number: Int, edits: Edits) {
+  claim if (old self).is_rename((table.id, number), split, edits) {
+    if succeeds {
+      @edits_just_rows_of(old self, (table.id, number), edits)
+    } else {
+      identical(self, old self)
+    }
+  }
+
   record = @record(table, split, number)
   key_size = split.dependency.key.size
   (key, before) = (record.cells[..key_size], record.cells[key_size..])
-  var edited = StoredRecord { collection: split.name, key, facts: before }
-  for column, cell in edits {
-    if split.dependency.key.find(column) is some(at) {
-      edited.key[at] = cell
-    } else if split.dependency.facts.find(column) is some(at) {
-      edited.facts[at] = cell
-    } else {
-      fail error.bad_request(
-        "Only a record's key and facts can be edited here.",
-        code: "not_a_fact",
-      )
-    }
+  if edits.any((column, _) => not split.dependency.columns().has(column)) {
+    fail error.bad_request("Only a record's key and facts can be edited here.", code: "not_a_fact")
+  }
+
+  edited = StoredRecord {
+    collection: split.name,
+    key: flat.edited_part(key, split.dependency.key, edits),
+    facts: flat.edited_part(before, split.dependency.facts, edits),
   }
 
   if edited.key != key { return @rename(table, split, number, edited, edits) }

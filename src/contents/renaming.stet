@@ -1,6 +1,31 @@
 // Giving a record another key.
 part of contents
 
+// Whether the edits name one of the record's key cells, and make it different.
+spec fn Contents.is_rename(self, record: Id, split: Split, edits: Edits) -> Bool {
+  @records.row(record) is some(stored)
+    and stored.key.size == split.dependency.key.size
+    and any at, column in split.dependency.key {
+      edits.get(column) is some(cell) and cell != stored.key[at]
+    }
+}
+
+spec fn Contents.shows_edits(self, id: Id, edits: Edits) -> Bool {
+  @shown(id) is some(cells) and flat.has_edits(cells, edits)
+}
+
+// Whether each row that linked to the record shows the edits, and every other row of every table
+// reads as it did.
+spec fn Contents.edits_just_rows_of(self, before: Contents, record: Id, edits: Edits) -> Bool {
+  every id: Id {
+    if id.0 == record.0 and before.rows.row(id) is some(row) and row.links.has(record.1) {
+      @shows_edits(id, edits)
+    } else {
+      @shows_the_same(before, id) and (@rows.row(id) is none) == (before.rows.row(id) is none)
+    }
+  }
+}
+
 // `edits` are all for the record's own columns, and `renamed` is the record once they're made.
 fn Contents.rename(
   edit self,
@@ -10,6 +35,9 @@ fn Contents.rename(
   renamed: StoredRecord,
   edits: Edits,
 ) {
+  claim if succeeds { @edits_just_rows_of(old self, (table.id, number), edits) }
+  claim if fails { identical(self, old self) }
+
   id: Id = (table.id, number)
   if @find_record(table, split.name, renamed.key) is not none {
     fail error.conflict("Another record already has that key.", code: "key_taken")
@@ -24,7 +52,11 @@ fn Contents.rename(
 
   // The whole key is named, since one of its columns might otherwise follow the other.
   var named = copy edits
-  for at, column in split.dependency.key { named[column] = renamed.key[at] }
+  for at, column in split.dependency.key {
+    invariant every each, cell in edits { named.get(each) == some(cell) }
+
+    if not named.has(column) { named[column] = renamed.key[at] }
+  }
 
   ids = @rows_using(id)
   rows = ids.map(row => FlatRow { id: row, cells: @cells_of(table, row) })
@@ -32,6 +64,12 @@ fn Contents.rename(
   var draft = copy self
   draft.records.put(id, renamed)
   draft.put_renamed_rows(table, rows, named, @own_records(table, Set.of(ids), changed))
+  prove every other: Id {
+    if draft.spares(self, other) { draft.shows_the_same(self, other) }
+  } by {
+    same_parts_show_the_same(draft, self, other)
+  }
+
   self = draft
 }
 
@@ -61,10 +99,42 @@ fn Contents.put_renamed_rows(
   edits: Edits,
   take own_records: Set<Int>,
 ) {
+  claim if succeeds {
+    every row in rows { @shows_edits((table.id, row.id), edits) }
+  }
+
+  claim if succeeds {
+    every id: Id {
+      (id.0 == table.id and any row in rows { row.id == id.1 })
+        or (@spares(old self, id) and (@rows.row(id) is none) == ((old @rows).row(id) is none))
+    }
+  }
+
+  claim identical(@layouts, old @layouts)
+
   start = @usage_of(table)
+  spec var written = List<FlatRow>()
   var waiting = Set.of(rows.map(row => row.id)), left = Set<Int>(), old_bytes = 0, new_bytes = 0
-  for was in rows {
-    waiting.swap_remove(was.id)
+  for done, was in rows {
+    invariant every id in waiting {
+      any row in rows { row.id == id }
+    }
+
+    invariant written.size == done and every at, row in written {
+      row.id == rows[at].id
+        and not waiting.has(row.id)
+        and flat.has_edits(row.cells, edits)
+        and @stores((table.id, row.id), row.cells)
+    }
+
+    invariant every id: Id {
+      (id.0 == table.id and any row in rows { row.id == id.1 })
+        or (@spares(old self, id) and (@rows.row(id) is none) == ((old @rows).row(id) is none))
+    }
+
+    invariant identical(@layouts, old @layouts)
+
+    if not waiting.swap_remove(was.id) { panic("a record lists a row only once") }
     row = FlatRow { id: was.id, cells: @following_keys(table, was.cells, edits) }
     @carry_records(table, row, edit own_records)
     if not affected_rows(@put_row(table, row, edit left)).all(other => waiting.has(other)) {
@@ -74,6 +144,7 @@ fn Contents.put_renamed_rows(
       )
     }
 
+    spec written = written + [row]
     old_bytes += flat.text_bytes(was.cells)
     new_bytes += flat.text_bytes(row.cells)
     @check_so_far(table, start, rows.size, new_bytes)
@@ -81,11 +152,17 @@ fn Contents.put_renamed_rows(
 
   @remove_unused(table, left.keys())
   @count_growth(table, rows: 0, text_bytes: new_bytes - old_bytes)
+  prove every at, row in rows { @shown((table.id, row.id)) == written[at].cells } by {
+    parts_show_their_row(self, (table.id, row.id), written[at].cells)
+  }
 }
 
 // Gives the row's records in `movable` the keys that it's about to have, where those are free, so
 // that they keep their numbers. A record can go only with the first of its rows.
 fn Contents.carry_records(edit self, table: Table, row: FlatRow, edit movable: Set<Int>) {
+  claim every id: Id { @records.row(id)?.facts == (old @records).row(id)?.facts }
+  claim identical(@rows, old @rows) and identical(@layouts, old @layouts)
+
   for at, split in @layout(table).splits {
     id: Id = (table.id, @link_of((table.id, row.id), at))
     if not movable.swap_remove(id.1) { continue }
