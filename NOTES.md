@@ -57,9 +57,8 @@
 - A confirmation lapses if the record, the set of affected rows, or anything that would follow on
   those rows through another collection has changed since the warning. The caller then gets a new
   warning.
-- Editing a record in its collection needs no confirmation, even to rename its key. It keeps its number
-  and its rows, and its old key is then unknown. A key that identifies another of that collection's
-  records gets 409 `key_taken`, which a blank key never does.
+- Editing a record in its collection needs no confirmation, even to rename its key. A blank key is never
+  `key_taken`.
 - A record of another collection that has the renamed column in its key is renamed too, and keeps its
   number, if all its rows go and its new key is free. Otherwise the rows follow their key.
 - A rename is refused for 400, `key_taken` or `blank_key` before `affects_other_rows` or 413.
