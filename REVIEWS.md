@@ -61,3 +61,60 @@ I saw each of these. All but the last follow from what README.md or NOTES.md say
   cell. The times were about what README.md says.
 
 I didn't try a full disk, low memory or 1,000 staff.
+
+## 2027-01-08, at 84fb011
+A second review of the same code, which looked where the first didn't. I found two more small bugs, and
+neither loses data. I didn't try the first review's three again.
+
+### Bugs, worst first
+1. **Correcting a row on one page of disagreements can hide the next page.**
+   - Input: a table of customer and address, with (ann, Oak), (ann, Elm), (ann, Elm), (bo, Oak) and
+     (bo, Ash). `GET /disagreements?key=customer&facts=address&limit=2` shows Ann's rows. Row 1 was really
+     Bo's order, so send `PATCH /rows/1` the customer bo. Then ask for the next page, from `4.-1.4`.
+   - Right answer: Bo's two versions. Rows 4 and 5 disagreed all along, and haven't been shown. README.md
+     says that you can settle each page's disagreements before you ask for the next, and that paging
+     skips none while they're being settled.
+   - What it did: 200 with no disagreements and a `next` of null, as if the work were done. The split then
+     got 409 `contradicted`. Starting again from the first page shows Bo.
+   - Correcting a fact can do it too. Give Ann eight rows with the addresses A, A, A, B, B, C, C and D.
+     After the first page of two, change row 4 to D. The last page has C and B, and row 8 is never shown.
+2. **A wide table with long column names in another alphabet can't list a proposal's disagreements.**
+   - Input: 220 rows of order, customer and 55 more columns, each named with 99 of "é" and two digits.
+     Each of 11 customers has 20 rows, one of which differs in those columns. The proposal by customer has
+     all 55 facts, and `has_more_disagreements`. Pass them to `GET /disagreements`.
+   - Right answer: the 22 versions. The table is within its limits, as a survey that has its questions as
+     names might be, and README.md says that this route lists all the rows that disagree.
+   - What it did: 414 `long_address`, as the URL is over 32 KB. It works with 54 such facts, or with 98
+     names of 200 ASCII letters. The split and the bulk preview take all 55.
+
+### For the owner to decide
+I saw each of these. They follow from README.md or NOTES.md, or are the server library's way.
+- **Retrying a long write keeps it from finishing.** Take a record edit that relinks 200,000 rows in 16 s.
+  A client that waited 10 s and then retried under the same `Idempotency-Key`, as README.md advises, got
+  no answer in 12 tries and two minutes, on an otherwise idle server. Each try gave way to its own repeat.
+  The edit was then saved after the client had given up. With 5 s between tries, it hadn't been saved 40 s
+  after the last.
+- **A deleted table's cells stay on the disk for a while.** Five seconds after a one-row table was deleted,
+  its cell could still be read in `DATA`. `stet doc STORE.erasing` allows a day, and NOTES.md says only
+  that the rows are erased in the background.
+- **Staff can put a formula in the owner's download.** A cell that's set to `=1+1` comes out in the CSV as
+  it is, where a spreadsheet would run it.
+- **A short join code is accepted, and falls at once.** With `JOIN_CODE=1234`, counting up from 0000 got
+  an account in under a second. README.md does say to choose a long one.
+
+### What I tried, and found nothing in
+- About 235,000 drawn steps on 4,000 small tables. Each warning was compared with the rows and cells that
+  then changed. Each table was finally filled to exactly 32 MB of text, and refused one byte more.
+- The proposals against a model of my own, on 311 tables of 15 to 49 columns, since the tests' model has six.
+- Low memory: tables uploaded until `STET_MEMORY=2G` ran out, then a kill, a restart and deletions. The
+  upload that didn't fit got 500 `unsure` and wasn't saved, and deleting gave the room back.
+- A full disk, in a scene only. Writes got 507 and changed nothing, and an erasure went on once there was
+  room. Deleting a table got 507 too, but that fault fails every write, so it says little of a real disk.
+- The journal damaged, emptied, removed, replaced while in use and reached through a link, and a second
+  server on it. Damage stopped the start, and a replaced file stopped writes. One that was cut short after
+  a kill started without the writes that were cut off, and logged that it had a torn end.
+- 1,000 staff on each of 40 tables, an owner on their own staff, 100 tables, and logging out and leaving.
+- A long write with SIGTERM, a client that hangs up, its staff member being removed, and another table
+  being erased. Six proposals, ten downloads and six splits of large tables at once.
+- Pages of 31 MB, uploads of nearly 80 MB that are far past the limits, and CSV that's cut short or has
+  other line endings.
