@@ -1,13 +1,7 @@
 # Notes
 
 ## Open questions for the owner
-- **May a record with several rows be renamed to a blank key?** We say no, with 409 `blank_key`: it would
-  keep its rows, and they'd share its facts by a blank key, against rule 6. A record with one row may be.
-- **What if the renamed column is a fact that other rows share?** Say that taxes are kept by item and zip,
-  and the zip is a customer's fact. Renaming (tea, 100) to (tea, 101) would move Ann's jam order too,
-  against rule 12. We refuse it, with 409 `affects_other_rows`.
-- **Is it a merge if the new key is known to another collection?** We say no. Renaming the price (P1, S)
-  to (P2, S) moves its rows to the product P2, and they take its facts, as in a flat write.
+None.
 
 ## Rules that must always hold
 1. Joining the collections gives my flat table back exactly: the same rows in the same order,
@@ -59,6 +53,12 @@
   warning.
 - Editing a record in its collection needs no confirmation, even to rename its key. A blank key is never
   `key_taken`.
+- A record with several rows can't be renamed to a blank key, and gets 409 `blank_key`. One with one row
+  can.
+- A rename gets 409 `affects_other_rows` if the renamed column is a fact that other rows share. With taxes
+  by item and zip, and the zip a customer's fact, renaming (tea, 100) would move Ann's jam order too.
+- A rename to a key that another collection knows isn't a merge. The rows move to that key and take its
+  facts, as in a flat write.
 - A record of another collection that has the renamed column in its key is renamed too, and keeps its
   number, if all its rows go and its new key is free. Otherwise the rows follow their key.
 - A rename is refused for 400, `key_taken` or `blank_key` before `affects_other_rows` or 413.
