@@ -1,16 +1,7 @@
 // Renaming a record's key, through the routes.
 import tasks
 import server/scenarios { TestClient }
-import ./scenes { id_of, sign_up, upload, with_server }
-
-fn split_sheet(owner: TestClient, columns: Str, rows: Str, splits: [Str]) -> Text {
-  sheet = upload(owner, columns, rows)
-  for split in splits {
-    expect owner.post("{sheet}/collections", split).status() == 201
-  }
-
-  sheet
-}
+import ./scenes { id_of, is_refusal, rows_of, send, sign_up, split_sheet, with_server }
 
 // Ann, Bo and Cy are records 1 to 3, and the zip codes 100 and 200 are records 4 and 5.
 fn customers_and_zips(owner: TestClient) -> Text {
@@ -26,19 +17,6 @@ fn customers_and_zips(owner: TestClient) -> Text {
       `{"name":"zips","key":["zip"],"facts":["city"]}`,
     ],
   )
-}
-
-fn send(client: TestClient, sheet: Str, record: Str, cells: Str) -> scenarios.Reply {
-  client.patch("{sheet}/collections/{record}", `{"cells":` + cells + "}")
-}
-
-fn is_refusal(reply: scenarios.Reply, status: Int, code: Str) -> Bool {
-  reply.status() == status and reply.text_at("error") == code
-}
-
-// The rows of the CSV, with a space between them.
-fn rows_of(client: TestClient, sheet: Str) -> Text {
-  client.get("{sheet}/csv").body.lines()[1..].join(" ")
 }
 
 const unchanged = "tea,ann,100,Rye jam,ann,100,Rye bun,bo,100,Rye egg,cy,200,Ely"

@@ -42,6 +42,29 @@ pub fn split_orders(owner: TestClient) -> Text {
   orders
 }
 
+pub fn split_sheet(owner: TestClient, columns: Str, rows: Str, splits: [Str]) -> Text {
+  sheet = upload(owner, columns, rows)
+  for split in splits {
+    expect owner.post("{sheet}/collections", split).status() == 201
+  }
+
+  sheet
+}
+
+// Edits a record, which is named as in "customers/1".
+pub fn send(client: TestClient, sheet: Str, record: Str, cells: Str) -> scenarios.Reply {
+  client.patch("{sheet}/collections/{record}", `{"cells":` + cells + "}")
+}
+
+pub fn is_refusal(reply: scenarios.Reply, status: Int, code: Str) -> Bool {
+  reply.status() == status and reply.text_at("error") == code
+}
+
+// The rows of the CSV, with a space between them.
+pub fn rows_of(client: TestClient, sheet: Str) -> Text {
+  client.get("{sheet}/csv").body.lines()[1..].join(" ")
+}
+
 // A request to settle in bulk, with the code from its preview.
 pub fn confirmed(owner: TestClient, sheet: Str, asked: Str) -> Text {
   with_code(asked, owner.post("{sheet}/settlements/preview", asked).text_at("confirm"))

@@ -1,6 +1,6 @@
 import tasks
 import server/scenarios { Reply, TestClient }
-import ../scenes { confirmed, id_of, sign_up, upload, with_code, with_server }
+import ../scenes { confirmed, id_of, rows_of, sign_up, upload, with_code, with_server }
 
 // The ticket's table B.
 fn upload_sheet(owner: TestClient) -> Text {
@@ -175,10 +175,6 @@ fn split_by_zip(owner: TestClient, rows: Str) -> Text {
   zips = `{"name":"zips","key":["zip"],"facts":["city"]}`
   expect owner.post("{path}/collections", zips).status() == 201
   path
-}
-
-fn rows_of(owner: TestClient, sheet: Str) -> Text {
-  owner.get("{sheet}/csv").body.lines()[1..].join(" ")
 }
 
 test "a settled zip code brings its city, and a city that others show is left" with scenarios {
