@@ -51,6 +51,19 @@ pub fn split_sheet(owner: TestClient, columns: Str, rows: Str, splits: [Str]) ->
   sheet
 }
 
+// Ann is record 1. She has no zip code, so each of her orders has a city of its own.
+pub fn zipless_orders(owner: TestClient) -> Text {
+  split_sheet(
+    owner,
+    `["item","customer","zip","city"]`,
+    `[["tea","ann",null,"Rye"],["jam","ann",null,"Ely"],["egg","cy","200","Hull"]]`,
+    [
+      `{"name":"customers","key":["customer"],"facts":["zip"]}`,
+      `{"name":"zips","key":["zip"],"facts":["city"]}`,
+    ],
+  )
+}
+
 // Edits a record, which is named as in "customers/1".
 pub fn send(client: TestClient, sheet: Str, record: Str, cells: Str) -> scenarios.Reply {
   client.patch("{sheet}/collections/{record}", `{"cells":` + cells + "}")

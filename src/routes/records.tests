@@ -1,5 +1,8 @@
 import server/scenarios
-import ../scenes { sign_up, split_customers, split_orders, upload_orders, with_server }
+import ../scenes {
+  is_refusal, rows_of, send, sign_up, split_customers, split_orders, upload_orders, with_server,
+  zipless_orders,
+}
 
 test "a split creates endpoints, which a client can join to get the flat rows" with scenarios {
   with_server(() => {
@@ -37,5 +40,42 @@ test "a record's facts can be edited, and all its rows show that" with scenarios
     expect dev.patch(ann, `{"cells":{"customer":"bo"}}`).text_at("error") == "key_taken"
     expect dev.patch(ann, `{"cells":{"item":"ham"}}`).text_at("error") == "not_a_fact"
     expect dev.patch("{orders}/collections/customers/9", `{"cells":{}}`).status() == 404
+  })
+}
+
+fn all_records(client: scenarios.TestClient, sheet: Str) -> List<Text> {
+  ["csv", "base", "collections/customers", "collections/zips"].map(
+    list => client.get("{sheet}/{list}").body
+  )
+}
+
+test "an edit that would give a new zip code two cities is refused, and shows them" with scenarios {
+  cells = each(`{"zip":"300"}`, `{"zip":"300","customer":"anna"}`)
+  first_city = each(`"Rye"`, "null")
+  with_server(() => {
+    dev = sign_up("dev")
+    sheet = zipless_orders(dev)
+    _ = dev.patch("{sheet}/rows/1", `{"cells":{"city":#}}`.replace("#", first_city))
+    before = all_records(dev, sheet)
+
+    refused = send(dev, sheet, "customers/1", cells)
+    expect is_refusal(refused, 409, "contradicted")
+    expect refused.json_at("disagreements")
+      == `[{"key":{"zip":"300"},"facts":{"city":#},"rows":[1]},`.replace("#", first_city)
+        + `{"key":{"zip":"300"},"facts":{"city":"Ely"},"rows":[2]}]`
+    expect all_records(dev, sheet) == before
+  })
+}
+
+test "rows that agree may come to a new zip code, and any may come to a known one" with scenarios {
+  with_server(() => {
+    dev = sign_up("dev")
+    (agreeing, differing) = (zipless_orders(dev), zipless_orders(dev))
+    _ = dev.patch("{agreeing}/rows/2", `{"cells":{"city":"Rye"}}`)
+    expect send(dev, agreeing, "customers/1", `{"zip":"300"}`).status() == 200
+    expect rows_of(dev, agreeing) == "tea,ann,300,Rye jam,ann,300,Rye egg,cy,200,Hull"
+
+    expect send(dev, differing, "customers/1", `{"zip":"200"}`).status() == 200
+    expect rows_of(dev, differing) == "tea,ann,200,Hull jam,ann,200,Hull egg,cy,200,Hull"
   })
 }
