@@ -586,8 +586,13 @@ fn drawn_cell(edit rng: random.Rng, choices: Int) -> Cell {
 }
 
 // Three free columns, and four that are each split out by the column before and a free one. In a
-// tangled table, any one or two earlier columns may be the key, so keys overlap in every way.
-fn chained_table(edit rng: random.Rng, is_tangled: Bool = false) -> (Table, Contents) {
+// tangled table, any one or two earlier columns may be the key, so keys overlap in every way. In a
+// sparse one, many facts are blank, and a row with a blank key has a fact of its own.
+fn chained_table(
+  edit rng: random.Rng,
+  is_tangled: Bool = false,
+  is_sparse: Bool = false,
+) -> (Table, Contents) {
   var rows = List<Row>.filled_by(12, _ => List<Cell>.filled_by(3, _ => drawn_cell(edit rng, 3)))
   var dependencies = List<Dependency>()
   for column in 3..7 {
@@ -599,7 +604,9 @@ fn chained_table(edit rng: random.Rng, is_tangled: Bool = false) -> (Table, Cont
 
     var facts = Map<Row, Cell>()
     for edit row in rows {
-      row.push(facts.get_or_insert(pick(row, key), drawn_cell(edit rng, 9)))
+      fresh: Cell = if is_sparse and rng.below(3) == 0 { none } else { drawn_cell(edit rng, 9) }
+      is_own = is_sparse and not identifies(pick(row, key))
+      row.push(if is_own { fresh } else { facts.get_or_insert(pick(row, key), fresh) })
     }
 
     dependencies.push(Dependency { key, facts: [column] })
@@ -723,6 +730,35 @@ test "a rename does what editing its rows would, or nothing" (seed: Int, is_old:
     stored.try_rename(table, split, number, start.drawn_rename(table, split, edit rng))
     stored.expect_consistent(table, inherited)
     expect keeps_rules(start, stored)
+  }
+}
+
+// What each of these rows would show if it were the only one to be edited.
+fn edited_alone(layout: Layout, before: [FlatRow], ids: [Int], edits: Edits) -> List<FlatRow> {
+  ids.flat_map(id => settled_by_hand(layout, before, [id], edits).filter(row => row.id == id))
+}
+
+test "a record edit never gives one of its rows a fact from another" (seed: Int, is_old: Bool) {
+  var rng = random.new(seed)
+  (table, apart) = chained_table(edit rng, is_tangled: true, is_sparse: true)
+  var start = apart
+  if is_old { start.merge_blanks(table) }
+  (layout, before) = (start.layout(table), start.all_rows(table))
+  for _ in 0..50 {
+    split = layout.splits[rng.below(4)]
+    number = start.links_in(table, split)[rng.below(12)]
+    edits = start.drawn_rename(table, split, edit rng)
+    var stored = copy start
+    stored.edit_record(table, split, number, edits) catch _ {
+      expect stored.all_rows(table) == before
+      continue
+    }
+
+    ids = start.rows_using((table.id, number))
+    record = stored.record(table, split, number)
+    var named = Map<Size, Cell>()
+    for at, column in split.dependency.columns() { named[column] = record.cells[at] }
+    expect ids.map(id => stored.row(table, id)) == edited_alone(layout.value, before, ids, named)
   }
 }
 

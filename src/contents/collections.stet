@@ -49,12 +49,9 @@ pub fn Contents.record(self, table: Table, split: Split, number: Int) -> Record 
 // Whoever edits a record means to change it for all its rows, so there's nothing to confirm. The
 // edits may repeat its key, or rename it.
 pub fn Contents.edit_record(edit self, table: Table, split: Split, number: Int, edits: Edits) {
-  claim if (old self).is_rename((table.id, number), split, edits) {
-    if succeeds {
-      @edits_just_rows_of(old self, (table.id, number), edits)
-    } else {
-      identical(self, old self)
-    }
+  claim if fails { identical(self, old self) }
+  claim if succeeds and (old self).is_rename((table.id, number), split, edits) {
+    @edits_just_rows_of(old self, (table.id, number), edits)
   }
 
   record = @record(table, split, number)
