@@ -18,7 +18,8 @@ None.
 10. Afterward every settled key's rows agree on those facts, and every other row is as it was.
 11. A fact that's settled in bulk is one that I chose, or one that a row with that key already had.
 12. A rename reaches every row of that record, and changes no other row.
-13. A refused rename changes nothing, not even the facts that were sent with it.
+13. A refused record edit changes nothing, not even the facts that were sent with a rename.
+14. A record edit never picks one row's fact over another's for a new key.
 
 ## Other rules that a user would notice
 - A cell is text or null. A JSON number is refused, so that 1.50 and 007 stay as they were written.
@@ -62,6 +63,8 @@ None.
 - A record of another collection that has the renamed column in its key is renamed too, and keeps its
   number, if all its rows go and its new key is free. Otherwise the rows follow their key.
 - A rename is refused for 400, `key_taken` or `blank_key` before `affects_other_rows` or 413.
+- A record edit gets `contradicted` after those 409s, and before 413, unless its rows would pass the limit
+  on text by themselves. It shows the first 20 versions, from every collection in which they'd disagree.
 - Settling needs no confirmation, and is refused if it would change a row with another key. If a
   settled fact is itself a key, what it determines follows, as in a flat write. Where several rows
   come to a key that's new, they all get the first one's facts.

@@ -19,6 +19,7 @@ import sha256
 import server/saved_state { Tx }
 import server/store
 import ./access { Purpose, Table }
+import ./disagreements { Dispute }
 import ./flat { Cell, Edits, FlatRow, Row, RowChange, pick }
 import ./layout { Dependency, Layout, Split }
 import ./quota

@@ -171,6 +171,66 @@ fn settled_by_hand(layout: Layout, before: [FlatRow], ids: [Int], edits: Edits) 
   after
 }
 
+// What each of these rows would show if it were the only one to be edited.
+fn edited_alone(layout: Layout, before: [FlatRow], ids: [Int], edits: Edits) -> List<FlatRow> {
+  ids.flat_map(id => settled_by_hand(layout, before, [id], edits).filter(row => row.id == id))
+}
+
+// Returns the code of the refusal, if there is one. It has to show just the rows that would
+// disagree.
+fn Contents.refusal_of_edit(
+  edit self,
+  table: Table,
+  split: Split,
+  number: Int,
+  edits: Edits,
+) -> Text? {
+  (layout, before) = (@layout(table), @all_rows(table))
+  @edit_record(table, split, number, edits) catch e {
+    expect @all_rows(table) == before
+    match e {
+      error.Error(refusal) => {
+        expect refusal.status == 409
+        return refusal.code
+      }
+      Contradicted(refusal) => {
+        var named = copy edits
+        for at, column in split.dependency.key {
+          _ = named.get_or_insert(column, @record(table, split, number).cells[at])
+        }
+
+        alone = edited_alone(layout.value, before, @rows_using((table.id, number)), named)
+        expect refusal.disputes == layout.splits.map(each => Dispute(each.dependency, alone))
+        return "contradicted"
+      }
+    }
+  }
+
+  none
+}
+
+fn would_disagree(layout: Layout, before: [FlatRow], ids: [Int], edits: Edits) -> Bool {
+  alone = edited_alone(layout, before, ids, edits)
+  layout.splits.any(split => is_contradicted(alone, split.dependency))
+}
+
+// An edit of a record's facts edits each of its rows, unless they would then disagree.
+fn Contents.try_edit_facts(edit self, table: Table, split: Split, number: Int, edits: Edits) {
+  (layout, before, links) = (@layout(table), @all_rows(table), @links_in(table, split))
+  ids = @rows_using((table.id, number))
+  reason: Str? = if would_disagree(layout.value, before, ids, edits) {
+    "contradicted"
+  } else {
+    none
+  }
+
+  expect @refusal_of_edit(table, split, number, edits) == reason
+  expect @links_in(table, split) == links
+  if reason is none {
+    expect @all_rows(table) == settled_by_hand(layout.value, before, ids, edits)
+  }
+}
+
 // Settling edits each row that disagrees, unless another row would have to change to match.
 fn Contents.try_settle(edit self, table: Table, columns: [Size], key: Row, edits: Edits) {
   before = @all_rows(table)
@@ -204,12 +264,12 @@ fn Contents.try_settle(edit self, table: Table, columns: [Size], key: Row, edits
   }
 }
 
-// A rename edits each of the record's rows, unless it has one of the three reasons not to.
+// A rename edits each of the record's rows, unless it has one of the four reasons not to.
 fn Contents.try_rename(edit self, table: Table, split: Split, number: Int, edits: Edits) {
   (before, links, key) = (@all_rows(table), @links_in(table, split), split.dependency.key)
   own = before.filter(row => links[before.find(row) else panic("it's listed")] == number)
   (old_key, new_key) = (pick(own[0].cells, key), pick(flat.edited(own[0].cells, edits), key))
-  if new_key == old_key { return }
+  if new_key == old_key { return @try_edit_facts(table, split, number, edits) }
 
   var named = copy edits
   for at, column in key { named[column] = new_key[at] }
@@ -220,18 +280,17 @@ fn Contents.try_rename(edit self, table: Table, split: Split, number: Int, edits
     "blank_key"
   } else if @layout(table).splits.any(each => is_contradicted(by_hand, each.dependency)) {
     "affects_other_rows"
+  } else if would_disagree(@layout(table).value, before, own.map(row => row.id), named) {
+    "contradicted"
   } else {
     none
   }
 
   start = copy self
-  @edit_record(table, split, number, edits) catch refusal {
-    expect refusal.status == 409 and refusal.code == reason
-    expect @all_rows(table) == before
-    return
-  }
+  expect @refusal_of_edit(table, split, number, edits) == reason
+  if reason is not none { return }
 
-  expect reason is none and @all_rows(table) == by_hand
+  expect @all_rows(table) == by_hand
   expect @links_in(table, split) == links
   for at, row in before {
     now = @row(table, row.id)
@@ -280,14 +339,9 @@ fn Contents.take_step(edit self, table: Table, step: Step) {
       split = splits[which % splits.size]
       records = @record_page(table, split, "", 1_000).items
       record = records[number % records.size]
-      (links, column) = (@links_in(table, split), split.dependency.facts[0])
-      @edit_record(table, split, record.id, Map.of_pairs([(column, value.cell())]))
-      expect @links_in(table, split) == links
-      for at, row in rows {
-        now = @row(table, row.id)
-        is_its_row = links[at] == record.id
-        expect if is_its_row { now.cells[column] == value.cell() } else { now == row }
-      }
+      @try_edit_facts(table, split, record.id, Map.of_pairs([
+        (split.dependency.facts[0], value.cell()),
+      ]))
     }
     :rename(which, row, values) if splits.size > 0 and rows.size > 0 => {
       split = splits[which % splits.size]
@@ -632,7 +686,7 @@ fn Contents.drawn_write(edit self, table: Table, edit rng: random.Rng) -> Edits 
   })
 
   if kind == 0 {
-    @edit_record(table, split, @record_page(table, split, "", 1).items[0].id, edits)
+    @try_edit_facts(table, split, @record_page(table, split, "", 1).items[0].id, edits)
   } else if kind == 1 {
     _ = @write_row(table, row.id, edits, none) catch NeedsConfirmation(warning) {
       @write_row(table, row.id, edits, warning.confirmation)
@@ -717,9 +771,13 @@ fn Contents.drawn_rename(self, table: Table, split: Split, edit rng: random.Rng)
   })
 }
 
-test "a rename does what editing its rows would, or nothing" (seed: Int, is_old: Bool) {
+test "a record edit does what editing its rows would, or nothing" (
+  seed: Int,
+  is_sparse: Bool,
+  is_old: Bool,
+) {
   var rng = random.new(seed)
-  (table, apart) = chained_table(edit rng, is_tangled: true)
+  (table, apart) = chained_table(edit rng, is_tangled: true, is_sparse: is_sparse)
   var start = apart
   if is_old { start.merge_blanks(table) }
   inherited = start.shared_blanks(table)
@@ -731,11 +789,6 @@ test "a rename does what editing its rows would, or nothing" (seed: Int, is_old:
     stored.expect_consistent(table, inherited)
     expect keeps_rules(start, stored)
   }
-}
-
-// What each of these rows would show if it were the only one to be edited.
-fn edited_alone(layout: Layout, before: [FlatRow], ids: [Int], edits: Edits) -> List<FlatRow> {
-  ids.flat_map(id => settled_by_hand(layout, before, [id], edits).filter(row => row.id == id))
 }
 
 test "a record edit never gives one of its rows a fact from another" (seed: Int, is_old: Bool) {
@@ -778,6 +831,17 @@ test "a rename needs room for its key on each of its rows, and no more" {
   expect full.all_rows(table) == before
   full.try_rename(table, zips, number, Map<Size, Cell>.of_pairs([(2, "N10")]))
   expect full.row(table, 2).cells[2] == "N10"
+}
+
+test "rows that would disagree are shown, even if the first one's fact is too long for them all" {
+  (table, start) =
+    new_table([["tea", "ann", none, "x".repeat(1_000), "5"], ["jam", "ann", none, none, "6"]])
+  var full = start
+  full.try_split(table, [1], [2])
+  full.try_split(table, [2], [3])
+  _ = full.change_usage(table, usage => usage.text_bytes = 32_000_000 - 100)
+  edits = Map<Size, Cell>.of_pairs([(1, each("ann", "anna")), (2, "N1")])
+  expect full.refusal_of_edit(table, full.split_named(table, "c12"), 1, edits) == "contradicted"
 }
 
 // The rest of this file judges a bulk settlement by settling its keys one at a time.

@@ -32,6 +32,13 @@ pub fn find(dependency: Dependency, rows: [FlatRow]) -> List<Version> {
   found
 }
 
+// The versions that stand in the way of a dependency, if any.
+pub data Dispute { dependency: Dependency, versions: List<Version> }
+
+pub fn Dispute.new(dependency: Dependency, rows: [FlatRow]) -> Dispute {
+  Dispute { dependency, versions: find(dependency, rows) }
+}
+
 // The fewest rows that have to change for each key to have one value of the fact at this position.
 pub fn rows_to_settle(versions: [Version], position: Size) -> Int {
   versions.chunks_by(version => version.key).sum(of_key => {

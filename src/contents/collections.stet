@@ -71,13 +71,32 @@ pub fn Contents.edit_record(edit self, table: Table, split: Split, number: Int, 
 
   id = (table.id, number)
   change = SharedChange { split, key, before, after: edited.facts, other_rows: @rows_using(id) }
-  @records.put(id, edited)
-
-  var left = Set<Int>(), grown = change.growth()
+  var draft = copy self, left = Set<Int>(), grown = change.growth()
+  draft.records.put(id, edited)
   if change.alters_a_key(@layout(table).value) {
-    grown += @relink(table, change.other_rows, edit left)
+    @check_agreement(table, change.other_rows, edits)
+    grown += draft.relink(table, change.other_rows, edit left)
   }
 
-  @remove_unused(table, left.keys())
-  @count_growth(table, rows: 0, text_bytes: grown)
+  draft.remove_unused(table, left.keys())
+  draft.count_growth(table, rows: 0, text_bytes: grown)
+  self = draft
+}
+
+// A record edit wasn't made, since its rows would bring different facts to a new key.
+pub data Contradicted { disputes: List<Dispute> }
+
+// Fails if these rows would disagree once they're edited. They follow only the keys that are known
+// now, so at a new one each keeps its own facts.
+fn Contents.check_agreement(self, table: Table, ids: [Int], edits: Edits) {
+  var rows = List<FlatRow>(), new_bytes = 0
+  for id in ids {
+    cells = @following_keys(table, @cells_of(table, id), edits)
+    new_bytes += flat.text_bytes(cells)
+    quota.check_size(ids.size, table.header.size, new_bytes)
+    rows.push(FlatRow { id, cells })
+  }
+
+  disputes = @layout(table).splits.map(split => Dispute(split.dependency, rows))
+  if disputes.any(dispute => not dispute.versions.is_empty()) { fail Contradicted { disputes } }
 }

@@ -63,7 +63,14 @@ fn Contents.rename(
   changed = split.dependency.key.filter(column => named.get(column) != some(rows[0].cells[column]))
   var draft = copy self
   draft.records.put(id, renamed)
-  draft.put_renamed_rows(table, rows, named, @own_records(table, Set.of(ids), changed))
+  own_records = @own_records(table, Set.of(ids), changed)
+  draft.put_renamed_rows(table, rows, named, own_records) catch refusal {
+    // The draft may be too large only because it gave one row's facts to the rest.
+    if refusal.status == 413 { @check_agreement(table, ids, named) }
+    fail refusal
+  }
+
+  @check_agreement(table, ids, named)
   prove every other: Id {
     if draft.spares(self, other) { draft.shows_the_same(self, other) }
   } by {

@@ -4,7 +4,7 @@ import json { Json }
 import server/http { Created, Reply, Request, Response, SignedIn }
 import server/verbs { Verbs }
 import ../access { Table }
-import ../disagreements
+import ../disagreements { Dispute }
 import ../flat { Name }
 import ../layout { CollectionName, Dependency, Refusal, Split }
 import ../state { database, State, write_table }
@@ -63,7 +63,9 @@ fn create(caller: SignedIn<Text>, request: Request, id: Str, new: NewCollection)
     }
 
     if not state.contents.rearrange(table, layout) {
-      return contradicted(state, table, split.dependency)
+      return wire.contradicted(table.header, [
+        Dispute(split.dependency, state.contents.all_rows(table)),
+      ])
     }
 
     Created(view(state, table, split)).respond()
@@ -75,23 +77,6 @@ table explain(refusal: Refusal) -> Literal {
   :too_many_collections => "The table has as many collections as it may."
   :empties_collection   => "That would leave another collection with no facts."
   :circular             => "Those facts already determine that key, through another collection."
-}
-
-data Contradicted is Json { error: Text, message: Text, disagreements: List<VersionView> }
-
-fn contradicted(state: State, table: Table, dependency: Dependency) -> Response {
-  versions = disagreements.find(dependency, state.contents.all_rows(table))
-  body = Contradicted {
-    error: "contradicted",
-    message: "{versions.sum(version => version.rows.size)} rows disagree. Settle them first.",
-    disagreements: wire.version_views(
-      table.header,
-      dependency,
-      versions.first_items(wire.sample_size),
-    ),
-  }
-
-  http.json(409, json.encode(body))
 }
 
 // A dependency may have held by chance. This lets its rows differ again, and loses no cell.

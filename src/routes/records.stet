@@ -4,7 +4,7 @@ import json { Json }
 import server/http { Request, Response, SignedIn }
 import server/verbs { Verbs }
 import ../access { Table }
-import ../contents { BaseRow, Record }
+import ../contents { BaseRow, Contradicted, Record }
 import ../layout { Layout, Split }
 import ../state { database, write_table }
 import ./wire { NamedCells, Paging }
@@ -85,7 +85,11 @@ fn update(
 ) -> Response {
   write_table(request, caller, id, :use_data, (state, _, table) => {
     split = state.contents.split_named(table, name)
-    state.contents.edit_record(table, split, record, wire.edits_of(table.header, body.cells))
+    edits = wire.edits_of(table.header, body.cells)
+    state.contents.edit_record(table, split, record, edits) catch Contradicted(refusal) {
+      return wire.contradicted(table.header, refusal.disputes)
+    }
+
     http.json_of(200, view(table, split, state.contents.record(table, split, record)))
   })
 }

@@ -2,7 +2,7 @@
 import error
 import json { Json }
 import server/http
-import ../disagreements { Version }
+import ../disagreements { Dispute, Version }
 import ../flat { Cell, Edits, Header }
 import ../layout { Dependency }
 
@@ -68,6 +68,25 @@ pub fn version_views(
     facts: named(names_of(header, dependency.facts), version.facts),
     rows: version.rows,
   })
+}
+
+data Contradiction is Json { error: Text, message: Text, disagreements: List<VersionView> }
+
+pub fn contradicted(header: Header, disputes: [Dispute]) -> http.Response {
+  var rows = Set<Int>(), views = List<VersionView>()
+  for dispute in disputes {
+    for version in dispute.versions { rows.extend(version.rows) }
+    sample = dispute.versions.first_items(sample_size - views.size)
+    views.append(version_views(header, dispute.dependency, sample))
+  }
+
+  body = Contradiction {
+    error: "contradicted",
+    message: "{rows.size} rows disagree. Settle them first.",
+    disagreements: views,
+  }
+
+  http.json(409, json.encode(body))
 }
 
 pub fn cursor_of(place: [Int]) -> Text { place.map(part => "{part}").join(".") }
