@@ -1,7 +1,10 @@
 import json { Json }
 import server/scenarios
 import ../samples { Value }
-import ../scenes { sign_up, split_customers, split_orders, upload, upload_orders, with_server }
+import ../scenes {
+  is_refusal, rows_of, sign_up, split_sheet, split_customers, split_orders, upload, upload_orders,
+  with_server,
+}
 
 test "the rows that disagree are listed in pages, commonest version first" with scenarios {
   with_server(() => {
@@ -61,6 +64,30 @@ test "settling never reaches a row with another key" with scenarios {
     expect dev.post("{orders}/settle", jam).text_at("error") == "affects_other_rows"
     expect dev.post("{orders}/settle", jam.replace("jam", "ham")).text_at("error") == "no_such_key"
     expect dev.get("{orders}/csv").body == before
+  })
+}
+
+fn settle_rye(owner: scenarios.TestClient, sheet: Str, zip: Str) -> scenarios.Reply {
+  owner.post("{sheet}/settle", `{"key":{"city":"Rye"},"facts":{"zip":"#"}}`.replace("#", zip))
+}
+
+test "a city can't be settled to another city's zip code" with scenarios {
+  with_server(() => {
+    dev = sign_up("dev")
+    sheet = split_sheet(
+      dev,
+      `["item","zip","city"]`,
+      `[["tea","100","Rye"],["jam","100","Rye"],["bun","101","Rye"],["egg","200","Ely"]]`,
+      [`{"name":"zips","key":["zip"],"facts":["city"]}`],
+    )
+    expect is_refusal(settle_rye(dev, sheet, "200"), 409, "changes_key")
+    expect rows_of(dev, sheet) == "tea,100,Rye jam,100,Rye bun,101,Rye egg,200,Ely"
+    expect settle_rye(dev, sheet, "100").json_at("changed_rows") == "[3]"
+
+    // That holds for a key whose rows already agree, too.
+    expect is_refusal(settle_rye(dev, sheet, "200"), 409, "changes_key")
+    expect settle_rye(dev, sheet, "300").status() == 200
+    expect rows_of(dev, sheet) == "tea,300,Rye jam,300,Rye bun,300,Rye egg,200,Ely"
   })
 }
 
