@@ -260,6 +260,7 @@ fn Contents.try_settle(edit self, table: Table, columns: [Size], key: Row, edits
   expect changed == dissenters
   for at, row in before {
     expect (after[at] != row) == dissenters.has(row.id)
+    expect pick(after[at].cells, columns) == pick(row.cells, columns)
     expect outsiders.has(row) or edits.all((column, cell) => after[at].cells[column] == cell)
   }
 }

@@ -336,6 +336,13 @@ pub fn Contents.settle(
     }
   }
 
+  // Every row that had the key still has it.
+  claim every id: Int {
+    if (old self).shown((table.id, id)) is some(was) and flat.is_part(key, was, dependency.key) {
+      @shown((table.id, id)) is some(now) and flat.is_part(key, now, dependency.key)
+    }
+  }
+
   claim every id: Id { (@rows.row(id) is none) == ((old @rows).row(id) is none) }
   claim identical(@layouts, old @layouts)
 
