@@ -20,6 +20,7 @@ None.
 12. A rename reaches every row of that record, and changes no other row.
 13. A refused record edit changes nothing, not even the facts that were sent with a rename.
 14. A record edit never picks one row's fact over another's for a new key.
+15. Settling never changes the key that it settles.
 
 ## Other rules that a user would notice
 - A cell is text or null. A JSON number is refused, so that 1.50 and 007 stay as they were written.
@@ -68,6 +69,8 @@ None.
 - Settling needs no confirmation, and is refused if it would change a row with another key. If a
   settled fact is itself a key, what it determines follows, as in a flat write. Where several rows
   come to a key that's new, they all get the first one's facts.
+- Settling gets 409 `changes_key` if the key itself would follow the facts, as the city Rye would if it
+  were given Ely's zip code. Any other refusal comes first, even 413.
 - In a bulk settlement, a choice or a skip names exactly the key's columns, in any order, and a choice
   names at least one of the facts and nothing else. A blank key has no entry.
 - Naming a key that staff have since fixed gets 409 `nothing_to_settle`, whatever the code. If it was a

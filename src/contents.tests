@@ -231,7 +231,8 @@ fn Contents.try_edit_facts(edit self, table: Table, split: Split, number: Int, e
   }
 }
 
-// Settling edits each row that disagrees, unless another row would have to change to match.
+// Settling edits each row that disagrees, unless another row would have to change to match, or the
+// key would.
 fn Contents.try_settle(edit self, table: Table, columns: [Size], key: Row, edits: Edits) {
   before = @all_rows(table)
   dependency = Dependency { key: columns, facts: edits.keys() }
@@ -246,17 +247,22 @@ fn Contents.try_settle(edit self, table: Table, columns: [Size], key: Row, edits
     .filter(row => not outsiders.has(row) and edits.any((at, cell) => row.cells[at] != cell))
     .map(row => row.id)
   by_hand = settled_by_hand(@layout(table).value, before, dissenters, edits)
-  spares_outsiders =
-    not @layout(table).splits.any(split => is_contradicted(by_hand, split.dependency))
+  reason: Str? = if @layout(table).splits.any(split => is_contradicted(by_hand, split.dependency)) {
+    "affects_other_rows"
+  } else if by_hand.any(row => dissenters.has(row.id) and pick(row.cells, columns) != key) {
+    "changes_key"
+  } else {
+    none
+  }
 
   changed = @settle(table, dependency, key, edits.values()) catch refusal {
-    expect refusal.code == "affects_other_rows" and not spares_outsiders
+    expect refusal.status == 409 and refusal.code == reason
     expect @all_rows(table) == before
     return
   }
 
   after = @all_rows(table)
-  expect spares_outsiders and after == by_hand
+  expect reason is none and after == by_hand
   expect changed == dissenters
   for at, row in before {
     expect (after[at] != row) == dissenters.has(row.id)
@@ -623,6 +629,28 @@ test "a full table can be settled in a way that makes it smaller" {
   expect stored.settle(table, Dependency { key: [1], facts: [0] }, ["ann"], ["bbb"]) == [1, 2]
 }
 
+test "a settlement that would change its key is refused for any other reason first" {
+  (table, start) = new_table([
+    ["tea", "ann", "1", "Rye", "a"],
+    ["jam", "bo", "3", "Rye", "b"],
+    ["egg", "bo", "3", "Rye", "b"],
+    ["bun", "cy", "200", "Ely", "c"],
+  ])
+  var stored = start
+  stored.try_split(table, [2], [3])
+  by_city = Dependency { key: [3], facts: [2] }
+  var full = copy stored
+  _ = full.change_usage(table, usage => usage.text_bytes = 32_000_000)
+  expect full.settle(table, by_city, ["Rye"], ["200"]) fails error.Error { status: 413, .. }
+
+  // Row 1 would lose its key, and row 2 shares its tax with a row in Ely.
+  stored.try_split(table, [1], [4])
+  stored.try_write(table, 3, Map<Size, Cell>.of_pairs([(2, "200")]))
+  with_tax = Dependency { key: [3], facts: [2, 4] }
+  expect stored.settle(table, with_tax, ["Rye"], ["200", "a"]) fails error.Error(refusal)
+    and refusal.code == "affects_other_rows"
+}
+
 test "when settled rows meet at a new key, the first one's facts are kept" {
   (table, start) = nested([
     ["tea", "ann", "N1", "Rye", "5"],
@@ -868,17 +896,12 @@ fn Contents.settle_by_vote(edit self, table: Table, terms: Terms, key: Row) -> R
       else fail Reason.no_majority
   })
 
-  var after = copy self
-  _ = after.settle(table, terms.dependency, key, facts) catch refusal {
+  _ = @settle(table, terms.dependency, key, facts) catch refusal {
+    if refusal.code == "changes_key" { fail Reason.changes_key }
     expect refusal.code == "affects_other_rows"
     fail Reason.affects_other_rows
   }
 
-  if group.any(row => pick(after.row(table, row.id).cells, terms.dependency.key) != key) {
-    fail Reason.changes_key
-  }
-
-  self = after
   facts
 }
 

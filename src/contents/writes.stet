@@ -310,6 +310,10 @@ fn Contents.check_so_far(self, table: Table, start: Usage, rows: Int, text_bytes
   quota.check_records(@usage_of(table).last_record_id - start.last_record_id)
 }
 
+spec fn Contents.shows_key(self, id: Id, key: Row, dependency: Dependency) -> Bool {
+  @shown(id) is some(cells) and flat.is_part(key, cells, dependency.key)
+}
+
 // Gives these facts to every row that has this key, and returns the rows that had others.
 pub fn Contents.settle(
   edit self,
@@ -338,8 +342,8 @@ pub fn Contents.settle(
 
   // Every row that had the key still has it.
   claim every id: Int {
-    if (old self).shown((table.id, id)) is some(was) and flat.is_part(key, was, dependency.key) {
-      @shown((table.id, id)) is some(now) and flat.is_part(key, now, dependency.key)
+    if (old self).shows_key((table.id, id), key, dependency) {
+      @shows_key((table.id, id), key, dependency)
     }
   }
 
@@ -403,12 +407,28 @@ pub fn Contents.settle(
 
   draft.remove_unused(table, left.keys())
   draft.count_growth(table, rows: 0, text_bytes: new_bytes - old_bytes)
+
+  // A column of the key may follow one of the facts, as a city does its zip code.
+  for done, was in dissenting {
+    invariant every at in 0..done {
+      draft.shows_key((table.id, dissenting[at].id), key, dependency)
+    }
+
+    if pick(draft.cells_of(table, was.id), dependency.key) != key {
+      fail error.conflict(
+        "Those facts would give row {was.id} another key. Edit that row instead.",
+        code: "changes_key",
+      )
+    }
+  }
+
   prove every id: Id {
     if not (id.0 == table.id and dissenters.has(id.1)) { draft.shows_the_same(self, id) }
   } by {
     same_parts_show_the_same(draft, self, id)
   }
 
+  prove every id in dissenters { draft.shows_key((table.id, id), key, dependency) }
   self = draft
   dissenters.keys()
 }
