@@ -128,6 +128,42 @@ test "a proposal within a collection counts the rows to settle, and not the reco
   })
 }
 
+// Each of three shirts is ordered twice in each size. Only a large P1 may have a price of its own.
+fn shirt_orders(large_price: Int) -> Text {
+  var rows = List<flat.Row>()
+  for shirt in 1..=3 {
+    for size in ["S", "M", "L"] {
+      price = if shirt == 1 and size == "L" { large_price } else { 10 + shirt }
+      rows.push(["P{shirt}", size, "Shirt {shirt}", "{price}"])
+    }
+  }
+
+  json.encode(rows + rows)
+}
+
+test "a key that fits all of a collection's facts is proposed with all but one" with scenarios {
+  large_price = each(16, 11)
+  with_server(() => {
+    dev = sign_up("dev")
+    prices = `{"name":"prices","key":["sku","size"],"facts":["product","price"]}`
+    sheet =
+      split_sheet(dev, `["sku","size","product","price"]`, shirt_orders(large_price), [prices])
+    by_sku = `{"key":["sku"],"facts":["product"],"repeated_cells":6,"rows_to_settle":{"product":0},`
+    for query in ["", "?tolerance=0", "?tolerance=11", "?tolerance=12", "?tolerance=100"] {
+      found = dev.get("{sheet}/proposals{query}").body
+      expect found.contains(by_sku) and found.count(`{"key":["sku"],`) == 1
+    }
+
+    before = rows_of(dev, sheet)
+    products = `{"name":"products","key":["sku"],"facts":["product"]}`
+    expect dev.post("{sheet}/collections", products).status() == 201
+    expect rows_of(dev, sheet) == before
+
+    // The price is now its collection's only fact.
+    expect not dev.get("{sheet}/proposals").body.contains(`{"key":["sku"],`)
+  })
+}
+
 test "settling doesn't give a row the facts of a key that it never ends up with" with scenarios {
   with_server(() => {
     dev = sign_up("dev")
