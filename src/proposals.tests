@@ -163,3 +163,39 @@ test "the search finds the same when the columns are spread over a wide table" (
   expect discovery.search(rows, columns, columns, tolerance)
     == plain_search(rows, columns, columns, tolerance)
 }
+
+// A price list, in a collection by its first two columns. Each of its facts, which may be listed in
+// any order, is free or follows one of those columns, perhaps with mistakes.
+fn price_list(edit rng: random.Rng) -> (Layout, List<Row>) {
+  facts = rng.sample<Size>([2, 3, 4], 1 + rng.below(3))
+  var rows = List<Row>.filled_by(20, at => ["sku {at / 4}", "size {at % 4}"])
+  for _ in 2..5 {
+    (source, mistakes) = (rng.below(4) / 3, [0, 0, 1, 2, 20][rng.below(5)])
+    for edit row in rows { row.push(copy row[source]) }
+    for _ in 0..mistakes { rows[rng.below(20)][rows[0].size - 1] = "odd {rng.below(3)}" }
+  }
+
+  prices = Split { name: "prices", dependency: Dependency { key: [0, 1], facts } }
+  (Layout.unsplit(5).with_split(prices), rows + rows)
+}
+
+test "a column by which a collection can be split exactly is proposed, at any tolerance" (
+  seed: Int,
+  tolerance: Percent,
+) {
+  var rng = random.new(seed)
+  (layout, rows) = price_list(edit rng)
+  found = propose(layout, rows, tolerance)
+  expect found.all(finding => layout.has_room_for(finding.dependency()))
+  for key in 0..2 {
+    can_split = layout.splits[0].dependency.facts.any(fact => {
+      plain_fit(rows, [key], fact).dissenters == 0
+        and layout.has_room_for(Dependency { key: [key], facts: [fact] })
+    })
+
+    expect not can_split or found.any(finding => {
+      finding.key == [key]
+        and finding.fits.any(fit => fit.dissenters == 0 and not layout.base.has(fit.column))
+    })
+  }
+}
