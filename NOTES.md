@@ -89,6 +89,8 @@ None.
 - The base and each collection are searched by themselves, so no proposal has a key that spans two
   of them. In a collection, the tolerance and `repeated_cells` count records, but `rows_to_settle`
   counts flat rows.
+- Where a key fits all of a collection's facts, it's proposed without the one for which the most records
+  would have to change, or on a tie the last in the table. A collection's only fact isn't proposed.
 - A split may take its facts from an existing collection, but can't empty it or make a circle.
   Undoing a split returns its facts to the base, unless a collection has its whole key, with at least
   one column of it as a fact. Then they go there, or all to the base if the rows would contradict that.

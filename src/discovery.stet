@@ -19,9 +19,15 @@ pub fn Finding.dependency(self) -> Dependency {
 }
 
 // Tries each one and each two of `keys` against each of `facts`. `tolerance` is how many of the
-// rows may dissent.
-pub fn search(rows: [Row], keys: [Size], facts: [Size], tolerance: Percent) -> List<Finding> {
-  if rows.size < 2 { return [] }
+// rows may dissent, and a finding has the best `most_facts` of the facts that fit.
+pub fn search(
+  rows: [Row],
+  keys: [Size],
+  facts: [Size],
+  tolerance: Percent,
+  most_facts: Size = flat.max_columns,
+) -> List<Finding> {
+  if rows.size < 2 or most_facts == 0 { return [] }
 
   columns = List.filled_by(rows[0].size, column => encode(rows, column))
   bands = columns.chunks(lanes).map(few => side_by_side(few))
@@ -35,7 +41,7 @@ pub fn search(rows: [Row], keys: [Size], facts: [Size], tolerance: Percent) -> L
     groups = whole.divided_by(columns[key])
     others = baselines.filter(baseline => baseline.column != key)
     fits = judge.fits(groups, others)
-    if not fits.is_empty() { findings.push(finding([key], groups, fits)) }
+    if not fits.is_empty() { findings.push(finding([key], groups, fits, most_facts)) }
 
     for at, earlier_fits in singles {
       if groups.ends.is_empty() { break }
@@ -43,7 +49,7 @@ pub fn search(rows: [Row], keys: [Size], facts: [Size], tolerance: Percent) -> L
       rest = others.filter(baseline => baseline.column != keys[at])
       pair_fits = judge.fits(pair_groups, rest, rivals: copy fits + earlier_fits)
       if not pair_fits.is_empty() {
-        findings.push(finding([keys[at], key], pair_groups, pair_fits))
+        findings.push(finding([keys[at], key], pair_groups, pair_fits, most_facts))
       }
     }
 
@@ -53,7 +59,17 @@ pub fn search(rows: [Row], keys: [Size], facts: [Size], tolerance: Percent) -> L
   findings
 }
 
-fn finding(take key: List<Size>, groups: Groups, fits: [Fit]) -> Finding {
+fn finding(
+  take key: List<Size>,
+  groups: Groups,
+  take fits: List<Fit>,
+  most_facts: Size,
+) -> Finding {
+  while fits.size > most_facts {
+    worst = fits.find_max_by(fit => (fit.dissenters, fit.column)) else panic("there are fits")
+    _ = fits.remove(worst)
+  }
+
   repeats = groups.rows.size - groups.ends.size
   Finding { key, fits, repeated_cells: fits.sum(fit => repeats - fit.dissenters) }
 }

@@ -10,7 +10,10 @@ pub fn propose(layout: Layout, rows: [Row], tolerance: Percent) -> List<Finding>
   for split in layout.splits {
     dependency = split.dependency
     records = one_for_each_record(rows, dependency.key)
-    findings.append(discovery.search(records, dependency.columns(), dependency.facts, tolerance))
+    most_facts = dependency.facts.size - 1  // A split can't take all of a collection's facts.
+    findings.append(
+      discovery.search(records, dependency.columns(), dependency.facts, tolerance, most_facts)
+    )
   }
 
   findings.retain(finding => layout.has_room_for(finding.dependency()))

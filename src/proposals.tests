@@ -88,8 +88,18 @@ fn plain_proposals(layout: Layout, rows: [Row], tolerance: Percent) -> List<Find
       if not records.any(other => share_key(other, row, split.dependency.key)) { records.push(row) }
     }
 
-    found = plain_search(records, columns, facts, tolerance)
-    all.append(found.filter(finding => finding.fits.size < facts.size))
+    for finding in plain_search(records, columns, facts, tolerance) {
+      if finding.fits.size < facts.size {
+        all.push(finding)
+        continue
+      }
+
+      left_out = finding.fits.sorted_by(fit => fit.column).sorted_by(fit => fit.dissenters).last()
+      rest = facts.filter(column => column != left_out?.column)
+      all.append(
+        plain_search(records, columns, rest, tolerance).filter(each => each.key == finding.key)
+      )
+    }
   }
 
   all.sorted_by(finding => (-finding.repeated_cells, finding.key.size))
@@ -186,6 +196,7 @@ test "a column by which a collection can be split exactly is proposed, at any to
   var rng = random.new(seed)
   (layout, rows) = price_list(edit rng)
   found = propose(layout, rows, tolerance)
+  expect found == plain_proposals(layout, rows, tolerance)
   expect found.all(finding => layout.has_room_for(finding.dependency()))
   for key in 0..2 {
     can_split = layout.splits[0].dependency.facts.any(fact => {
