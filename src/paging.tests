@@ -1,6 +1,6 @@
 // The `from` and `next` of every list that comes in pages.
 import server/scenarios { Reply, TestClient }
-import ./scenes { is_refusal, sign_up, with_server, zipless_orders }
+import ./scenes { is_refusal, sign_up, split_sheet, with_server, zipless_orders }
 
 test "a wrong `from` is refused, and an empty one is the first page" with scenarios {
   list = each("rows", "base", "collections/customers")
@@ -27,5 +27,71 @@ test "a `next` outlasts its row and a restart" with scenarios {
     scenarios.kill()
     scenarios.start([])
     expect dev.get("{rows}?limit=1&from={next}").int_at("rows.0.id") == 2
+  })
+}
+
+// A list's path below its table, and a body if it takes one.
+type Listing = (Text, Text)
+
+// They're all different lists, and each has two pages or more in `busy_sheet`.
+const listings: List<Listing> = [
+  ("rows?", ""),
+  ("base?", ""),
+  ("collections/customers?", ""),
+  ("collections/zips?", ""),
+  ("disagreements?key=customer&facts=item&", ""),
+  ("disagreements?key=zip&facts=item&", ""),
+  ("disagreements?key=customer&key=zip&facts=item&", ""),
+  ("disagreements?key=customer&facts=zip&facts=item&", ""),
+  ("settlements/preview?", `{"key":["customer"],"facts":["item"]}`),
+  ("settlements/preview?only=left&", `{"key":["customer"],"facts":["item"]}`),
+  ("settlements/preview?", `{"key":["zip"],"facts":["item"]}`),
+  ("settlements/preview?", `{"key":["customer"],"facts":["item","city"]}`),
+]
+
+fn busy_sheet(owner: TestClient) -> Text {
+  split_sheet(
+    owner,
+    `["customer","zip","item","city"]`,
+    `[["ann","1","tea","Rye"],["ann","1","jam","Rye"],["bo","2","tea","Ely"],["bo","2","jam","Ely"]]`,
+    [
+      `{"name":"customers","key":["customer"],"facts":["zip"]}`,
+      `{"name":"zips","key":["zip"],"facts":["city"]}`,
+    ],
+  )
+}
+
+fn page(owner: TestClient, sheet: Str, listing: Listing, from: Str) -> Reply {
+  (path, body) = listing
+  owner.call(if body == "" { "GET" } else { "POST" }, "{sheet}/{path}limit=1&from={from}", body)
+}
+
+test "each list takes just its own `next`, whole, whatever has been written since" with scenarios {
+  listing = listings[each(0..listings.size)]
+  with_server(() => {
+    dev = sign_up("dev")
+    (sheet, twin) = (busy_sheet(dev), busy_sheet(dev))
+    next = page(dev, sheet, listing, "").text_at("next")
+    var wrong: List<Text> = ["3", "1.-1.1", "%C3%A9", "{next}0", "0{next}", "{next}.{next}"]
+    wrong.push(page(dev, twin, listing, "").text_at("next"))
+    for other in listings.filter(other => other != listing) {
+      wrong.push(page(dev, sheet, other, "").text_at("next"))
+    }
+
+    for at, byte in next.bytes {
+      if at > 0 { wrong.extend([next[..at], next[at..]]) }
+      wrong.push("{next[..at]}{if byte == '1' { 2 } else { 1 }}{next[at + 1..]}")
+    }
+
+    for from in wrong {
+      expect is_refusal(page(dev, sheet, listing, from), 400, "bad_request")
+    }
+
+    second = page(dev, sheet, listing, next)
+    expect second.status() == 200 and second.body != page(dev, sheet, listing, "").body
+    expect dev.patch("{sheet}/rows/1", `{"cells":{"item":"pie"}}`).status() == 200
+    scenarios.kill()
+    scenarios.start([])
+    expect page(dev, sheet, listing, next).body == second.body
   })
 }
