@@ -95,6 +95,9 @@ None.
   Undoing a split returns its facts to the base, unless a collection has its whole key, with at least
   one column of it as a fact. Then they go there, or all to the base if the rows would contradict that.
   So an undo needn't put facts back where they came from.
+- A `next` belongs to one list of one table: the rows, the base, a collection by its name and key, or the
+  disagreements or the preview of certain columns, in whatever order they're named. A preview with
+  `only=left` is another list, but one with other `choices`, `skip` or `majority` isn't.
 - A write that takes over 10 s gives way to any other that's waiting, and gets 503.
 - A request gets 120 s. The slowest write may need more, and then gets 503.
 - A write within a table that's repeated under an idempotency key gets the first reply, or 404 if its

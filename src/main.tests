@@ -23,7 +23,8 @@ fn set_up_settlement(owner: scenarios.TestClient, name: Str) {
     name,
   )
 
-  preview = owner.post("{sheet}/settlements/preview?from=1&limit=5&only=left", asked)
+  path = "{sheet}/settlements/preview?limit=1&only=left"
+  preview = owner.post("{path}&from={owner.post(path, asked).text_at("next")}", asked)
   applied = owner.post("{sheet}/settlements", with_code(asked, preview.text_at("confirm")))
   expect applied.status() == 200
   _ = owner.patch("{sheet}/rows/2", marked(`{"cells":{"address":"y #"}}`, name))
@@ -61,6 +62,12 @@ fn set_up_customer(name: Str) -> Customer {
     ("PATCH", "collections/of-#/1", `{"cells":{"customer":"anna #"}}`),
   ] {
     expect owner.call(method, marked("{orders}/{path}", name), marked(body, name)).status() < 300
+  }
+
+  question = "disagreements?key=customer&key=zip&facts=address&facts=item&"
+  for list in ["rows?", "base?", "collections/of-#?", question] {
+    path = marked("{orders}/{list}limit=1", name)
+    expect owner.get("{path}&from={owner.get(path).text_at("next")}").status() == 200
   }
 
   set_up_settlement(owner, name)

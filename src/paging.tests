@@ -87,11 +87,32 @@ test "each list takes just its own `next`, whole, whatever has been written sinc
       expect is_refusal(page(dev, sheet, listing, from), 400, "bad_request")
     }
 
+    // A stranger can't tell a real one from the rest.
+    stranger = sign_up("stranger")
+    for from in [next, "3"] { expect page(stranger, sheet, listing, from).status() == 404 }
+
     second = page(dev, sheet, listing, next)
     expect second.status() == 200 and second.body != page(dev, sheet, listing, "").body
     expect dev.patch("{sheet}/rows/1", `{"cells":{"item":"pie"}}`).status() == 200
     scenarios.kill()
     scenarios.start([])
     expect page(dev, sheet, listing, next).body == second.body
+  })
+}
+
+test "a `next` works with the columns in another order, and with other choices" with scenarios {
+  with_server(() => {
+    dev = sign_up("dev")
+    sheet = busy_sheet(dev)
+    question: Listing = ("disagreements?key=customer&key=zip&facts=item&facts=city&", "")
+    reordered: Listing = ("disagreements?key=zip&key=customer&facts=city&facts=item&", "")
+    next = page(dev, sheet, question, "").text_at("next")
+    expect page(dev, sheet, reordered, next).json_at("disagreements.0.rows") == "[2]"
+
+    path = "{sheet}/settlements/preview?only=left&limit=1"
+    asked = `{"key":["customer"],"facts":["item"]}`
+    chosen = asked.replace("}", `,"choices":[{"key":{"customer":"ann"},"facts":{"item":"tea"}}]}`)
+    second = dev.post("{path}&from={dev.post(path, asked).text_at("next")}", chosen)
+    expect second.text_at("entries.0.key.customer") == "bo"
   })
 }

@@ -7,6 +7,7 @@ import ../access { Table }
 import ../contents { BaseRow, Contradicted, Record }
 import ../layout { Layout, Split }
 import ../state { database, write_table }
+import ./cursors
 import ./wire { NamedCells, Paging }
 
 pub fn add_routes(edit router: http.Router<Text>) {
@@ -36,8 +37,12 @@ fn list_base(caller: SignedIn<Text>, request: Request, id: Str, paging: Paging) 
   database.read(request, state => {
     table = state.catalog.open(caller, id, :use_data)
     layout = state.contents.layout(table)
-    page = state.contents.base_page(table, paging.from, paging.limit)
-    BaseList { rows: page.items.map(row => base_view(table, layout.value, row)), next: page.next }
+    listing = cursors.of_base(table)
+    page = state.contents.base_page(table, listing.position(paging.from), paging.limit)
+    BaseList {
+      rows: page.items.map(row => base_view(table, layout.value, row)),
+      next: listing.next(page.next),
+    }
   })
 }
 
@@ -60,8 +65,12 @@ fn list(
   database.read(request, state => {
     table = state.catalog.open(caller, id, :use_data)
     split = state.contents.split_named(table, name)
-    page = state.contents.record_page(table, split, paging.from, paging.limit)
-    RecordList { records: page.items.map(record => view(table, split, record)), next: page.next }
+    listing = cursors.of_records(table, split)
+    page = state.contents.record_page(table, split, listing.position(paging.from), paging.limit)
+    RecordList {
+      records: page.items.map(record => view(table, split, record)),
+      next: listing.next(page.next),
+    }
   })
 }
 

@@ -8,6 +8,7 @@ import ../flat { FlatRow, Header, Name }
 import ../layout { Layout }
 import ../proposals
 import ../state { database, write_table }
+import ./cursors
 import ./wire { NamedCells, PageSize, VersionView }
 
 pub fn add_routes(edit router: http.Router<Text>) {
@@ -95,12 +96,13 @@ fn list_disagreements(
   database.read(request, state => {
     table = state.catalog.open(caller, id, :manage)
     dependency = wire.dependency_of(table.header, question.key, question.facts)
+    listing = cursors.of_disagreements(table, dependency)
+    from = wire.place_of(listing.position(question.from))
     versions = disagreements.find(dependency, state.contents.all_rows(table))
-    from = wire.place_of(question.from)
     rest = versions[versions.partition_point(version => version.place() < from)..]
     DisagreementList {
       disagreements: wire.version_views(table.header, dependency, rest.first_items(question.limit)),
-      next: rest.get(question.limit).map(version => wire.cursor_of(version.place())),
+      next: listing.next(rest.get(question.limit).map(version => wire.cursor_of(version.place()))),
     }
   })
 }

@@ -20,7 +20,7 @@ test "the rows that disagree are listed in pages, commonest version first" with 
 
     last = dev.get("{question}&from={first.text_at("next")}")
     expect last.json_at("disagreements.0.rows") == "[1]" and last.json_at("next") == "null"
-    expect dev.get("{question}&from=9").int_at("disagreements.size") == 0
+    expect dev.get("{question}&from=9").status() == 400
     expect dev.get("{question}&from=x").status() == 400
   })
 }

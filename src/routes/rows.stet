@@ -6,6 +6,7 @@ import ../access { Table }
 import ../contents { NeedsConfirmation, SharedChange }
 import ../flat { FlatRow, RowChange }
 import ../state { database, write_table }
+import ./cursors
 import ./wire { NamedCells, Paging }
 
 pub fn add_routes(edit router: http.Router<Text>) {
@@ -31,8 +32,9 @@ fn view(table: Table, row: FlatRow) -> RowView {
 fn list(caller: SignedIn<Text>, request: Request, id: Str, paging: Paging) -> RowList {
   database.read(request, state => {
     table = state.catalog.open(caller, id, :use_data)
-    page = state.contents.row_page(table, paging.from, paging.limit)
-    RowList { rows: page.items.map(row => view(table, row)), next: page.next }
+    listing = cursors.of_rows(table)
+    page = state.contents.row_page(table, listing.position(paging.from), paging.limit)
+    RowList { rows: page.items.map(row => view(table, row)), next: listing.next(page.next) }
   })
 }
 

@@ -10,6 +10,7 @@ import ../layout { Dependency }
 import ../settlements { Entry, Reason, Rewrite, Terms }
 import ../state { database, write_table }
 import ../votes { Majority }
+import ./cursors
 import ./wire { NamedCells, PageSize, VersionView }
 
 pub fn add_routes(edit router: http.Router<Text>) {
@@ -129,7 +130,9 @@ fn preview(
 ) -> Preview {
   database.read(request, state => {
     table = state.catalog.open(caller, id, :manage)
-    (terms, from) = (asked.terms(table.header), wire.place_of(paging.from))
+    terms = asked.terms(table.header)
+    listing = cursors.of_entries(table, terms.dependency, only_left: paging.only is :left)
+    from = wire.place_of(listing.position(paging.from))
     plan = state.contents.preview(table, terms)
 
     var entries = List<EntryView>(), next: Text? = none
@@ -139,7 +142,7 @@ fn preview(
       }
 
       if entries.size == paging.limit {
-        next = wire.cursor_of(entry.place())
+        next = listing.next(wire.cursor_of(entry.place()))
         break
       }
 
