@@ -1,6 +1,7 @@
 // The `from` and `next` of every list that comes in pages.
+import json { Json }
 import server/scenarios { Reply, TestClient }
-import ./scenes { is_refusal, sign_up, split_sheet, with_server, zipless_orders }
+import ./scenes { is_refusal, sign_up, split_sheet, upload, with_server, zipless_orders }
 
 test "a wrong `from` is refused, and an empty one is the first page" with scenarios {
   list = each("rows", "base", "collections/customers")
@@ -61,9 +62,13 @@ fn busy_sheet(owner: TestClient) -> Text {
   )
 }
 
-fn page(owner: TestClient, sheet: Str, listing: Listing, from: Str) -> Reply {
+fn page(owner: TestClient, sheet: Str, listing: Listing, from: Str, limit: Int = 1) -> Reply {
   (path, body) = listing
-  owner.call(if body == "" { "GET" } else { "POST" }, "{sheet}/{path}limit=1&from={from}", body)
+  owner.call(
+    if body == "" { "GET" } else { "POST" },
+    "{sheet}/{path}limit={limit}&from={from}",
+    body,
+  )
 }
 
 test "each list takes just its own `next`, whole, whatever has been written since" with scenarios {
@@ -114,5 +119,77 @@ test "a `next` works with the columns in another order, and with other choices" 
     chosen = asked.replace("}", `,"choices":[{"key":{"customer":"ann"},"facts":{"item":"tea"}}]}`)
     second = dev.post("{path}&from={dev.post(path, asked).text_at("next")}", chosen)
     expect second.text_at("entries.0.key.customer") == "bo"
+  })
+}
+
+const addresses: Listing = ("disagreements?key=customer&facts=address&", "")
+const plan: Listing = ("settlements/preview?", `{"key":["customer"],"facts":["address"]}`)
+
+data Version { rows: List<Int> }
+data Entry { versions: List<Version> = [] }
+data Page is Json { disagreements: List<Version> = [], entries: List<Entry> = [], next: Text? }
+
+// The rows of each version, on a page of either kind.
+fn Page.versions(self) -> List<List<Int>> {
+  (@disagreements + @entries.flat_map(entry => entry.versions)).map(version => version.rows)
+}
+
+fn read(owner: TestClient, sheet: Str, listing: Listing, from: Str, limit: Int) -> Page {
+  json.decode<Page>(page(owner, sheet, listing, from, limit).body)
+}
+
+// The versions on all the pages after this one.
+fn rest(
+  owner: TestClient,
+  sheet: Str,
+  listing: Listing,
+  first: Page,
+  limit: Int,
+) -> List<List<Int>> {
+  var versions = List<List<Int>>(), next = copy first.next
+  while next is some(from) {
+    later = read(owner, sheet, listing, from, limit)
+    versions.append(later.versions())
+    next = later.next
+  }
+
+  versions
+}
+
+test "a row that's corrected to a later key doesn't hide that key" with scenarios {
+  (listing, limit) = each((addresses, 2), (plan, 1))
+  with_server(() => {
+    dev = sign_up("dev")
+    rows = `[["ann","Oak"],["ann","Elm"],["ann","Elm"],["bo","Oak"],["bo","Ash"]]`
+    sheet = upload(dev, `["customer","address"]`, rows)
+    first = read(dev, sheet, listing, "", limit)
+    expect listing == plan or first.versions() == [[2, 3], [1]]
+
+    _ = dev.patch("{sheet}/rows/1", `{"cells":{"customer":"bo"}}`)
+    second = page(dev, sheet, listing, first.next else panic("Bo is on a second page"), limit)
+    expect second.json_at("next") == "null"
+    if listing == plan {
+      expect second.json_at("entries.0.changes")
+        == `[{"column":"address","before":"Ash","after":"Oak","rows":[5]}]`
+    } else {
+      expect second.json_at("disagreements")
+        == `[{"key":{"customer":"bo"},"facts":{"address":"Oak"},"rows":[1,4]},`
+          + `{"key":{"customer":"bo"},"facts":{"address":"Ash"},"rows":[5]}]`
+    }
+  })
+}
+
+test "a row that's corrected to a later version doesn't hide that version" with scenarios {
+  with_server(() => {
+    dev = sign_up("dev")
+    rows = json.encode("AAABBCCD".char_list().map<List<Text>>(address => ["ann", "{address}"]))
+    sheet = upload(dev, `["customer","address"]`, rows)
+    first = read(dev, sheet, addresses, "", 2)
+    expect first.versions() == [[1, 2, 3], [4, 5]]
+    second = read(dev, sheet, addresses, first.next else panic("there are four versions"), 2)
+    expect second.versions() == [[6, 7], [8]] and second.next is none
+
+    _ = dev.patch("{sheet}/rows/4", `{"cells":{"address":"D"}}`)
+    expect Set.of(rest(dev, sheet, addresses, first, 2).join([])).has_all(Set.of([6, 7, 8]))
   })
 }
