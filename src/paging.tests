@@ -1,5 +1,6 @@
 // The `from` and `next` of every list that comes in pages.
 import json { Json }
+import random
 import server/scenarios { Reply, TestClient }
 import ./scenes { is_refusal, sign_up, split_sheet, upload, with_server, zipless_orders }
 
@@ -134,6 +135,8 @@ fn Page.versions(self) -> List<List<Int>> {
   (@disagreements + @entries.flat_map(entry => entry.versions)).map(version => version.rows)
 }
 
+fn Page.rows(self) -> Set<Int> { Set.of(@versions().join([])) }
+
 fn read(owner: TestClient, sheet: Str, listing: Listing, from: Str, limit: Int) -> Page {
   json.decode<Page>(page(owner, sheet, listing, from, limit).body)
 }
@@ -191,5 +194,59 @@ test "a row that's corrected to a later version doesn't hide that version" with 
 
     _ = dev.patch("{sheet}/rows/4", `{"cells":{"address":"D"}}`)
     expect Set.of(rest(dev, sheet, addresses, first, 2).join([])).has_all(Set.of([6, 7, 8]))
+  })
+}
+
+// Adds a row, deletes one, or changes its key, its fact or both. The row may be on any page, or
+// gone.
+fn edit_any_row(owner: TestClient, sheet: Str, edit rng: random.Rng) {
+  customer = `"customer":` + ["null", `"0"`, `"1"`, `"2"`, `"3"`][rng.below(5)]
+  address = `"address":"#"`.replace("#", "{rng.below(3)}")
+  cells = `{"cells":{` + [customer, address, "{customer},{address}"][rng.below(3)] + "}}"
+  row = "{sheet}/rows/{1 + rng.below(14)}"
+  _ = match rng.below(6) {
+    0 => owner.post("{sheet}/rows", `{"cells":{` + "{customer},{address}" + "}}")
+    1 => owner.delete(row)
+    else => owner.patch(row, cells)
+  }
+}
+
+// No key has so large a majority, so each entry lists all its rows.
+const all_left: Listing =
+  ("settlements/preview?", `{"key":["customer"],"facts":["address"],"majority":99}`)
+
+// Pages through a drawn table, which is edited after each of the first four pages.
+fn page_while_editing(owner: TestClient, listing: Listing, limit: Int, edit rng: random.Rng) {
+  rows = List<List<Text>>.filled_by(12, _ => ["{rng.below(4)}", "{rng.below(3)}"])
+  sheet = upload(owner, `["customer","address"]`, json.encode(rows))
+  whole = read(owner, sheet, listing, "", 1_000).versions()
+  var current = read(owner, sheet, listing, "", limit)
+  expect current.versions() + rest(owner, sheet, listing, current, limit) == whole
+
+  var unseen = Set.of(whole.join([])), pages = 1
+  loop {
+    unseen = unseen.difference(current.rows())
+    from = current.next else break
+    for _ in 0..if pages <= 4 { rng.below(3) } else { 0 } {
+      edit_any_row(owner, sheet, edit rng)
+      unseen = unseen.intersection(read(owner, sheet, listing, "", 1_000).rows())
+    }
+
+    current = read(owner, sheet, listing, from, limit)
+    pages += 1
+    expect pages <= 4 + 12  // Four keys have three versions at most.
+  }
+
+  expect unseen.is_empty()
+}
+
+test "whatever is edited meanwhile, the pages show each row that disagrees throughout, and end" (
+  seed: Int,
+) with scenarios {
+  listing = each(addresses, all_left)
+  with_server(() => {
+    dev = sign_up("dev")
+    var rng = random.new(seed)
+    for _ in 0..20 { page_while_editing(dev, listing, 1 + rng.below(3), edit rng) }
   })
 }
