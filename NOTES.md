@@ -21,6 +21,7 @@ None.
 13. A refused record edit changes nothing, not even the facts that were sent with a rename.
 14. A record edit never picks one row's fact over another's for a new key.
 15. Settling never changes the key that it settles.
+16. A row that disagrees from the first page to the last is on at least one page. In a preview, its key is.
 
 ## Other rules that a user would notice
 - A cell is text or null. A JSON number is refused, so that 1.50 and 007 stay as they were written.
@@ -98,6 +99,9 @@ None.
 - A `next` belongs to one list of one table: the rows, the base, a collection by its name and key, or the
   disagreements or the preview of certain columns, in whatever order they're named. A preview with
   `only=left` is another list, but one with other `choices`, `skip` or `majority` isn't.
+- After an edit, the pages of disagreements may go back to the start of the key that they'd reached, or
+  to the very start. So may a preview's. The disagreements go back to the very start only if a row was
+  deleted or its key changed.
 - A write that takes over 10 s gives way to any other that's waiting, and gets 503.
 - A request gets 120 s. The slowest write may need more, and then gets 503.
 - A write within a table that's repeated under an idempotency key gets the first reply, or 404 if its

@@ -1,4 +1,5 @@
 // Finds the rows that stand in the way of a split.
+import ./bookmarks { Bookmark, Spot }
 import ./flat { Cell, FlatRow, Row, pick }
 import ./layout { Dependency }
 
@@ -7,12 +8,19 @@ pub data Version { key: Row, facts: Row, rows: List<Int>, key_row: Int }
 
 // Where a version sorts in the list. Unlike its position, this doesn't go down when earlier ones
 // are settled, so a page can start from it.
-pub fn Version.place(self) -> List<Int> { [@key_row, -@rows.size, @rows[0]] }
+fn Version.place(self) -> List<Int> { [@key_row, -@rows.size, @rows[0]] }
 
 // Every version of each key that has several, and isn't blank. A key's versions are together,
 // commonest first.
 pub fn find(dependency: Dependency, rows: [FlatRow]) -> List<Version> {
-  var by_key = Map<Row, Map<Row, List<Int>>>()
+  versions_in(grouped(dependency, rows))
+}
+
+// The numbers of the rows whose keys aren't blank, by their key and then by their facts.
+type Groups = Map<Row, Map<Row, List<Int>>>
+
+fn grouped(dependency: Dependency, rows: [FlatRow]) -> Groups {
+  var by_key: Groups = Map()
   for row in rows {
     key = pick(row.cells, dependency.key)
     if flat.is_blank(key) { continue }
@@ -20,6 +28,10 @@ pub fn find(dependency: Dependency, rows: [FlatRow]) -> List<Version> {
     by_facts.get_or_insert(pick(row.cells, dependency.facts), []).push(row.id)
   }
 
+  by_key
+}
+
+fn versions_in(by_key: Groups) -> List<Version> {
   var found = List<Version>()
   for key, by_facts in by_key {
     if by_facts.size == 1 { continue }
@@ -30,6 +42,29 @@ pub fn find(dependency: Dependency, rows: [FlatRow]) -> List<Version> {
   }
 
   found
+}
+
+pub data Page { versions: List<Version>, next: Bookmark? }
+
+// A page of what `find` gives.
+pub fn page(dependency: Dependency, rows: [FlatRow], from: Bookmark?, limit: Size) -> Page {
+  by_key = grouped(dependency, rows)
+  versions = versions_in(by_key)
+  var spots = versions.map(version => Spot { place: version.place(), rows: version.rows })
+
+  // A key whose rows agree keeps a spot, so that settling one doesn't send the pages back to the
+  // start.
+  for _, by_facts in by_key {
+    if by_facts.size > 1 { continue }
+    for _, ids in by_facts { spots.push(Spot { place: [ids[0]], rows: ids }) }
+  }
+
+  start: List<Int> = from?.start(spots) else []
+  rest = versions[versions.partition_point(version => version.place() < start)..]
+  Page {
+    versions: rest.first_items(limit),
+    next: rest.get(limit).map(version => Bookmark(spots, version.place())),
+  }
 }
 
 // The versions that stand in the way of a dependency, if any.

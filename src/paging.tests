@@ -250,3 +250,30 @@ test "whatever is edited meanwhile, the pages show each row that disagrees throu
     for _ in 0..20 { page_while_editing(dev, listing, 1 + rng.below(3), edit rng) }
   })
 }
+
+test "settling some keys and adding rows doesn't bring back the keys that were left"
+    with scenarios {
+  (listing, limit) = each((addresses, 4), (addresses, 5), (all_left, 2))
+  with_server(() => {
+    dev = sign_up("dev")
+    rows = List<List<Text>>.filled_by(8, at => ["{at % 4}", "{at / 4}"])
+    sheet = upload(dev, `["customer","address"]`, json.encode(rows))
+    first = read(dev, sheet, listing, "", limit)
+
+    // Customer 0 is left. With five versions, the first page ends partway through customer 2.
+    for customer in if limit == 5 { ["1", "2"] } else { ["1"] } {
+      settlement = `{"key":{"customer":"#"},"facts":{"address":"0"}}`.replace("#", customer)
+      expect dev.post("{sheet}/settle", settlement).status() == 200
+    }
+
+    for customer in ["0", "3"] {
+      _ = dev.post(
+        "{sheet}/rows",
+        `{"cells":{"customer":"#","address":"0"}}`.replace("#", customer),
+      )
+    }
+
+    expect rest(dev, sheet, listing, first, limit).join([])
+      == if limit == 5 { [4, 10, 8] } else { [3, 7, 4, 10, 8] }
+  })
+}

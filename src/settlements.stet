@@ -1,5 +1,6 @@
 // Plans how to settle all of a split's disagreements at once.
 import error
+import ./bookmarks { Spot }
 import ./disagreements { Version }
 import ./flat { Cell, Edits, FlatRow, Row, RowChange, is_part, pick }
 import ./layout { Dependency, Layout }
@@ -27,10 +28,12 @@ pub fn Rewrite.change(self) -> RowChange { flat.row_change(@id, @before, @after)
 pub data Settled { facts: Row, rewrites: List<Frozen<Rewrite>> }
 pub data Left { reason: Reason, versions: List<Version> }
 pub type Outcome = settled(Settled) | left(Left)
-pub data Entry { key: Row, first_row: Int, outcome: Outcome }
+pub data Entry { key: Row, rows: List<Int>, outcome: Outcome }
 
 // Where it sorts in the plan. As with a version's, a page can start from this.
-pub fn Entry.place(self) -> List<Int> { [@first_row] }
+pub fn Entry.place(self) -> List<Int> { [@rows[0]] }
+
+pub fn Entry.spot(self) -> Spot { Spot { place: @place(), rows: @rows } }
 
 // Whether it gives the facts to just the rows with this key that have others, and keeps their key.
 pub spec fn Settled.unites(self, key: Row, dependency: Dependency, rows: [FlatRow]) -> Bool {
@@ -112,9 +115,10 @@ pub fn plan(layout: Layout, rows: [FlatRow], terms: Terms) -> List<Entry> {
   var shared = SharedFacts(layout), entries = List<Entry>(), new_bytes = 0
   for row in rows { shared.add(row.cells) }
   for key, group in disputed {
+    ids = group.map(row => row.id)
     settled = settle(layout, shared, terms, key, group) catch Reason(reason) {
       left = Left { reason, versions: disagreements.find(dependency, group) }
-      entries.push(Entry { key, first_row: group[0].id, outcome: :left(left) })
+      entries.push(Entry { key, rows: ids, outcome: :left(left) })
       continue
     }
 
@@ -124,7 +128,7 @@ pub fn plan(layout: Layout, rows: [FlatRow], terms: Terms) -> List<Entry> {
     // A later entry may free some room, so until the end only the rewritten rows have to fit.
     new_bytes += settled.rewrites.sum(rewrite => flat.text_bytes(rewrite.after))
     quota.check_size(rows.size, layout.width, new_bytes)
-    entries.push(Entry { key, first_row: group[0].id, outcome: :settled(settled) })
+    entries.push(Entry { key, rows: ids, outcome: :settled(settled) })
   }
 
   entries

@@ -6,6 +6,7 @@ import error
 import json { Json }
 import sha256
 import ../access { Table }
+import ../bookmarks { Bookmark }
 import ../layout { Dependency, Split }
 
 // One of a table's lists that come in pages. If its `name` changes, callers' cursors stop working.
@@ -44,5 +45,22 @@ pub fn Listing.position(self, from: Str) -> Str {
   if from.is_empty() { return from }
   (position, _) = from.cut_last('.')
   checked: Str? = if @cursor(position) == from { position } else { none }
-  error.check_field("from", checked, "isn't a `next` of this list")
+  error.check_field("from", checked, not_ours)
+}
+
+const not_ours: Literal = "isn't a `next` of this list"
+
+// These two do the same for a list whose positions are bookmarks.
+pub fn Listing.next_at(self, bookmark: Bookmark?) -> Text? {
+  bookmark.map(at => @cursor(codec.base64_url(json.encode(at))))
+}
+
+pub fn Listing.bookmark(self, from: Str) -> Bookmark? {
+  if from.is_empty() { return none }
+  error.check_field("from", decoded(@position(from)), not_ours)
+}
+
+fn decoded(position: Str) -> Bookmark? {
+  bytes = try codec.from_base64(position)
+  json.try_decode<Bookmark>(try bytes.utf8())
 }

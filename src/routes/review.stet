@@ -97,12 +97,11 @@ fn list_disagreements(
     table = state.catalog.open(caller, id, :manage)
     dependency = wire.dependency_of(table.header, question.key, question.facts)
     listing = cursors.of_disagreements(table, dependency)
-    from = wire.place_of(listing.position(question.from))
-    versions = disagreements.find(dependency, state.contents.all_rows(table))
-    rest = versions[versions.partition_point(version => version.place() < from)..]
+    from = listing.bookmark(question.from)
+    page = disagreements.page(dependency, state.contents.all_rows(table), from, question.limit)
     DisagreementList {
-      disagreements: wire.version_views(table.header, dependency, rest.first_items(question.limit)),
-      next: listing.next(rest.get(question.limit).map(version => wire.cursor_of(version.place()))),
+      disagreements: wire.version_views(table.header, dependency, page.versions),
+      next: listing.next_at(page.next),
     }
   })
 }

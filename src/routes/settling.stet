@@ -4,6 +4,7 @@ import format
 import json { Json }
 import server/http { Request, Response, SignedIn }
 import server/verbs { Verbs }
+import ../bookmarks { Bookmark }
 import ../contents { Plan }
 import ../flat { Cell, Edits, Header, Name, Row }
 import ../layout { Dependency }
@@ -132,17 +133,19 @@ fn preview(
     table = state.catalog.open(caller, id, :manage)
     terms = asked.terms(table.header)
     listing = cursors.of_entries(table, terms.dependency, only_left: paging.only is :left)
-    from = wire.place_of(listing.position(paging.from))
+    from = listing.bookmark(paging.from)
     plan = state.contents.preview(table, terms)
+    spots = plan.entries.map(entry => entry.spot())
+    start: List<Int> = from?.start(spots) else []
 
     var entries = List<EntryView>(), next: Text? = none
     for entry in plan.entries {
-      if entry.place() < from or (paging.only is :left and entry.outcome is :settled(_)) {
+      if entry.place() < start or (paging.only is :left and entry.outcome is :settled(_)) {
         continue
       }
 
       if entries.size == paging.limit {
-        next = listing.next(wire.cursor_of(entry.place()))
+        next = listing.next_at(Bookmark(spots, entry.place()))
         break
       }
 

@@ -88,12 +88,3 @@ pub fn contradicted(header: Header, disputes: [Dispute]) -> http.Response {
 
   http.json(409, json.encode(body))
 }
-
-pub fn cursor_of(place: [Int]) -> Text { place.map(part => "{part}").join(".") }
-
-pub fn place_of(cursor: Str) -> List<Int> {
-  if cursor.is_empty() { return [] }
-  cursor.split('.')
-    .list()
-    .map(part => error.check_field("from", part.to_int(), "isn't a page's `next`"))
-}
