@@ -2,7 +2,9 @@
 import json { Json }
 import random
 import server/scenarios { Reply, TestClient }
-import ./scenes { is_refusal, sign_up, split_sheet, upload, with_server, zipless_orders }
+import ./scenes {
+  customers_and_zips, id_of, is_refusal, sign_up, split_sheet, upload, with_server, zipless_orders,
+}
 
 test "a wrong `from` is refused, and an empty one is the first page" with scenarios {
   list = each("rows", "base", "collections/customers")
@@ -29,6 +31,19 @@ test "a `next` outlasts its row and a restart" with scenarios {
     scenarios.kill()
     scenarios.start([])
     expect dev.get("{rows}?limit=1&from={next}").int_at("rows.0.id") == 2
+  })
+}
+
+test "a `next` doesn't work for a new collection of the same name, by another key" with scenarios {
+  with_server(() => {
+    dev = sign_up("dev")
+    collections = "{customers_and_zips(dev)}/collections"
+    next = dev.get("{collections}/customers?limit=1").text_at("next")
+    expect dev.delete("{collections}/customers").status() == 204
+
+    by_item = `{"name":"customers","key":["item"],"facts":["customer"]}`
+    expect dev.post(collections, by_item).status() == 201
+    expect is_refusal(dev.get("{collections}/customers?limit=1&from={next}"), 400, "bad_request")
   })
 }
 
@@ -125,6 +140,65 @@ test "a `next` works with the columns in another order, and with other choices" 
 
 const addresses: Listing = ("disagreements?key=customer&facts=address&", "")
 const plan: Listing = ("settlements/preview?", `{"key":["customer"],"facts":["address"]}`)
+
+const plan_left: Listing = ("settlements/preview?only=left&", plan.1)
+
+// The vote settles Bo and Di, and leaves Ann and Cy.
+fn half_tied_sheet(owner: TestClient) -> Text {
+  upload(
+    owner,
+    `["customer","address"]`,
+    """
+      [["ann", "Oak"], ["ann", "Elm"], ["bo", "Oak"], ["bo", "Oak"], ["bo", "Ash"],
+       ["cy", "Fir"], ["cy", "Yew"], ["di", "Bay"], ["di", "Bay"], ["di", "Ivy"]]
+      """,
+  )
+}
+
+test "the pages of the keys that are left pass over the settled ones" with scenarios {
+  with_server(() => {
+    dev = sign_up("dev")
+    sheet = half_tied_sheet(dev)
+    first = page(dev, sheet, plan_left, "")
+    second = page(dev, sheet, plan_left, first.text_at("next"))
+    expect second.json_at("next") == "null"
+    for (reply, customer) in [(first, "ann"), (second, "cy")] {
+      expect reply.int_at("entries.size") == 1
+      expect reply.text_at("entries.0.key.customer") == customer
+      expect reply.int_at("keys_settled") == 2 and reply.int_at("keys_left") == 2
+      expect reply.text_at("confirm") == first.text_at("confirm")
+    }
+  })
+}
+
+// The access test in main.tests can't make these two routes work with a `from`.
+test "a real `next` of the disagreements or of a preview works only for the owner" with scenarios {
+  listing = each(addresses, plan, plan_left)
+  with_server(() => {
+    (dev, clerk, leaver) = (sign_up("dev"), sign_up("clerk"), sign_up("leaver"))
+    (stranger, logged_out) = (sign_up("stranger"), scenes.log_in("dev"))
+    (sheet, _) = (half_tied_sheet(dev), half_tied_sheet(stranger))
+    for member in [clerk, leaver] {
+      expect dev.put("{sheet}/staff/{id_of(member)}", "").status() == 204
+    }
+
+    expect dev.delete("{sheet}/staff/{id_of(leaver)}").status() == 204
+    expect logged_out.post("/logout", "").status() < 300
+
+    next = page(dev, sheet, listing, "").text_at("next")
+    for (caller, status) in [
+      (dev, 200),
+      (clerk, 403),
+      (leaver, 404),
+      (stranger, 404),
+      (logged_out, 401),
+      (scenarios.anonymous(), 401),
+    ] {
+      reply = page(caller, sheet, listing, next)
+      expect reply.status() == status and reply.body.contains("customer") == (status == 200)
+    }
+  })
+}
 
 data Version { rows: List<Int> }
 data Entry { versions: List<Version> = [] }

@@ -1,22 +1,8 @@
 // Renaming a record's key, through the routes.
 import tasks
-import server/scenarios { TestClient }
-import ./scenes { id_of, is_refusal, rows_of, send, sign_up, split_sheet, with_server }
-
-// Ann, Bo and Cy are records 1 to 3, and the zip codes 100 and 200 are records 4 and 5.
-fn customers_and_zips(owner: TestClient) -> Text {
-  split_sheet(
-    owner,
-    `["item","customer","zip","city"]`,
-    """
-      [["tea", "ann", "100", "Rye"], ["jam", "ann", "100", "Rye"], ["bun", "bo", "100", "Rye"],
-       ["egg", "cy", "200", "Ely"]]
-      """,
-    [
-      `{"name":"customers","key":["customer"],"facts":["zip","city"]}`,
-      `{"name":"zips","key":["zip"],"facts":["city"]}`,
-    ],
-  )
+import server/scenarios
+import ./scenes {
+  customers_and_zips, id_of, is_refusal, rows_of, send, sign_up, split_sheet, with_server,
 }
 
 const unchanged = "tea,ann,100,Rye jam,ann,100,Rye bun,bo,100,Rye egg,cy,200,Ely"

@@ -51,6 +51,22 @@ pub fn split_sheet(owner: TestClient, columns: Str, rows: Str, splits: [Str]) ->
   sheet
 }
 
+// Ann, Bo and Cy are records 1 to 3, and the zip codes 100 and 200 are records 4 and 5.
+pub fn customers_and_zips(owner: TestClient) -> Text {
+  split_sheet(
+    owner,
+    `["item","customer","zip","city"]`,
+    """
+      [["tea", "ann", "100", "Rye"], ["jam", "ann", "100", "Rye"], ["bun", "bo", "100", "Rye"],
+       ["egg", "cy", "200", "Ely"]]
+      """,
+    [
+      `{"name":"customers","key":["customer"],"facts":["zip","city"]}`,
+      `{"name":"zips","key":["zip"],"facts":["city"]}`,
+    ],
+  )
+}
+
 // Ann is record 1. She has no zip code, so each of her orders has a city of its own.
 pub fn zipless_orders(owner: TestClient) -> Text {
   split_sheet(

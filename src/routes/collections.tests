@@ -1,6 +1,6 @@
 import tasks
 import server/scenarios { power_loss, start }
-import ../scenes { sign_up, split_customers, split_orders, upload_orders, with_server }
+import ../scenes { is_refusal, sign_up, split_customers, split_orders, upload_orders, with_server }
 
 test "a split leaves the flat table as it was, even after a power loss" with scenarios {
   with_server(() => {
@@ -27,6 +27,14 @@ test "a split is refused until the row that contradicts it is mended" with scena
     _ = dev.patch("{orders}/rows/4", `{"cells":{"address":"1 Elm"}}`)
     expect split_customers(dev, orders).status() == 201
     expect split_customers(dev, orders).text_at("error") == "name_taken"
+  })
+}
+
+test "a column can't be split out by itself" with scenarios {
+  with_server(() => {
+    dev = sign_up("dev")
+    split = `{"name":"customers","key":["customer"],"facts":["customer"]}`
+    expect is_refusal(dev.post("{upload_orders(dev)}/collections", split), 400, "bad_columns")
   })
 }
 

@@ -1,7 +1,9 @@
+import json
 import server/scenarios
+import ../flat
 import ../scenes {
-  is_refusal, rows_of, send, sign_up, split_customers, split_orders, upload_orders, with_server,
-  zipless_orders,
+  customers_and_zips, is_refusal, rows_of, send, sign_up, split_customers, split_orders,
+  split_sheet, upload_orders, with_server, zipless_orders,
 }
 
 test "a split creates endpoints, which a client can join to get the flat rows" with scenarios {
@@ -77,5 +79,65 @@ test "rows that agree may come to a new zip code, and any may come to a known on
 
     expect send(dev, differing, "customers/1", `{"zip":"200"}`).status() == 200
     expect rows_of(dev, differing) == "tea,ann,200,Hull jam,ann,200,Hull egg,cy,200,Hull"
+  })
+}
+
+test "an unknown column is named, and an edit or a settlement may change nothing" with scenarios {
+  with_server(() => {
+    dev = sign_up("dev")
+    sheet = customers_and_zips(dev)
+    before = rows_of(dev, sheet)
+    unknown = send(dev, sheet, "customers/1", `{"customer":"anna","colour":"red"}`)
+    expect is_refusal(unknown, 400, "bad_request") and unknown.text_at("field") == "colour"
+
+    empty = send(dev, sheet, "customers/1", `{}`)
+    expect empty.status() == 200
+    expect empty.body == `{"id":1,"cells":{"customer":"ann","zip":"100"},"row_count":2}`
+
+    settled = dev.post("{sheet}/settle", `{"key":{"customer":"ann"},"facts":{"zip":"100"}}`)
+    expect settled.status() == 200 and settled.json_at("changed_rows") == "[]"
+    expect rows_of(dev, sheet) == before
+  })
+}
+
+test "a rename and a settlement each say which row would affect others, and how" with scenarios {
+  with_server(() => {
+    dev = sign_up("dev")
+    rows = `[["tea","ann","100","1"],["jam","ann","100","2"]]`
+    sheet = split_sheet(dev, `["item","customer","zip","tax"]`, rows, [
+      `{"name":"customers","key":["customer"],"facts":["zip"]}`,
+      `{"name":"taxes","key":["item","zip"],"facts":["tax"]}`,
+    ])
+
+    renamed = send(dev, sheet, "taxes/2", `{"zip":"101"}`)
+    expect is_refusal(renamed, 409, "affects_other_rows")
+    expect renamed.text_at("message").starts_with("Row 1 has part of that key")
+
+    settled = dev.post("{sheet}/settle", `{"key":{"item":"tea"},"facts":{"zip":"101"}}`)
+    expect is_refusal(settled, 409, "affects_other_rows")
+    expect settled.text_at("message").starts_with("Row 1 shares one of those facts")
+    expect rows_of(dev, sheet) == "tea,ann,100,1 jam,ann,100,2"
+  })
+}
+
+test "a refused edit shows the first 20 versions, from each collection in turn" with scenarios {
+  with_server(() => {
+    dev = sign_up("dev")
+    rows = List<flat.Row>.filled_by(12, at => ["ann", none, "c{at + 1}", "k{at + 1}"])
+    sheet = split_sheet(dev, `["customer","zip","city","county"]`, json.encode(rows), [
+      `{"name":"customers","key":["customer"],"facts":["zip"]}`,
+      `{"name":"cities","key":["zip"],"facts":["city"]}`,
+      `{"name":"counties","key":["zip"],"facts":["county"]}`,
+    ])
+
+    refused = send(dev, sheet, "customers/1", `{"zip":"300"}`)
+    expect is_refusal(refused, 409, "contradicted")
+    expect refused.text_at("message") == "12 rows disagree. Settle them first."
+    expect refused.int_at("disagreements.size") == 20
+    for at in 0..20 {
+      (column, prefix, row) = if at < 12 { ("city", "c", at + 1) } else { ("county", "k", at - 11) }
+      expect refused.text_at("disagreements.{at}.facts.{column}") == "{prefix}{row}"
+      expect refused.json_at("disagreements.{at}.rows") == "[{row}]"
+    }
   })
 }

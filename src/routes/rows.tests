@@ -1,6 +1,8 @@
 import tasks
 import server/scenarios
-import ../scenes { sign_up, split_orders, upload, upload_orders, with_server }
+import ../scenes {
+  customers_and_zips, is_refusal, sign_up, split_orders, upload, upload_orders, with_server,
+}
 
 test "rows are read in pages, in the order that they came" with scenarios {
   with_server(() => {
@@ -67,6 +69,14 @@ test "an edit of a shared fact changes nothing until it's confirmed" with scenar
     expect done.status() == 200 and done.json_at("affected_rows") == "[2,4]"
     expect dev.get("{orders}/rows/2").json_at("cells")
       == `{"item":"tea","customer":"ann","address":"9 Ash"}`
+  })
+}
+
+test "a fact that's shared through two collections needs confirming too" with scenarios {
+  with_server(() => {
+    dev = sign_up("dev")
+    warning = dev.patch("{customers_and_zips(dev)}/rows/1", write_of(`{"city":"Ayr"}`))
+    expect is_refusal(warning, 409, "needs_confirmation")
   })
 }
 

@@ -1,6 +1,6 @@
 import tasks
 import server/scenarios { Reply, TestClient }
-import ../scenes { confirmed, id_of, rows_of, sign_up, upload, with_code, with_server }
+import ../scenes { confirmed, id_of, is_refusal, rows_of, sign_up, upload, with_code, with_server }
 
 // The ticket's table B.
 fn upload_sheet(owner: TestClient) -> Text {
@@ -142,6 +142,8 @@ test "a request that doesn't fit gets 400, and one for a key with no entry gets 
       expect dev.post(path, by_customer(more)).status() == 400
     }
 
+    twice = dev.post(path, by_customer(`"skip":[{"customer":"ann"},{"customer":"ann"}]`))
+    expect is_refusal(twice, 400, "repeated_key")
     expect dev.post(path, `{"key":["customer"],"facts":["customer"]}`).status() == 400
     for more in [
       `"skip":[{"customer":"di"}]`,

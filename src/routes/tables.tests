@@ -1,5 +1,7 @@
 import server/scenarios { kill, start, stored_rows, wait }
-import ../scenes { sign_up, split_customers, split_orders, upload, upload_orders, with_server }
+import ../scenes {
+  is_refusal, sign_up, split_customers, split_orders, upload, upload_orders, with_server,
+}
 
 test "a table is saved once for each idempotency key, and survives a crash" with scenarios {
   with_server(() => {
@@ -34,6 +36,15 @@ test "a row needs one cell for each column, and a cell is text or null" with sce
     }
 
     expect dev.get("/tables").int_at("tables.size") == 0
+  })
+}
+
+test "a row that's too short has one code in JSON, and another in CSV" with scenarios {
+  with_server(() => {
+    dev = sign_up("dev")
+    as_json = dev.post("/tables", `{"name":"t","columns":["a","b"],"rows":[["x"]]}`)
+    expect is_refusal(as_json, 400, "ragged_row")
+    expect is_refusal(dev.post("/tables/csv?name=t", "a,b\nx\n", :text), 400, "bad_csv")
   })
 }
 
