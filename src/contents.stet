@@ -3,6 +3,7 @@
 // A fact that has been split out is stored once, in a record, and a flat row is joined whenever
 // it's read. Unless it claims otherwise, a function that fails may have made some of its edits,
 // which the store then discards.
+part contents/batches
 part contents/collections
 part contents/confirming
 part contents/erasing

@@ -71,15 +71,12 @@ pub fn Contents.edit_record(edit self, table: Table, split: Split, number: Int, 
 
   id = (table.id, number)
   change = SharedChange { split, key, before, after: edited.facts, other_rows: @rows_using(id) }
-  var draft = copy self, left = Set<Int>(), grown = change.growth()
+  moved: [Int] = if change.alters_a_key(@layout(table).value) { change.other_rows } else { [] }
+  if not moved.is_empty() { @check_agreement(table, moved, edits) }
+  var draft = copy self
   draft.records.put(id, edited)
-  if change.alters_a_key(@layout(table).value) {
-    @check_agreement(table, change.other_rows, edits)
-    grown += draft.relink(table, change.other_rows, edit left)
-  }
-
-  draft.remove_unused(table, left.keys())
-  draft.count_growth(table, rows: 0, text_bytes: grown)
+  batch = draft.relink(table, moved)
+  draft.finish_batch(table, batch, text_bytes: change.growth())
   self = draft
 }
 

@@ -10,10 +10,6 @@ spec fn Contents.is_rename(self, record: Id, split: Split, edits: Edits) -> Bool
     }
 }
 
-spec fn Contents.shows_edits(self, id: Id, edits: Edits) -> Bool {
-  @shown(id) is some(cells) and flat.has_edits(cells, edits)
-}
-
 // Whether each row that linked to the record shows the edits, and every other row of every table
 // reads as it did.
 spec fn Contents.edits_just_rows_of(self, before: Contents, record: Id, edits: Edits) -> Bool {
@@ -64,10 +60,18 @@ fn Contents.rename(
   var draft = copy self
   draft.records.put(id, renamed)
   own_records = @own_records(table, Set.of(ids), changed)
-  draft.put_renamed_rows(table, rows, named, own_records) catch refusal {
-    // The draft may be too large only because it gave one row's facts to the rest.
-    if refusal.status == 413 { @check_agreement(table, ids, named) }
-    fail refusal
+  draft.put_edited_rows(table, rows, named, own_records) catch e {
+    match e {
+      AffectsOthers(shared) => fail error.conflict(
+        "Row {shared.row} has part of that key as a fact that other records' rows share. Edit that row instead.",
+        code: "affects_other_rows",
+      )
+      error.Error(too_large) => {
+        // The draft may be too large only because it gave one row's facts to the rest.
+        @check_agreement(table, ids, named)
+        fail too_large
+      }
+    }
   }
 
   @check_agreement(table, ids, named)
@@ -96,72 +100,6 @@ fn Contents.own_records(self, table: Table, rows: Set<Int>, columns: [Size]) -> 
   }
 
   found
-}
-
-// `rows` are as they were before the rename. As in `settle`, each goes straight to how it ends up.
-fn Contents.put_renamed_rows(
-  edit self,
-  table: Table,
-  rows: [FlatRow],
-  edits: Edits,
-  take own_records: Set<Int>,
-) {
-  claim if succeeds {
-    every row in rows { @shows_edits((table.id, row.id), edits) }
-  }
-
-  claim if succeeds {
-    every id: Id {
-      (id.0 == table.id and any row in rows { row.id == id.1 })
-        or (@spares(old self, id) and (@rows.row(id) is none) == ((old @rows).row(id) is none))
-    }
-  }
-
-  claim identical(@layouts, old @layouts)
-
-  start = @usage_of(table)
-  spec var written = List<FlatRow>()
-  var waiting = Set.of(rows.map(row => row.id)), left = Set<Int>(), old_bytes = 0, new_bytes = 0
-  for done, was in rows {
-    invariant every id in waiting {
-      any row in rows { row.id == id }
-    }
-
-    invariant written.size == done and every at, row in written {
-      row.id == rows[at].id
-        and not waiting.has(row.id)
-        and flat.has_edits(row.cells, edits)
-        and @stores((table.id, row.id), row.cells)
-    }
-
-    invariant every id: Id {
-      (id.0 == table.id and any row in rows { row.id == id.1 })
-        or (@spares(old self, id) and (@rows.row(id) is none) == ((old @rows).row(id) is none))
-    }
-
-    invariant identical(@layouts, old @layouts)
-
-    if not waiting.swap_remove(was.id) { panic("a record lists a row only once") }
-    row = FlatRow { id: was.id, cells: @following_keys(table, was.cells, edits) }
-    @carry_records(table, row, edit own_records)
-    if not affected_rows(@put_row(table, row, edit left)).all(other => waiting.has(other)) {
-      fail error.conflict(
-        "Row {row.id} has part of that key as a fact that other records' rows share. Edit that row instead.",
-        code: "affects_other_rows",
-      )
-    }
-
-    spec written = written + [row]
-    old_bytes += flat.text_bytes(was.cells)
-    new_bytes += flat.text_bytes(row.cells)
-    @check_so_far(table, start, rows.size, new_bytes)
-  }
-
-  @remove_unused(table, left.keys())
-  @count_growth(table, rows: 0, text_bytes: new_bytes - old_bytes)
-  prove every at, row in rows { @shown((table.id, row.id)) == written[at].cells } by {
-    parts_show_their_row(self, (table.id, row.id), written[at].cells)
-  }
 }
 
 // Gives the row's records in `movable` the keys that it's about to have, where those are free, so

@@ -129,60 +129,3 @@ fn Contents.settled_draft(self, table: Table, terms: Terms) -> SettledDraft {
   overwrites = Overwrites { table_id: table.id, rows: rewrites.map(rewrite => rewrite.change()) }
   SettledDraft { contents: draft, plan: Plan { entries, overwrites } }
 }
-
-// A row may change a record for rows that are still waiting, which then get their own cells.
-fn Contents.put_rewrites(edit self, table: Table, rewrites: [Frozen<Rewrite>]) {
-  claim if succeeds {
-    every rewrite in rewrites { @shown((table.id, rewrite.id)) == rewrite.after }
-  }
-
-  claim if succeeds {
-    every id: Id {
-      (id.0 == table.id and any rewrite in rewrites { rewrite.id == id.1 })
-        or (@shows_the_same(old self, id)
-          and (@rows.row(id) is none) == ((old @rows).row(id) is none))
-    }
-  }
-
-  claim identical(@layouts, old @layouts)
-
-  start = @usage_of(table)
-  var waiting = Set.of(rewrites.map(rewrite => rewrite.id)), left = Set<Int>()
-  for done, rewrite in rewrites {
-    invariant every id in waiting {
-      any each in rewrites { each.id == id }
-    }
-
-    invariant every at in 0..done {
-      not waiting.has(rewrites[at].id) and @stores((table.id, rewrites[at].id), rewrites[at].after)
-    }
-
-    invariant every id: Id {
-      (id.0 == table.id and any each in rewrites { each.id == id.1 })
-        or (@spares(old self, id) and (@rows.row(id) is none) == ((old @rows).row(id) is none))
-    }
-
-    invariant identical(@layouts, old @layouts)
-
-    if not waiting.swap_remove(rewrite.id) { panic("a plan rewrites a row only once") }
-    changes = @put_row(table, FlatRow { id: rewrite.id, cells: rewrite.after }, edit left)
-    if not affected_rows(changes).all(other => waiting.has(other)) {
-      panic("a plan leaves a key that would affect other rows")
-    }
-
-    quota.check_records(@usage_of(table).last_record_id - start.last_record_id)
-  }
-
-  @remove_unused(table, left.keys())
-  grown = rewrites.sum(rewrite => growth(rewrite.before, rewrite.after))
-  @count_growth(table, rows: 0, text_bytes: grown)
-  prove every rewrite in rewrites { @shown((table.id, rewrite.id)) == rewrite.after } by {
-    parts_show_their_row(self, (table.id, rewrite.id), rewrite.after)
-  }
-
-  prove every id: Id {
-    if @spares(old self, id) { @shows_the_same(old self, id) }
-  } by {
-    same_parts_show_the_same(self, old self, id)
-  }
-}

@@ -129,9 +129,8 @@ fn Contents.write_through(edit self, table: Table, id: Int?, edits: Edits) -> Ap
   layout = @layout(table)
   moved = affected_rows(changes.filter(change => change.alters_a_key(layout.value)))
   grown = growth(before, row.cells) + changes.sum(change => change.growth())
-  grown_by_relinking = @relink(table, moved, edit left)
-  @remove_unused(table, left.keys())
-  @count_growth(table, rows: if id is none { 1 } else { 0 }, text_bytes: grown + grown_by_relinking)
+  batch = @relink(table, moved, left)
+  @finish_batch(table, batch, rows: if id is none { 1 } else { 0 }, text_bytes: grown)
   proof parts_show_their_row(self, (table.id, row.id), row.cells)
   Applied { row, changes, relinked: moved }
 }
@@ -162,7 +161,7 @@ fn Contents.following_keys(self, table: Table, take cells: Row, edits: Edits) ->
 }
 
 // Stores the row's parts, and returns what that changed for other rows. The records that the row no
-// longer links to are added to `left`, for `remove_unused` once the write has stored all its rows.
+// longer links to are added to `left`, for `finish_batch` once the write has stored all its rows.
 fn Contents.put_row(
   edit self,
   table: Table,
@@ -278,38 +277,6 @@ fn Contents.rows_using(self, record: Id) -> List<Int> {
   @rows.all_with_key(it => it.record, record).keys().map(row => row.1)
 }
 
-// Links these rows to the records for the keys that they now show. Returns how much their text
-// grows.
-fn Contents.relink(edit self, table: Table, ids: [Int], edit left: Set<Int>) -> Int {
-  claim every id: Id {
-    (id.0 == table.id and ids.has(id.1)) or @spares(old self, id)
-  }
-
-  claim every id: Id { (@rows.row(id) is none) == ((old @rows).row(id) is none) }
-  claim identical(@layouts, old @layouts)
-
-  start = @usage_of(table)
-  var old_bytes = 0, new_bytes = 0
-  for id in ids {
-    before = @cells_of(table, id)
-    row = FlatRow { id, cells: @following_keys(table, before, Map()) }
-    if not @put_row(table, row, edit left).is_empty() { panic("the facts came from their records") }
-    old_bytes += flat.text_bytes(before)
-    new_bytes += flat.text_bytes(row.cells)
-    @check_so_far(table, start, ids.size, new_bytes)
-  }
-
-  new_bytes - old_bytes
-}
-
-// Stops a write to many rows once their text, or the records that it has added, are too much by
-// themselves. A long cell on every row could come to many gigabytes, and a blank key on every row
-// to millions of records.
-fn Contents.check_so_far(self, table: Table, start: Usage, rows: Int, text_bytes: Int) {
-  quota.check_size(rows, table.header.size, text_bytes)
-  quota.check_records(@usage_of(table).last_record_id - start.last_record_id)
-}
-
 spec fn Contents.shows_key(self, id: Id, key: Row, dependency: Dependency) -> Bool {
   @shown(id) is some(cells) and flat.is_part(key, cells, dependency.key)
 }
@@ -377,36 +344,13 @@ pub fn Contents.settle(
   var edits = Map<Size, Cell>()
   for at, column in dependency.facts { edits[column] = facts[at] }
 
-  // Each row goes straight from how it was to how it ends up. Relinking one before its turn would
-  // give it a key that's half old and half new, and then that key's facts.
-  start = @usage_of(table)
-  var draft = copy self, left = Set<Int>(), old_bytes = 0, new_bytes = 0
-  for was in dissenting {
-    invariant every other: Id {
-      (other.0 == table.id and dissenters.has(other.1)) or draft.spares(self, other)
-    }
-
-    invariant every other: Id {
-      (draft.rows.row(other) is none) == (@rows.row(other) is none)
-    }
-
-    invariant identical(draft.layouts, @layouts)
-
-    row = FlatRow { id: was.id, cells: draft.following_keys(table, was.cells, edits) }
-    if not affected_rows(draft.put_row(table, row, edit left)).all(other => dissenters.has(other)) {
-      fail error.conflict(
-        "Row {row.id} shares one of those facts with rows that have another key. Edit that row instead.",
-        code: "affects_other_rows",
-      )
-    }
-
-    old_bytes += flat.text_bytes(was.cells)
-    new_bytes += flat.text_bytes(row.cells)
-    draft.check_so_far(table, start, dissenting.size, new_bytes)
+  var draft = copy self
+  draft.put_edited_rows(table, dissenting, edits) catch AffectsOthers(shared) {
+    fail error.conflict(
+      "Row {shared.row} shares one of those facts with rows that have another key. Edit that row instead.",
+      code: "affects_other_rows",
+    )
   }
-
-  draft.remove_unused(table, left.keys())
-  draft.count_growth(table, rows: 0, text_bytes: new_bytes - old_bytes)
 
   // A column of the key may follow one of the facts, as a city does its zip code.
   for done, was in dissenting {
