@@ -4,6 +4,7 @@
 // it's read. Unless it claims otherwise, a function that fails may have made some of its edits,
 // which the store then discards.
 part contents/batches
+part contents/bulk_settling
 part contents/collections
 part contents/confirming
 part contents/erasing

@@ -1,131 +1,110 @@
-// Settling in bulk. A preview stores its plan in a draft too, which is how it meets the same
-// limits.
+// Settling one key.
 part of contents
 
-// Every cell that a plan changes, in the order of the rows. Its code is made from just this, so
-// that the code outlasts any edit that leaves these as they are.
-pub data Overwrites is Json { table_id: Text, rows: List<RowChange> }
-
-pub fn Overwrites.confirmation(self) -> Text {
-  claim result == codec.hex(sha256.sha256(json.encode(self)))
-
-  codec.hex(sha256.sha256(json.encode(self)))
+spec fn Contents.shows_key(self, id: Id, key: Row, dependency: Dependency) -> Bool {
+  @shown(id) is some(cells) and flat.is_part(key, cells, dependency.key)
 }
 
-// So different overwrites share a code only if SHA-256 has a collision.
-pub proof fn no_overwrite_is_left_out_of_the_hash(a: Overwrites, b: Overwrites) {
-  claim if json.encode(a) == json.encode(b) {
-    json.try_decode<Overwrites>(json.encode(a)) == a and a == b
-  }
-}
-
-// Whether these are just the cells that differ, in any table.
-spec fn Overwrites.explain(self, before: Contents, after: Contents) -> Bool {
-  (every change in @rows {
-    before.shown((@table_id, change.id)) is some(was)
-      and after.shown((@table_id, change.id)) is some(now)
-      and change.turns(was, now)
-  })
-    and every id: Id {
-      (after.rows.row(id) is none) == (before.rows.row(id) is none)
-        and ((id.0 == @table_id and any change in @rows { change.id == id.1 })
-          or after.shows_the_same(before, id))
-    }
-}
-
-pub data Plan { entries: List<Entry>, overwrites: Overwrites }
-
-// Whether each row that had a settled key still has it, and has its facts.
-spec fn Plan.unites(self, dependency: Dependency, before: Contents, after: Contents) -> Bool {
-  every entry in @entries {
-    if entry.outcome is :settled(settled) {
-      every id: Int {
-        if before.shown((@overwrites.table_id, id)) is some(was)
-            and flat.is_part(entry.key, was, dependency.key) {
-          after.shown((@overwrites.table_id, id)) is some(now)
-            and flat.is_part(entry.key, now, dependency.key)
-            and flat.is_part(settled.facts, now, dependency.facts)
-        }
-      }
-    }
-  }
-}
-
-// Whether each row that changes had a settled key, which is neither blank nor skipped.
-spec fn Plan.spares_other_keys(self, terms: Terms, before: Contents) -> Bool {
-  every change in @overwrites.rows {
-    before.shown((@overwrites.table_id, change.id)) is some(was) and any entry in @entries {
-      entry.outcome is :settled(_)
-        and flat.is_part(entry.key, was, terms.dependency.key)
-        and not flat.is_blank(entry.key)
-        and not terms.skip.has(entry.key)
-    }
-  }
-}
-
-// Whether each settled fact was chosen, or is one that a row with that key had.
-spec fn Plan.invents_nothing(self, terms: Terms, before: Contents) -> Bool {
-  every entry in @entries {
-    if entry.outcome is :settled(settled) {
-      settled.facts.size == terms.dependency.facts.size
-        and every at, column in terms.dependency.facts {
-          terms.chooses(entry.key, column, settled.facts[at]) or any id: Int {
-            before.shown((@overwrites.table_id, id)) is some(was)
-              and flat.is_part(entry.key, was, terms.dependency.key)
-              and was.get(column) == some(settled.facts[at])
-          }
-        }
-    }
-  }
-}
-
-pub fn Contents.preview(self, table: Table, terms: Terms) -> Plan {
-  @settled_draft(table, terms).plan
-}
-
-// `confirmation` has to be the code of a preview that listed the same changes.
-pub fn Contents.settle_all(edit self, table: Table, terms: Terms, confirmation: Str?) -> Plan {
+// Gives these facts to every row that has this key, and returns the rows that had others.
+pub fn Contents.settle(
+  edit self,
+  table: Table,
+  dependency: Dependency,
+  key: Row,
+  facts: Row,
+) -> List<Int> {
   claim if fails { identical(self, old self) }
-  claim if succeeds { result.overwrites.table_id == table.id }
-  claim if succeeds { result.overwrites.explain(old self, self) }
-  claim if succeeds { result.unites(terms.dependency, old self, self) }
-  claim if succeeds { result.spares_other_keys(terms, old self) }
-  claim if succeeds { result.invents_nothing(terms, old self) }
+  claim if flat.is_blank(key) { fails }
+
+  // Only the rows that it returns change, and each of them had this key and other facts.
+  claim if succeeds {
+    every id: Id {
+      (id.0 == table.id and result.has(id.1)) or @shows_the_same(old self, id)
+    }
+  }
+
+  claim if succeeds {
+    every id in result {
+      (old self).shown((table.id, id)) is some(cells)
+        and flat.is_part(key, cells, dependency.key)
+        and not flat.is_part(facts, cells, dependency.facts)
+    }
+  }
+
+  // Every row that had the key still has it.
+  claim every id: Int {
+    if (old self).shows_key((table.id, id), key, dependency) {
+      @shows_key((table.id, id), key, dependency)
+    }
+  }
+
+  claim every id: Id { (@rows.row(id) is none) == ((old @rows).row(id) is none) }
   claim identical(@layouts, old @layouts)
 
-  // It goes through just with the code that a preview would give now, and then makes that plan.
-  claim if (old self).preview(table, terms) returns plan {
-    if confirmation == plan.overwrites.confirmation() { succeeds and result == plan } else { fails }
-  } else {
-    fails
+  if flat.is_blank(key) {
+    fail error.conflict("A blank key identifies nobody. Edit each row instead.", code: "blank_key")
   }
 
-  SettledDraft { contents, plan } = take @settled_draft(table, terms)
-  if confirmation != plan.overwrites.confirmation() {
+  dissenting = @dissenting_rows(table, dependency, key, facts)
+  var edits = Map<Size, Cell>()
+  for at, column in dependency.facts { edits[column] = facts[at] }
+
+  var draft = copy self
+  draft.put_edited_rows(table, dissenting, edits) catch AffectsOthers(shared) {
     fail error.conflict(
-      "`confirm` isn't the code for what this would change now. Ask for a new preview.",
-      code: "plan_changed",
+      "Row {shared.row} shares one of those facts with rows that have another key. Edit that row instead.",
+      code: "affects_other_rows",
     )
   }
 
-  self = contents
-  plan
+  ids = dissenting.map(row => row.id)
+  draft.check_key_is_kept(table, ids, dependency, key)
+  prove every id: Id {
+    if draft.spares(self, id) { draft.shows_the_same(self, id) }
+  } by {
+    same_parts_show_the_same(draft, self, id)
+  }
+
+  self = draft
+  ids
 }
 
-data SettledDraft { contents: Contents, plan: Plan }
+// The rows that have this key and other facts. Fails if no row has the key.
+fn Contents.dissenting_rows(
+  self,
+  table: Table,
+  dependency: Dependency,
+  key: Row,
+  facts: Row,
+) -> List<FlatRow> {
+  claim if succeeds {
+    every row in result {
+      @shown((table.id, row.id)) == row.cells
+        and flat.is_part(key, row.cells, dependency.key)
+        and not flat.is_part(facts, row.cells, dependency.facts)
+    }
+  }
 
-fn Contents.settled_draft(self, table: Table, terms: Terms) -> SettledDraft {
-  claim if succeeds { result.plan.overwrites.table_id == table.id }
-  claim if succeeds { result.plan.overwrites.explain(self, result.contents) }
-  claim if succeeds { result.plan.unites(terms.dependency, self, result.contents) }
-  claim if succeeds { result.plan.spares_other_keys(terms, self) }
-  claim if succeeds { result.plan.invents_nothing(terms, self) }
-  claim if succeeds { identical(result.contents.layouts, @layouts) }
+  group = @all_rows(table).filter(row => pick(row.cells, dependency.key) == key)
+  if group.is_empty() {
+    fail error.conflict("No row has that key.", code: "no_such_key")
+  }
 
-  entries = settlements.plan(@layout(table).value, @all_rows(table), terms)
-  rewrites = settlements.rewrites_in(entries)
-  var draft = copy self
-  draft.put_rewrites(table, rewrites)
-  overwrites = Overwrites { table_id: table.id, rows: rewrites.map(rewrite => rewrite.change()) }
-  SettledDraft { contents: draft, plan: Plan { entries, overwrites } }
+  group.filter(row => pick(row.cells, dependency.facts) != facts)
+}
+
+// A column of the key may have followed one of the facts, as a city does its zip code.
+fn Contents.check_key_is_kept(self, table: Table, ids: [Int], dependency: Dependency, key: Row) {
+  claim if succeeds {
+    every id in ids { @shows_key((table.id, id), key, dependency) }
+  }
+
+  for id in ids {
+    if pick(@cells_of(table, id), dependency.key) != key {
+      fail error.conflict(
+        "Those facts would give row {id} another key. Edit that row instead.",
+        code: "changes_key",
+      )
+    }
+  }
 }

@@ -277,106 +277,6 @@ fn Contents.rows_using(self, record: Id) -> List<Int> {
   @rows.all_with_key(it => it.record, record).keys().map(row => row.1)
 }
 
-spec fn Contents.shows_key(self, id: Id, key: Row, dependency: Dependency) -> Bool {
-  @shown(id) is some(cells) and flat.is_part(key, cells, dependency.key)
-}
-
-// Gives these facts to every row that has this key, and returns the rows that had others.
-pub fn Contents.settle(
-  edit self,
-  table: Table,
-  dependency: Dependency,
-  key: Row,
-  facts: Row,
-) -> List<Int> {
-  claim if fails { identical(self, old self) }
-  claim if flat.is_blank(key) { fails }
-
-  // Only the rows that it returns change, and each of them had this key and other facts.
-  claim if succeeds {
-    every id: Id {
-      (id.0 == table.id and result.has(id.1)) or @shows_the_same(old self, id)
-    }
-  }
-
-  claim if succeeds {
-    every id in result {
-      (old self).shown((table.id, id)) is some(cells)
-        and flat.is_part(key, cells, dependency.key)
-        and not flat.is_part(facts, cells, dependency.facts)
-    }
-  }
-
-  // Every row that had the key still has it.
-  claim every id: Int {
-    if (old self).shows_key((table.id, id), key, dependency) {
-      @shows_key((table.id, id), key, dependency)
-    }
-  }
-
-  claim every id: Id { (@rows.row(id) is none) == ((old @rows).row(id) is none) }
-  claim identical(@layouts, old @layouts)
-
-  if flat.is_blank(key) {
-    fail error.conflict("A blank key identifies nobody. Edit each row instead.", code: "blank_key")
-  }
-
-  group = @all_rows(table).filter(row => pick(row.cells, dependency.key) == key)
-  if group.is_empty() {
-    fail error.conflict("No row has that key.", code: "no_such_key")
-  }
-
-  dissenting = group.filter(row => pick(row.cells, dependency.facts) != facts)
-  prove every row in group {
-    @shown((table.id, row.id)) == row.cells and flat.is_part(key, row.cells, dependency.key)
-  }
-
-  prove every row in dissenting {
-    @shown((table.id, row.id)) == row.cells and flat.is_part(key, row.cells, dependency.key)
-  }
-
-  prove every row in dissenting { not flat.is_part(facts, row.cells, dependency.facts) }
-  dissenters = Set.of(dissenting.map(row => row.id))
-  prove every id in dissenters {
-    any row in dissenting { row.id == id }
-  }
-
-  var edits = Map<Size, Cell>()
-  for at, column in dependency.facts { edits[column] = facts[at] }
-
-  var draft = copy self
-  draft.put_edited_rows(table, dissenting, edits) catch AffectsOthers(shared) {
-    fail error.conflict(
-      "Row {shared.row} shares one of those facts with rows that have another key. Edit that row instead.",
-      code: "affects_other_rows",
-    )
-  }
-
-  // A column of the key may follow one of the facts, as a city does its zip code.
-  for done, was in dissenting {
-    invariant every at in 0..done {
-      draft.shows_key((table.id, dissenting[at].id), key, dependency)
-    }
-
-    if pick(draft.cells_of(table, was.id), dependency.key) != key {
-      fail error.conflict(
-        "Those facts would give row {was.id} another key. Edit that row instead.",
-        code: "changes_key",
-      )
-    }
-  }
-
-  prove every id: Id {
-    if not (id.0 == table.id and dissenters.has(id.1)) { draft.shows_the_same(self, id) }
-  } by {
-    same_parts_show_the_same(draft, self, id)
-  }
-
-  prove every id in dissenters { draft.shows_key((table.id, id), key, dependency) }
-  self = draft
-  dissenters.keys()
-}
-
 pub fn Contents.remove_row(edit self, table: Table, id: Int) {
   claim if succeeds { @rows.row((table.id, id)) is none }
   claim every other: Id { other == (table.id, id) or @shows_the_same(old self, other) }
