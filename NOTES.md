@@ -71,7 +71,8 @@
   6. 409 `contradicted`, if rows with different facts would come to one key that's new to another
      collection. It shows the first 20 versions, from every collection in which they'd disagree.
   7. 413, for the table's limits. It comes before `contradicted` if the record's rows would pass the limit
-     on text by themselves.
+     on text by themselves. Once a rename's first rows pass a limit, the rest aren't tried for
+     `affects_other_rows`.
 
 ### Settling
 - Settling a key needs no confirmation. Where several rows come to another key that's new, they all get

@@ -9,7 +9,7 @@ part contents/collections
 part contents/confirming
 part contents/erasing
 part contents/rearranging
-part contents/renaming
+part contents/record_edits
 part contents/settling
 part contents/shown
 part contents/writes
