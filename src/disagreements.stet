@@ -1,14 +1,12 @@
 // Finds the rows that stand in the way of a split.
-import ./bookmarks { Bookmark, Spot }
+import ./bookmarks { Bookmark, Page, Spot }
 import ./flat { Cell, FlatRow, Row, pick }
 import ./layout { Dependency }
 
 // What some of the rows with this key say that its facts are. `key_row` is the key's first row.
 pub data Version { key: Row, facts: Row, rows: List<Int>, key_row: Int }
 
-// Where a version sorts in the list. Unlike its position, this doesn't go down when earlier ones
-// are settled, so a page can start from it.
-fn Version.place(self) -> List<Int> { [@key_row, -@rows.size, @rows[0]] }
+fn Version.spot(self) -> Spot { Spot.of_version(@key_row, @rows) }
 
 // Every version of each key that has several, and isn't blank. A key's versions are together,
 // commonest first.
@@ -44,27 +42,21 @@ fn versions_in(by_key: Groups) -> List<Version> {
   found
 }
 
-pub data Page { versions: List<Version>, next: Bookmark? }
-
 // A page of what `find` gives.
-pub fn page(dependency: Dependency, rows: [FlatRow], from: Bookmark?, limit: Size) -> Page {
+pub fn page(
+  dependency: Dependency,
+  rows: [FlatRow],
+  from: Bookmark?,
+  limit: Size,
+) -> Page<Version> {
   by_key = grouped(dependency, rows)
-  versions = versions_in(by_key)
-  var spots = versions.map(version => Spot { place: version.place(), rows: version.rows })
-
-  // A key whose rows agree keeps a spot, so that settling one doesn't send the pages back to the
-  // start.
+  var agreed = List<Spot>()
   for _, by_facts in by_key {
     if by_facts.size > 1 { continue }
-    for _, ids in by_facts { spots.push(Spot { place: [ids[0]], rows: ids }) }
+    for _, ids in by_facts { agreed.push(Spot.of_key(ids)) }
   }
 
-  start: List<Int> = from?.start(spots) else []
-  rest = versions[versions.partition_point(version => version.place() < start)..]
-  Page {
-    versions: rest.first_items(limit),
-    next: rest.get(limit).map(version => Bookmark(spots, version.place())),
-  }
+  bookmarks.page(versions_in(by_key), version => version.spot(), agreed, from, limit)
 }
 
 // The versions that stand in the way of a dependency, if any.

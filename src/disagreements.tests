@@ -1,3 +1,4 @@
+import json
 import ./layout { Layout, Split }
 import ./samples { Value }
 import ./splitting
@@ -31,4 +32,12 @@ test "each fact's rows to settle are those without their key's commonest value" 
 
     expect rows_to_settle(found, column - 1) == values.size - agreeing
   }
+}
+
+// Callers may hold one from an earlier release.
+test "a bookmark keeps its form" {
+  cells: List<Row> = [["ann", "Oak"], ["bo", "Ash"], ["bo", "Elm"], ["bo", "Elm"]]
+  rows = List.filled_by(cells.size, at => FlatRow { id: at + 1, cells: cells[at] })
+  expect json.encode(page(Dependency { key: [0], facts: [1] }, rows, none, 1).next)
+    == `{"place":[2,-1,2],"last_row":4,"passed":"RhSXiyeXWegHDuLF","waiting":"1-78GW7wI9pn3ZtS"}`
 }

@@ -1,6 +1,6 @@
 // Plans how to settle all of a split's disagreements at once.
 import error
-import ./bookmarks { Spot }
+import ./bookmarks { Bookmark, Page, Spot }
 import ./disagreements { Version }
 import ./flat { Cell, Edits, FlatRow, Row, RowChange, is_part, pick }
 import ./layout { Dependency, Layout }
@@ -30,10 +30,24 @@ pub data Left { reason: Reason, versions: List<Version> }
 pub type Outcome = settled(Settled) | left(Left)
 pub data Entry { key: Row, rows: List<Int>, outcome: Outcome }
 
-// Where it sorts in the plan. As with a version's, a page can start from this.
-pub fn Entry.place(self) -> List<Int> { [@rows[0]] }
+// A page of a plan's entries, or of just those whose keys are left.
+pub fn page(
+  take entries: List<Entry>,
+  only_left: Bool,
+  from: Bookmark?,
+  limit: Size,
+) -> Page<Entry> {
+  var listed = List<Entry>(), unlisted = List<Spot>()
+  for entry in take entries {
+    if only_left and entry.outcome is :settled(_) {
+      unlisted.push(Spot.of_key(entry.rows))
+    } else {
+      listed.push(entry)
+    }
+  }
 
-pub fn Entry.spot(self) -> Spot { Spot { place: @place(), rows: @rows } }
+  bookmarks.page(listed, entry => Spot.of_key(entry.rows), unlisted, from, limit)
+}
 
 // Whether it gives the facts to just the rows with this key that have others, and keeps their key.
 pub spec fn Settled.unites(self, key: Row, dependency: Dependency, rows: [FlatRow]) -> Bool {

@@ -1,4 +1,5 @@
 // The routes by which a developer gets a table ready to split.
+import format
 import json { Json }
 import server/http { Request, Response, SignedIn }
 import server/verbs { Verbs }
@@ -9,7 +10,7 @@ import ../layout { Layout }
 import ../proposals
 import ../state { database, write_table }
 import ./cursors
-import ./wire { NamedCells, PageSize, VersionView }
+import ./wire { NamedCells, Paging, VersionView }
 
 pub fn add_routes(edit router: http.Router<Text>) {
   router.with(wire.whole_table, group => {
@@ -77,12 +78,7 @@ fn list_proposals(
   })
 }
 
-data Question is http.Query {
-  key: List<Text>,
-  facts: List<Text>,
-  from: Text = "",
-  limit: PageSize = 100,
-}
+data Question is http.Query { key: List<Text>, facts: List<Text>, paging: format.Flat<Paging> }
 
 data DisagreementList { disagreements: List<VersionView>, next: Text? }
 DisagreementList is Json { writes_null = true }
@@ -97,10 +93,11 @@ fn list_disagreements(
     table = state.catalog.open(caller, id, :manage)
     dependency = wire.dependency_of(table.header, question.key, question.facts)
     listing = cursors.of_disagreements(table, dependency)
-    from = listing.bookmark(question.from)
-    page = disagreements.page(dependency, state.contents.all_rows(table), from, question.limit)
+    paging = question.paging.value
+    from = listing.bookmark(paging.from)
+    page = disagreements.page(dependency, state.contents.all_rows(table), from, paging.limit)
     DisagreementList {
-      disagreements: wire.version_views(table.header, dependency, page.versions),
+      disagreements: wire.version_views(table.header, dependency, page.items),
       next: listing.next_at(page.next),
     }
   })

@@ -4,7 +4,6 @@ import format
 import json { Json }
 import server/http { Request, Response, SignedIn }
 import server/verbs { Verbs }
-import ../bookmarks { Bookmark }
 import ../contents { Plan }
 import ../flat { Cell, Edits, Header, Name, Row }
 import ../layout { Dependency }
@@ -12,7 +11,7 @@ import ../settlements { Entry, Reason, Rewrite, Terms }
 import ../state { database, write_table }
 import ../votes { Majority }
 import ./cursors
-import ./wire { NamedCells, PageSize, VersionView }
+import ./wire { NamedCells, Paging, VersionView }
 
 pub fn add_routes(edit router: http.Router<Text>) {
   router.with(wire.whole_table, group => {
@@ -117,7 +116,10 @@ fn entry_view(header: Header, dependency: Dependency, entry: Entry) -> EntryView
 }
 
 type Filter = left
-data Paging is http.Query { from: Text = "", limit: PageSize = 100, only: Filter? = none }
+data Filtering is http.Query { only: Filter? = none }
+
+// Both parts are flat so that a bad `from` or `limit` is reported ahead of a bad `only`.
+data Wanted is http.Query { paging: format.Flat<Paging>, filtering: format.Flat<Filtering> }
 
 data Preview { counts: format.Flat<Counts>, confirm: Text, entries: List<EntryView>, next: Text? }
 Preview is Json { writes_null = true }
@@ -126,37 +128,23 @@ fn preview(
   caller: SignedIn<Text>,
   request: Request,
   id: Str,
-  paging: Paging,
+  wanted: Wanted,
   asked: Asked,
 ) -> Preview {
   database.read(request, state => {
     table = state.catalog.open(caller, id, :manage)
     terms = asked.terms(table.header)
-    listing = cursors.of_entries(table, terms.dependency, only_left: paging.only is :left)
+    (paging, only_left) = (wanted.paging.value, wanted.filtering.value.only is :left)
+    listing = cursors.of_entries(table, terms.dependency, only_left)
     from = listing.bookmark(paging.from)
     plan = state.contents.preview(table, terms)
-    spots = plan.entries.map(entry => entry.spot())
-    start: List<Int> = from?.start(spots) else []
-
-    var entries = List<EntryView>(), next: Text? = none
-    for entry in plan.entries {
-      if entry.place() < start or (paging.only is :left and entry.outcome is :settled(_)) {
-        continue
-      }
-
-      if entries.size == paging.limit {
-        next = listing.next_at(Bookmark(spots, entry.place()))
-        break
-      }
-
-      entries.push(entry_view(table.header, terms.dependency, entry))
-    }
-
+    (counts, confirm) = (counts_of(plan), plan.overwrites.confirmation())
+    page = settlements.page(take plan.entries, only_left, from, paging.limit)
     Preview {
-      counts: format.Flat(counts_of(plan)),
-      confirm: plan.overwrites.confirmation(),
-      entries,
-      next,
+      counts: format.Flat(counts),
+      confirm,
+      entries: page.items.map(entry => entry_view(table.header, terms.dependency, entry)),
+      next: listing.next_at(page.next),
     }
   })
 }

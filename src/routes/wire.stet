@@ -9,7 +9,7 @@ import ../layout { Dependency }
 // For the routes that may read or rewrite a whole table.
 pub const whole_table = http.Options { cpu: 60s, time_limit: 120s, memory: 2 << 30 }
 
-pub type PageSize = Int where 1 <= it <= 1_000
+type PageSize = Int where 1 <= it <= 1_000
 pub data Paging { from: Text = "", limit: PageSize = 100 }
 pub Paging is http.Query
 
