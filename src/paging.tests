@@ -2,8 +2,30 @@
 import json { Json }
 import random
 import server/scenarios { Reply, TestClient }
+import ./samples { Value }
 import ./scenes {
-  customers_and_zips, id_of, is_refusal, sign_up, split_sheet, upload, with_server, zipless_orders,
+  customers_and_zips, id_of, is_refusal, sign_up, split_sheet, upload, upload_orders, with_server,
+  zipless_orders,
+}
+import ./flat
+
+test "the rows that disagree are listed in pages, commonest version first" with scenarios {
+  with_server(() => {
+    dev = sign_up("dev")
+    orders = upload_orders(dev)
+    question = "{orders}/disagreements?key=customer&facts=address"
+    expect dev.get(question).body == `{"disagreements":[],"next":null}`
+
+    _ = dev.patch("{orders}/rows/1", `{"cells":{"address":"1 Elk"}}`)
+    first = dev.get("{question}&limit=1")
+    expect first.json_at("disagreements")
+      == `[{"key":{"customer":"ann"},"facts":{"address":"1 Elm"},"rows":[2,4]}]`
+
+    last = dev.get("{question}&from={first.text_at("next")}")
+    expect last.json_at("disagreements.0.rows") == "[1]" and last.json_at("next") == "null"
+    expect dev.get("{question}&from=9").status() == 400
+    expect dev.get("{question}&from=x").status() == 400
+  })
 }
 
 test "a wrong `from` is refused, and an empty one is the first page" with scenarios {
@@ -212,7 +234,9 @@ fn Page.versions(self) -> List<List<Int>> {
 fn Page.rows(self) -> Set<Int> { Set.of(@versions().join([])) }
 
 fn read(owner: TestClient, sheet: Str, listing: Listing, from: Str, limit: Int) -> Page {
-  json.decode<Page>(page(owner, sheet, listing, from, limit).body)
+  reply = page(owner, sheet, listing, from, limit)
+  expect reply.status() == 200
+  json.decode<Page>(reply.body)
 }
 
 // The versions on all the pages after this one.
@@ -231,6 +255,51 @@ fn rest(
   }
 
   versions
+}
+
+test "settling the first page of disagreements doesn't hide the second" with scenarios {
+  with_server(() => {
+    dev = sign_up("dev")
+    rows = `[["ann","Elm"],["ann","Elk"],["bo","Oak"],["bo","Oat"]]`
+    sheet = upload(dev, `["customer","address"]`, rows)
+    next = read(dev, sheet, addresses, "", 2).next else panic("Bo is on a second page")
+    _ = dev.post("{sheet}/settle", `{"key":{"customer":"ann"},"facts":{"address":"Elm"}}`)
+    expect read(dev, sheet, addresses, next, 2).disagreements.size == 2
+  })
+}
+
+type Remedy = leave | correct | delete
+type PageLimit = Int where 1 <= it <= 3
+
+test "whatever is done about the rows on each page, no row that disagrees is skipped" (
+  cells: [(Value, Value, Remedy); 12],
+  limit: PageLimit,
+) with scenarios {
+  with_server(() => {
+    dev = sign_up("dev")
+
+    // No key is blank, so that there are several to page through.
+    rows = cells.map<flat.Row>(((key, fact, _)) => [key.name, fact.cell()])
+    sheet = upload(dev, `["customer","address"]`, json.encode(rows))
+    var seen = List<Int>(), current = read(dev, sheet, addresses, "", limit)
+    loop {
+      for id in current.versions().join([]) {
+        seen.push(id)
+        match cells[id - 1].2 {
+          :leave => {}
+          :correct => _ = dev.patch("{sheet}/rows/{id}", `{"cells":{"address":"right"}}`)
+          :delete => _ = dev.delete("{sheet}/rows/{id}")
+        }
+      }
+
+      from = current.next else break
+      current = read(dev, sheet, addresses, from, limit)
+    }
+
+    remaining = read(dev, sheet, addresses, "", 100).versions().join([])
+    expect remaining.all(id => seen.has(id))
+    if cells.all(cell => cell.2 is :leave) { expect seen == remaining }
+  })
 }
 
 test "a row that's corrected to a later key doesn't hide that key" with scenarios {

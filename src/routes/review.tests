@@ -1,28 +1,8 @@
-import json { Json }
+import json
 import server/scenarios
-import ../samples { Value }
 import ../scenes {
   is_refusal, rows_of, sign_up, split_sheet, split_customers, split_orders, upload, upload_orders,
   with_server,
-}
-
-test "the rows that disagree are listed in pages, commonest version first" with scenarios {
-  with_server(() => {
-    dev = sign_up("dev")
-    orders = upload_orders(dev)
-    question = "{orders}/disagreements?key=customer&facts=address"
-    expect dev.get(question).body == `{"disagreements":[],"next":null}`
-
-    _ = dev.patch("{orders}/rows/1", `{"cells":{"address":"1 Elk"}}`)
-    first = dev.get("{question}&limit=1")
-    expect first.json_at("disagreements")
-      == `[{"key":{"customer":"ann"},"facts":{"address":"1 Elm"},"rows":[2,4]}]`
-
-    last = dev.get("{question}&from={first.text_at("next")}")
-    expect last.json_at("disagreements.0.rows") == "[1]" and last.json_at("next") == "null"
-    expect dev.get("{question}&from=9").status() == 400
-    expect dev.get("{question}&from=x").status() == 400
-  })
 }
 
 test "a key is one or two columns, and its facts are others" with scenarios {
@@ -189,63 +169,5 @@ test "settling doesn't give a row the facts of a key that it never ends up with"
     expect dev.post("{orders}/settle", settlement).json_at("changed_rows") == "[1,2]"
     expect dev.get("{orders}/rows/2").json_at("cells")
       == `{"customer":"ann","zip":"N2","size":"S","band":"near","item":"jam","price":"2"}`
-  })
-}
-
-// The `from` for the page after this one.
-fn next_cursor(page: scenarios.Reply) -> Text? {
-  if page.json_at("next") == "null" { none } else { page.text_at("next") }
-}
-
-test "settling the first page of disagreements doesn't hide the second" with scenarios {
-  with_server(() => {
-    dev = sign_up("dev")
-    rows = `[["ann","Elm"],["ann","Elk"],["bo","Oak"],["bo","Oat"]]`
-    orders = upload(dev, `["customer","address"]`, rows)
-    question = "{orders}/disagreements?key=customer&facts=address&limit=2"
-    cursor = next_cursor(dev.get(question)) else panic("Bo is on a second page")
-    _ = dev.post("{orders}/settle", `{"key":{"customer":"ann"},"facts":{"address":"Elm"}}`)
-    expect dev.get("{question}&from={cursor}").int_at("disagreements.size") == 2
-  })
-}
-
-data Listed is Json { rows: List<Int> }
-data ListedPage is Json { disagreements: List<Listed> }
-
-fn listed_rows(page: scenarios.Reply) -> List<Int> {
-  json.decode<ListedPage>(page.body).disagreements.flat_map(version => version.rows)
-}
-
-type Remedy = leave | correct | delete
-type PageLimit = Int where 1 <= it <= 3
-
-test "whatever is done about the rows on each page, no row that disagrees is skipped" (
-  cells: [(Value, Value, Remedy); 12],
-  limit: PageLimit,
-) with scenarios {
-  with_server(() => {
-    dev = sign_up("dev")
-
-    // No key is blank, so that there are several to page through.
-    rows = cells.map<flat.Row>(((key, fact, _)) => [key.name, fact.cell()])
-    orders = upload(dev, `["customer","address"]`, json.encode(rows))
-    question = "{orders}/disagreements?key=customer&facts=address"
-    var seen = List<Int>(), page = dev.get("{question}&limit={limit}")
-    loop {
-      for id in listed_rows(page) {
-        seen.push(id)
-        match cells[id - 1].2 {
-          :leave => {}
-          :correct => _ = dev.patch("{orders}/rows/{id}", `{"cells":{"address":"right"}}`)
-          :delete => _ = dev.delete("{orders}/rows/{id}")
-        }
-      }
-
-      page = dev.get("{question}&limit={limit}&from={next_cursor(page) else break}")
-    }
-
-    remaining = listed_rows(dev.get(question))
-    expect remaining.all(id => seen.has(id))
-    if cells.all(cell => cell.2 is :leave) { expect seen == remaining }
   })
 }
