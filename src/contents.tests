@@ -2,10 +2,14 @@
 import random
 import server/saved_state
 import ./access { Catalog }
+import ./by_hand {
+  disputed_keys, edited_alone, is_contradicted, rows_with, settled_by_hand, would_disagree,
+}
+import ./drawn {
+  Column, crowded_rows, drawn_cell, drawn_record_edit, drawn_terms, edits_of, small_edits,
+}
 import ./samples { Value, identifies, share_key }
 import ./settlements { Reason }
-
-type Column = Int where 0 <= it <= 4
 
 // A u8 chooses among the rows, records or splits that there are at the time.
 type Step =
@@ -14,8 +18,8 @@ type Step =
   | remove(u8)
   | split(Column, Column, List<Column>)
   | undo(u8)
-  | edit_record(u8, u8, Value)
-  | rename(u8, u8, List<(Column, Value)>)
+  | edit_fact(u8, u8, Value)
+  | edit_record(u8, u8, List<(Column, Value)>)
   | settle(u8, Column, Column, List<(Column, Value)>)
 
 fn new_tx() -> Tx { saved_state.fake_tx("dev", Moment.epoch()) }
@@ -28,13 +32,6 @@ fn new_table(
   table = catalog.add(edit tx, "orders", header)
   stored.add_table(table, rows)
   (table, stored)
-}
-
-fn is_contradicted(rows: [FlatRow], dependency: Dependency) -> Bool {
-  rows.any(a => rows.any(b => {
-    share_key(a.cells, b.cells, dependency.key)
-      and dependency.facts.any(column => a.cells[column] != b.cells[column])
-  }))
 }
 
 fn Contents.try_split(edit self, table: Table, key: [Size], facts: [Size]) {
@@ -150,32 +147,6 @@ fn Contents.try_write(edit self, table: Table, id: Int?, edits: Edits) {
   }
 }
 
-// Edits the rows in turn, in the flat shape. A fact that isn't named comes from a row that had its
-// key, or else from the first to be given that key.
-fn settled_by_hand(layout: Layout, before: [FlatRow], ids: [Int], edits: Edits) -> List<FlatRow> {
-  var after = List<FlatRow>()
-  for row in before {
-    var cells = if ids.has(row.id) { flat.edited(row.cells, edits) } else { copy row.cells }
-    for split in layout.splits {
-      Dependency { key, facts } = split.dependency
-      sources = before + after
-      source = sources.first_where(each => share_key(each.cells, cells, key)) else continue
-      for column in facts.filter(fact => not edits.has(fact)) {
-        cells[column] = source.cells[column]
-      }
-    }
-
-    after.push(FlatRow { id: row.id, cells })
-  }
-
-  after
-}
-
-// What each of these rows would show if it were the only one to be edited.
-fn edited_alone(layout: Layout, before: [FlatRow], ids: [Int], edits: Edits) -> List<FlatRow> {
-  ids.flat_map(id => settled_by_hand(layout, before, [id], edits).filter(row => row.id == id))
-}
-
 // Returns the code of the refusal, if there is one. It has to show just the rows that would
 // disagree.
 fn Contents.refusal_of_edit(
@@ -207,11 +178,6 @@ fn Contents.refusal_of_edit(
   }
 
   none
-}
-
-fn would_disagree(layout: Layout, before: [FlatRow], ids: [Int], edits: Edits) -> Bool {
-  alone = edited_alone(layout, before, ids, edits)
-  layout.splits.any(split => is_contradicted(alone, split.dependency))
 }
 
 // An edit of a record's facts edits each of its rows, unless they would then disagree.
@@ -246,10 +212,11 @@ fn Contents.try_settle(edit self, table: Table, columns: [Size], key: Row, edits
   dissenters = before
     .filter(row => not outsiders.has(row) and edits.any((at, cell) => row.cells[at] != cell))
     .map(row => row.id)
-  by_hand = settled_by_hand(@layout(table).value, before, dissenters, edits)
-  reason: Str? = if @layout(table).splits.any(split => is_contradicted(by_hand, split.dependency)) {
+  expected = settled_by_hand(@layout(table).value, before, dissenters, edits)
+  reason: Str? = if @layout(table).splits
+      .any(split => is_contradicted(expected, split.dependency)) {
     "affects_other_rows"
-  } else if by_hand.any(row => dissenters.has(row.id) and pick(row.cells, columns) != key) {
+  } else if expected.any(row => dissenters.has(row.id) and pick(row.cells, columns) != key) {
     "changes_key"
   } else {
     none
@@ -262,7 +229,7 @@ fn Contents.try_settle(edit self, table: Table, columns: [Size], key: Row, edits
   }
 
   after = @all_rows(table)
-  expect reason is none and after == by_hand
+  expect reason is none and after == expected
   expect changed == dissenters
   for at, row in before {
     expect (after[at] != row) == dissenters.has(row.id)
@@ -271,8 +238,8 @@ fn Contents.try_settle(edit self, table: Table, columns: [Size], key: Row, edits
   }
 }
 
-// A rename edits each of the record's rows, unless it has one of the four reasons not to.
-fn Contents.try_rename(edit self, table: Table, split: Split, number: Int, edits: Edits) {
+// Any edit of a record. A rename edits each of its rows, unless it has one of four reasons not to.
+fn Contents.try_record_edit(edit self, table: Table, split: Split, number: Int, edits: Edits) {
   (before, links, key) = (@all_rows(table), @links_in(table, split), split.dependency.key)
   own = before.filter(row => links[before.find(row) else panic("it's listed")] == number)
   (old_key, new_key) = (pick(own[0].cells, key), pick(flat.edited(own[0].cells, edits), key))
@@ -280,12 +247,12 @@ fn Contents.try_rename(edit self, table: Table, split: Split, number: Int, edits
 
   var named = copy edits
   for at, column in key { named[column] = new_key[at] }
-  by_hand = settled_by_hand(@layout(table).value, before, own.map(row => row.id), named)
+  expected = settled_by_hand(@layout(table).value, before, own.map(row => row.id), named)
   reason: Str? = if identifies(new_key) and not rows_with(before, key, new_key).is_empty() {
     "key_taken"
   } else if identifies(old_key) and not identifies(new_key) and own.size > 1 {
     "blank_key"
-  } else if @layout(table).splits.any(each => is_contradicted(by_hand, each.dependency)) {
+  } else if @layout(table).splits.any(each => is_contradicted(expected, each.dependency)) {
     "affects_other_rows"
   } else if would_disagree(@layout(table).value, before, own.map(row => row.id), named) {
     "contradicted"
@@ -297,7 +264,7 @@ fn Contents.try_rename(edit self, table: Table, split: Split, number: Int, edits
   expect @refusal_of_edit(table, split, number, edits) == reason
   if reason is not none { return }
 
-  expect @all_rows(table) == by_hand
+  expect @all_rows(table) == expected
   expect @links_in(table, split) == links
   for at, row in before {
     now = @row(table, row.id)
@@ -342,7 +309,7 @@ fn Contents.take_step(edit self, table: Table, step: Step) {
       if not facts.is_empty() { @try_split(table, key, facts) }
     }
     :undo(split) if splits.size > 0 => @try_undo(table, splits[split % splits.size])
-    :edit_record(which, number, value) if splits.size > 0 and rows.size > 0 => {
+    :edit_fact(which, number, value) if splits.size > 0 and rows.size > 0 => {
       split = splits[which % splits.size]
       records = @record_page(table, split, "", 1_000).items
       record = records[number % records.size]
@@ -350,10 +317,10 @@ fn Contents.take_step(edit self, table: Table, step: Step) {
         (split.dependency.facts[0], value.cell()),
       ]))
     }
-    :rename(which, row, values) if splits.size > 0 and rows.size > 0 => {
+    :edit_record(which, row, values) if splits.size > 0 and rows.size > 0 => {
       split = splits[which % splits.size]
       edits = edits_of(values.filter(((column, _)) => split.dependency.columns().has(column)))
-      @try_rename(table, split, @links_in(table, split)[row % rows.size], edits)
+      @try_record_edit(table, split, @links_in(table, split)[row % rows.size], edits)
     }
     :settle(row, first, second, values) if rows.size > 0 => {
       key = Set<Size>.of([first, second]).keys()
@@ -364,12 +331,6 @@ fn Contents.take_step(edit self, table: Table, step: Step) {
     }
     else => {}
   }
-}
-
-fn edits_of(values: [(Column, Value)]) -> Edits {
-  var edits = Map<Size, Cell>()
-  for (column, value) in values { edits[column] = value.cell() }
-  edits
 }
 
 // A join by the key columns finds just the record that the link does, unless the key is blank. Then
@@ -409,19 +370,6 @@ fn Contents.split_nested(edit self, table: Table) {
   expect @layout(table).splits.size == 3
 }
 
-// These fit `split_nested`. Each collection has a record that rows share, and one that they don't.
-// The last three rows have blank keys.
-const crowded_rows: List<Row> = [
-  ["a", "a", "a", "a", "a"],
-  [" ", "a", "a", "a", none],
-  ["a", " ", "a", "a", "a"],
-  [" ", " ", "a", "a", none],
-  [" ", "b", " ", none, ""],
-  ["", "", "a", "a", " "],
-  ["a", none, "", " ", ""],
-  ["a", none, "", " ", ""],
-]
-
 // Stores the table as the releases did in which a blank was a key like any other.
 fn Contents.merge_blanks(edit self, table: Table) {
   records = @records.all().to_list()
@@ -449,6 +397,15 @@ fn Contents.shared_blanks(self, table: Table) -> List<Int> {
     .map(((id, _)) => id.1)
 }
 
+// Makes the table one from an older release, if `is_old`. Returns the blank-keyed records that its
+// rows then share.
+fn Contents.inherit_blanks(edit self, table: Table, is_old: Bool) -> List<Int> {
+  if is_old { @merge_blanks(table) }
+  inherited = @shared_blanks(table)
+  expect is_old or inherited.is_empty()
+  inherited
+}
+
 test "no step changes a row that it shouldn't" (
   is_crowded: Bool,
   is_nested: Bool,
@@ -458,9 +415,7 @@ test "no step changes a row that it shouldn't" (
   (table, start) = new_table(if is_crowded { crowded_rows } else { [] })
   var stored = copy start
   if is_nested { stored.split_nested(table) }
-  if is_old { stored.merge_blanks(table) }
-  inherited = stored.shared_blanks(table)
-  expect is_old or inherited.is_empty()
+  inherited = stored.inherit_blanks(table, is_old)
   for step in steps {
     before = copy stored
     stored.take_step(table, step)
@@ -479,21 +434,6 @@ fn nested(rows: [Row]) -> (Table, Contents) {
   var stored = unsplit
   stored.split_nested(table)
   (table, stored)
-}
-
-// Each edit of one cell or two.
-fn small_edits() -> List<Edits> {
-  var cells = List<(Column, Value)>(), all = List<Edits>()
-  for column in 0..=4 {
-    earlier = copy cells
-    for value in Value.all {
-      cells.push((column, value))
-      all.push(edits_of([(column, value)]))
-      for other in earlier { all.push(edits_of([other, (column, value)])) }
-    }
-  }
-
-  all
 }
 
 test "any key of nested collections is settled, or refused with nothing changed" {
@@ -605,8 +545,7 @@ test "guests who already share a record read the same, and a flat write reaches 
 test "after any edit of a row that shares blank-keyed records, an undo loses nothing" {
   (table, apart) = nested(crowded_rows)
   var start = apart
-  start.merge_blanks(table)
-  inherited = start.shared_blanks(table)
+  inherited = start.inherit_blanks(table, is_old: true)
   expect inherited.size == 3
 
   (row, undone) = (each(7, 8), copy start.layout(table).splits[each(0..3)])
@@ -664,37 +603,13 @@ test "when settled rows meet at a new key, the first one's facts are kept" {
 
 // The next tests try longer chains of collections, and judge a write only by where it ends up.
 
-fn drawn_cell(edit rng: random.Rng, choices: Int) -> Cell {
-  if rng.below(12) == 0 { "" } else { "x".repeat(1 + rng.below(choices)) }
-}
-
-// Three free columns, and four that are each split out by the column before and a free one. In a
-// tangled table, any one or two earlier columns may be the key, so keys overlap in every way. In a
-// sparse one, many facts are blank, and a row with a blank key has a fact of its own.
+// Stores one of `drawn.chained_rows`, with its four splits.
 fn chained_table(
   edit rng: random.Rng,
   is_tangled: Bool = false,
   is_sparse: Bool = false,
 ) -> (Table, Contents) {
-  var rows = List<Row>.filled_by(12, _ => List<Cell>.filled_by(3, _ => drawn_cell(edit rng, 3)))
-  var dependencies = List<Dependency>()
-  for column in 3..7 {
-    key = if is_tangled {
-      Set<Size>.of([rng.below(column), rng.below(column)]).keys()
-    } else {
-      Set<Size>.of([column - 1, rng.below(3)]).keys()
-    }
-
-    var facts = Map<Row, Cell>()
-    for edit row in rows {
-      fresh: Cell = if is_sparse and rng.below(3) == 0 { none } else { drawn_cell(edit rng, 9) }
-      is_own = is_sparse and not identifies(pick(row, key))
-      row.push(if is_own { fresh } else { facts.get_or_insert(pick(row, key), fresh) })
-    }
-
-    dependencies.push(Dependency { key, facts: [column] })
-  }
-
+  (rows, dependencies) = drawn.chained_rows(edit rng, is_tangled, is_sparse)
   (table, unsplit) = new_table(rows, ["a", "b", "c", "d", "e", "f", "g"])
   var stored = unsplit
   for dependency in dependencies { stored.try_split(table, dependency.key, dependency.facts) }
@@ -792,14 +707,6 @@ test "a write needs no more room than the table takes before it or after it" (se
   }
 }
 
-// One or two of the split's columns. Half of the cells are ones that some row has.
-fn Contents.drawn_rename(self, table: Table, split: Split, edit rng: random.Rng) -> Edits {
-  Map.of(rng.sample(split.dependency.columns(), 1 + rng.below(2)), column => {
-    known = @row(table, 1 + rng.below(12)).cells[column]
-    (column, if rng.below(2) == 0 { drawn_cell(edit rng, 9) } else { known })
-  })
-}
-
 test "a record edit does what editing its rows would, or nothing" (
   seed: Int,
   is_sparse: Bool,
@@ -808,13 +715,17 @@ test "a record edit does what editing its rows would, or nothing" (
   var rng = random.new(seed)
   (table, apart) = chained_table(edit rng, is_tangled: true, is_sparse: is_sparse)
   var start = apart
-  if is_old { start.merge_blanks(table) }
-  inherited = start.shared_blanks(table)
+  inherited = start.inherit_blanks(table, is_old)
   for _ in 0..50 {
     split = copy start.layout(table).splits[rng.below(4)]
     number = start.links_in(table, split)[rng.below(12)]
     var stored = copy start
-    stored.try_rename(table, split, number, start.drawn_rename(table, split, edit rng))
+    stored.try_record_edit(
+      table,
+      split,
+      number,
+      drawn_record_edit(start.all_rows(table), split, edit rng),
+    )
     stored.expect_consistent(table, inherited)
     expect keeps_rules(start, stored)
   }
@@ -824,12 +735,12 @@ test "a record edit never gives one of its rows a fact from another" (seed: Int,
   var rng = random.new(seed)
   (table, apart) = chained_table(edit rng, is_tangled: true, is_sparse: true)
   var start = apart
-  if is_old { start.merge_blanks(table) }
+  _ = start.inherit_blanks(table, is_old)
   (layout, before) = (start.layout(table), start.all_rows(table))
   for _ in 0..50 {
     split = layout.splits[rng.below(4)]
     number = start.links_in(table, split)[rng.below(12)]
-    edits = start.drawn_rename(table, split, edit rng)
+    edits = drawn_record_edit(before, split, edit rng)
     var stored = copy start
     stored.edit_record(table, split, number, edits) catch _ {
       expect stored.all_rows(table) == before
@@ -858,7 +769,7 @@ test "a rename needs room for its key on each of its rows, and no more" {
   too_long = Map<Size, Cell>.of_pairs([(2, "N100")])
   expect full.edit_record(table, zips, number, too_long) fails error.Error { status: 413, .. }
   expect full.all_rows(table) == before
-  full.try_rename(table, zips, number, Map<Size, Cell>.of_pairs([(2, "N10")]))
+  full.try_record_edit(table, zips, number, Map<Size, Cell>.of_pairs([(2, "N10")]))
   expect full.row(table, 2).cells[2] == "N10"
 }
 
@@ -874,15 +785,6 @@ test "rows that would disagree are shown, even if the first one's fact is too lo
 }
 
 // The rest of this file judges a bulk settlement by settling its keys one at a time.
-
-fn disputed_keys(rows: [FlatRow], dependency: Dependency) -> List<Row> {
-  keys = Set.of(rows.map(row => pick(row.cells, dependency.key))).keys()
-  keys.filter(key => is_contradicted(rows_with(rows, dependency.key, key), dependency))
-}
-
-fn rows_with(rows: [FlatRow], columns: [Size], key: Row) -> List<FlatRow> {
-  rows.filter(row => pick(row.cells, columns) == key)
-}
 
 // Returns the facts that it settled on, or fails with the reason to leave the key.
 fn Contents.settle_by_vote(edit self, table: Table, terms: Terms, key: Row) -> Row {
@@ -936,34 +838,6 @@ fn Contents.try_settle_all(edit self, table: Table, terms: Terms) {
     == plan.overwrites.rows.flat_map(row => differing(row.id, row.columns, row.before, row.after))
 }
 
-// Any column may be the key or a fact. Most facts are chosen, since few drawn ones have a majority.
-fn Contents.drawn_terms(self, table: Table, edit rng: random.Rng) -> Terms {
-  rows = @all_rows(table)
-  key_size = if rng.below(4) == 0 { 2 } else { 1 }
-  all_columns = List<Size>.filled_by(table.header.size, column => column)
-  columns = rng.sample(all_columns, key_size + 1 + rng.below(3))
-  dependency = Dependency { key: columns[..key_size], facts: columns[key_size..] }
-  var terms = Terms { dependency, majority: if rng.below(4) == 0 { 67 } else { 50 } }
-  for key in disputed_keys(rows, dependency) {
-    if rng.below(10) == 0 {
-      terms.skip.add(key)
-      continue
-    }
-
-    for column in dependency.facts {
-      if rng.below(4) == 0 { continue }
-      known = rows[rng.below(rows.size)].cells[column]
-      terms.choices.get_or_insert(key, Map())[column] = if rng.below(4) == 0 {
-        drawn_cell(edit rng, 4)
-      } else {
-        known
-      }
-    }
-  }
-
-  terms
-}
-
 test "a plan does what settling its keys in turn would" (
   seed: Int,
   is_chained: Bool,
@@ -972,11 +846,10 @@ test "a plan does what settling its keys in turn would" (
   var rng = random.new(seed)
   (table, start) = if is_chained { chained_table(edit rng) } else { nested(crowded_rows) }
   var stored = start
-  if is_old { stored.merge_blanks(table) }
-  inherited = stored.shared_blanks(table)
+  inherited = stored.inherit_blanks(table, is_old)
   for _ in 0..20 {
     var settled = copy stored
-    settled.try_settle_all(table, stored.drawn_terms(table, edit rng))
+    settled.try_settle_all(table, drawn_terms(stored.all_rows(table), edit rng))
     settled.expect_consistent(table, inherited)
     expect keeps_rules(stored, settled)
   }
@@ -986,7 +859,7 @@ test "a plan needs room for its result, and no more" (seed: Int) {
   var rng = random.new(seed)
   (table, start) = chained_table(edit rng)
   for _ in 0..10 {
-    terms = start.drawn_terms(table, edit rng)
+    terms = drawn_terms(start.all_rows(table), edit rng)
     code = start.preview(table, terms).overwrites.confirmation()
     var roomy = copy start, full = copy start
     _ = roomy.settle_all(table, terms, code)
