@@ -1,4 +1,4 @@
-// contents.tests compares drawn plans with settling their keys one at a time.
+// contents/bulk_settling.tests compares drawn plans with settling their keys one at a time.
 import ./layout { Split }
 
 // The columns are customer, zip and city, and the table is split by zip -> city.
