@@ -1,6 +1,9 @@
 // Orders with no customer, through the routes. A blank key identifies nobody.
 import server/scenarios { TestClient }
-import ./scenes { sign_up, split_customers, upload, with_server }
+import /test/bodies { write_of }
+import ./scenes {
+  city_of_zip, confirming, is_refusal, sign_up, split_customers, split_sheet, upload, with_server,
+}
 
 fn upload_guests(owner: TestClient) -> Text {
   upload(
@@ -12,10 +15,6 @@ fn upload_guests(owner: TestClient) -> Text {
        ["nut", "", "7 Ash"], ["oil", "", "7 Ash"]]
       """,
   )
-}
-
-fn edit_cells(client: TestClient, path: Str, cells: Str) -> scenarios.Reply {
-  client.patch(path, `{"cells":` + cells + "}")
 }
 
 fn affects_no_others(reply: scenarios.Reply) -> Bool {
@@ -40,15 +39,15 @@ test "each guest has a record of their own, through a split and flat writes" wit
     added = dev.post(rows, `{"cells":{"item":"fig"}}`)
     expect added.int_at("id") == 9
     expect added.json_at("cells") == `{"item":"fig","customer":null,"address":null}`
-    expect affects_no_others(edit_cells(dev, "{rows}/7", `{"address":"8 Bay"}`))
+    expect affects_no_others(dev.patch("{rows}/7", write_of(`{"address":"8 Bay"}`)))
     expect dev.get("{rows}/8").text_at("cells.address") == "7 Ash"
     expect dev.get(customers).int_at("records.size") == 7
 
-    expect edit_cells(dev, "{rows}/3", `{"customer":"ann"}`).text_at("cells.address") == "1 Elm"
+    expect dev.patch("{rows}/3", write_of(`{"customer":"ann"}`)).text_at("cells.address") == "1 Elm"
     expect dev.get(customers).int_at("records.size") == 6
-    expect edit_cells(dev, "{rows}/5", `{"customer":null}`).text_at("cells.address") == "2 Oak"
+    expect dev.patch("{rows}/5", write_of(`{"customer":null}`)).text_at("cells.address") == "2 Oak"
     expect dev.get(customers).int_at("records.size") == 7
-    expect affects_no_others(edit_cells(dev, "{rows}/5", `{"address":"3 Ivy"}`))
+    expect affects_no_others(dev.patch("{rows}/5", write_of(`{"address":"3 Ivy"}`)))
     expect dev.get("{rows}/6").text_at("cells.address") == "2 Oak"
   })
 }
@@ -64,7 +63,7 @@ test "one blank cell makes a key blank, and a space doesn't" with scenarios {
 
     spaced = upload(dev, columns, rows.replace("null", `" "`))
     refused = dev.post("{spaced}/collections", split)
-    expect refused.status() == 409 and refused.text_at("error") == "contradicted"
+    expect is_refusal(refused, 409, "contradicted")
   })
 }
 
@@ -72,21 +71,17 @@ test "a guest's zip code gives a shared city, and a blank zip code doesn't" with
   with_server(() => {
     dev = sign_up("dev")
     cells = `[["ann","100","Rye"],["ann","100","Rye"],[null,"100","Rye"]]`
-    orders = upload(dev, `["customer","zip","city"]`, cells)
-    for split in [
-      `{"name":"customers","key":["customer"],"facts":["zip","city"]}`,
-      `{"name":"zips","key":["zip"],"facts":["city"]}`,
-    ] {
-      expect dev.post("{orders}/collections", split).status() == 201
-    }
+    customers = `{"name":"customers","key":["customer"],"facts":["zip","city"]}`
+    orders = split_sheet(dev, `["customer","zip","city"]`, cells, [customers, city_of_zip])
 
-    warning = edit_cells(dev, "{orders}/rows/3", `{"city":"Ely"}`)
+    warning = dev.patch("{orders}/rows/3", write_of(`{"city":"Ely"}`))
     expect warning.status() == 409 and warning.json_at("affected_rows") == "[1,2]"
 
-    code = edit_cells(dev, "{orders}/rows/1", `{"zip":null}`).json_at("confirm")
-    _ = dev.patch("{orders}/rows/1", `{"cells":{"zip":null},"confirm":` + code + "}")
+    no_zip = `{"zip":null}`
+    asked = confirming(dev.patch("{orders}/rows/1", write_of(no_zip)), no_zip)
+    _ = dev.patch("{orders}/rows/1", asked)
     expect dev.get("{orders}/csv").body.lines()[1..] == ["ann,,Rye", "ann,,Rye", ",100,Rye"]
-    expect affects_no_others(edit_cells(dev, "{orders}/rows/1", `{"city":"Ely"}`))
+    expect affects_no_others(dev.patch("{orders}/rows/1", write_of(`{"city":"Ely"}`)))
 
     // Ann now has two cities, so they can't go back to the customers.
     expect dev.delete("{orders}/collections/zips").status() == 204
@@ -106,7 +101,7 @@ test "a blank key has no disagreements, and can't be settled" with scenarios {
     // No row has the last of these.
     for key in [`{"customer":null}`, `{"customer":""}`, `{"customer":"ann","item":""}`] {
       refused = dev.post("{orders}/settle", `{"facts":{"address":"5 Fir"},"key":` + key + "}")
-      expect refused.status() == 409 and refused.text_at("error") == "blank_key"
+      expect is_refusal(refused, 409, "blank_key")
     }
 
     expect dev.get("{orders}/csv").body == before

@@ -3,7 +3,8 @@ import server/access_test { Customer }
 import server/request_search
 import server/scenarios { anonymous }
 import server/two_worlds
-import ./scenes { confirmed, id_of, log_in, sign_up, split_orders, upload, with_code, with_server }
+import /test/bodies { with_confirm }
+import ./scenes { confirmed, id_of, log_in, sign_up, split_orders, upload, with_server }
 
 // A leak is recognized by the customer's name, so it goes in place of each # of a request's body.
 // No cell begins with it: the access test pastes one customer's CSV download into the other's
@@ -25,7 +26,7 @@ fn set_up_settlement(owner: scenarios.TestClient, name: Str) {
 
   path = "{sheet}/settlements/preview?limit=1&only=left"
   preview = owner.post("{path}&from={owner.post(path, asked).text_at("next")}", asked)
-  applied = owner.post("{sheet}/settlements", with_code(asked, preview.text_at("confirm")))
+  applied = owner.post("{sheet}/settlements", with_confirm(asked, preview.text_at("confirm")))
   expect applied.status() == 200
   _ = owner.patch("{sheet}/rows/2", marked(`{"cells":{"address":"y #"}}`, name))
 }

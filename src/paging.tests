@@ -4,8 +4,8 @@ import random
 import server/scenarios { Reply, TestClient }
 import ./samples { Value }
 import ./scenes {
-  customers_and_zips, id_of, is_refusal, sign_up, split_sheet, upload, upload_orders, with_server,
-  zipless_orders,
+  city_of_zip, customers_and_zips, id_of, is_refusal, sign_up, split_sheet, upload, upload_orders,
+  with_server, zip_of_customer, zipless_orders,
 }
 import ./flat
 
@@ -93,10 +93,7 @@ fn busy_sheet(owner: TestClient) -> Text {
     owner,
     `["customer","zip","item","city"]`,
     `[["ann","1","tea","Rye"],["ann","1","jam","Rye"],["bo","2","tea","Ely"],["bo","2","jam","Ely"]]`,
-    [
-      `{"name":"customers","key":["customer"],"facts":["zip"]}`,
-      `{"name":"zips","key":["zip"],"facts":["city"]}`,
-    ],
+    [zip_of_customer, city_of_zip],
   )
 }
 

@@ -1,5 +1,6 @@
 // What the scenes share. A scene runs the real server on a simulated network, disk and clock.
 import server/scenarios { TestClient, anonymous, as_user }
+import /test/bodies { with_confirm, write_of }
 import ./main
 
 pub fn with_server(scene: fn()) { scenarios.run(main.main, scene) }
@@ -51,6 +52,9 @@ pub fn split_sheet(owner: TestClient, columns: Str, rows: Str, splits: [Str]) ->
   sheet
 }
 
+pub const zip_of_customer = `{"name":"customers","key":["customer"],"facts":["zip"]}`
+pub const city_of_zip = `{"name":"zips","key":["zip"],"facts":["city"]}`
+
 // Ann, Bo and Cy are records 1 to 3, and the zip codes 100 and 200 are records 4 and 5.
 pub fn customers_and_zips(owner: TestClient) -> Text {
   split_sheet(
@@ -60,10 +64,7 @@ pub fn customers_and_zips(owner: TestClient) -> Text {
       [["tea", "ann", "100", "Rye"], ["jam", "ann", "100", "Rye"], ["bun", "bo", "100", "Rye"],
        ["egg", "cy", "200", "Ely"]]
       """,
-    [
-      `{"name":"customers","key":["customer"],"facts":["zip","city"]}`,
-      `{"name":"zips","key":["zip"],"facts":["city"]}`,
-    ],
+    [`{"name":"customers","key":["customer"],"facts":["zip","city"]}`, city_of_zip],
   )
 }
 
@@ -73,16 +74,13 @@ pub fn zipless_orders(owner: TestClient) -> Text {
     owner,
     `["item","customer","zip","city"]`,
     `[["tea","ann",null,"Rye"],["jam","ann",null,"Ely"],["egg","cy","200","Hull"]]`,
-    [
-      `{"name":"customers","key":["customer"],"facts":["zip"]}`,
-      `{"name":"zips","key":["zip"],"facts":["city"]}`,
-    ],
+    [zip_of_customer, city_of_zip],
   )
 }
 
 // Edits a record, which is named as in "customers/1".
 pub fn send(client: TestClient, sheet: Str, record: Str, cells: Str) -> scenarios.Reply {
-  client.patch("{sheet}/collections/{record}", `{"cells":` + cells + "}")
+  client.patch("{sheet}/collections/{record}", write_of(cells))
 }
 
 pub fn is_refusal(reply: scenarios.Reply, status: Int, code: Str) -> Bool {
@@ -94,11 +92,12 @@ pub fn rows_of(client: TestClient, sheet: Str) -> Text {
   client.get("{sheet}/csv").body.lines()[1..].join(" ")
 }
 
-// A request to settle in bulk, with the code from its preview.
-pub fn confirmed(owner: TestClient, sheet: Str, asked: Str) -> Text {
-  with_code(asked, owner.post("{sheet}/settlements/preview", asked).text_at("confirm"))
+// A flat write, with the code from its warning.
+pub fn confirming(warning: scenarios.Reply, cells: Str) -> Text {
+  with_confirm(write_of(cells), warning.text_at("confirm"))
 }
 
-pub fn with_code(asked: Str, code: Str) -> Text {
-  `{"confirm":"#",`.replace("#", code) + asked[1..]
+// A request to settle in bulk, with the code from its preview.
+pub fn confirmed(owner: TestClient, sheet: Str, asked: Str) -> Text {
+  with_confirm(asked, owner.post("{sheet}/settlements/preview", asked).text_at("confirm"))
 }

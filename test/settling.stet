@@ -2,6 +2,7 @@
 import exec
 import json
 import web
+import ./bodies { with_confirm }
 import ./driver { call, field, sign_up, start, timed, upload }
 
 const limit = 10s
@@ -45,10 +46,6 @@ fn preview(api: web.Client, id: Str) -> Text {
   code
 }
 
-fn with_code(request: Str, code: Str) -> Text {
-  `{"confirm":"#",`.replace("#", code) + request[1..]
-}
-
 // Each of 100,000 keys would change a record that half of the table shows.
 fn refuse_every_key(api: web.Client) {
   pairs = List.filled_by(100_000, customer => "{customer},N1,Rye\n{customer},N2,\n")
@@ -73,7 +70,7 @@ fn change_every_row(api: web.Client) {
   id = upload(api, file)
   request = `{"key":["customer"],"facts":` + json.encode(facts) + "}"
   code = field(call(api, "POST", "/tables/{id}/settlements/preview", request, 200), "confirm")
-  _ = call(api, "POST", "/tables/{id}/settlements", with_code(request, code), 200)
+  _ = call(api, "POST", "/tables/{id}/settlements", with_confirm(request, code), 200)
   if call(api, "GET", "/tables/{id}/csv", "", 200).lines() != expected.lines() {
     panic("a blank wasn't filled in")
   }
@@ -83,7 +80,7 @@ fn main() {
   var server = start()
   api = sign_up()
   id = upload(api, orders(typo: "t"))
-  confirmed = with_code(asked, preview(api, id))
+  confirmed = with_confirm(asked, preview(api, id))
   applied = timed(api, "POST", "/tables/{id}/settlements", confirmed, 200, limit)
   if applied != counts + "}" { panic("the counts are wrong") }
 

@@ -1,6 +1,6 @@
 import tasks
 import server/scenarios { TestClient, anonymous, checkpoint, day, start, wait }
-import ../scenes { sign_up, with_server }
+import ../scenes { is_refusal, sign_up, with_server }
 
 test "an old session needs the password to delete the account" with scenarios {
   with_server(() => {
@@ -32,7 +32,7 @@ fn send_name(client: TestClient, path: Str, name: Str) -> scenarios.Reply {
   client.post(path, "name={name}&password={name}+password", :form)
 }
 
-fn with_code(code: Str) -> TestClient { anonymous().with_header("Join-Code", code) }
+fn with_join_code(code: Str) -> TestClient { anonymous().with_header("Join-Code", code) }
 
 test "with a join code set, only that code makes an account, and it isn't logged" with scenarios {
   with_server(() => {
@@ -43,14 +43,14 @@ test "with a join code set, only that code makes an account, and it isn't logged
     // The first of these sends no header.
     for wrong in ["", "open-sesame-4", "open-sesame-421", "OPEN-SESAME-42"] {
       for name in ["ann", "bo"] {
-        refused = send_name(with_code(wrong), "/join", name)
-        expect refused.status() == 403 and refused.text_at("error") == "join_code_required"
+        refused = send_name(with_join_code(wrong), "/join", name)
+        expect is_refusal(refused, 403, "join_code_required")
       }
     }
 
     expect send_name(anonymous(), "/login", "bo").status() == 401
-    expect send_name(with_code("open-sesame-42"), "/join", "ann").status() == 409
-    expect send_name(with_code("open-sesame-42"), "/join", "bo").status() == 200
+    expect send_name(with_join_code("open-sesame-42"), "/join", "ann").status() == 409
+    expect send_name(with_join_code("open-sesame-42"), "/join", "bo").status() == 200
     for name in ["ann", "bo"] { expect scenes.log_in(name).get("/tables").status() == 200 }
 
     wait(1m)
@@ -61,6 +61,6 @@ test "with a join code set, only that code makes an account, and it isn't logged
 test "an empty join code leaves sign-up open, whatever is sent" with scenarios {
   with_server(() => {
     start(["JOIN_CODE="])
-    expect send_name(with_code(each("", "anything")), "/join", "ann").status() == 200
+    expect send_name(with_join_code(each("", "anything")), "/join", "ann").status() == 200
   })
 }

@@ -20,13 +20,13 @@ test "a split is refused until the row that contradicts it is mended" with scena
     orders = upload_orders(dev)
     _ = dev.patch("{orders}/rows/4", `{"cells":{"address":null}}`)
     refused = split_customers(dev, orders)
-    expect refused.status() == 409 and refused.text_at("error") == "contradicted"
+    expect is_refusal(refused, 409, "contradicted")
     expect refused.json_at("disagreements.1")
       == `{"key":{"customer":"ann"},"facts":{"address":null},"rows":[4]}`
 
     _ = dev.patch("{orders}/rows/4", `{"cells":{"address":"1 Elm"}}`)
     expect split_customers(dev, orders).status() == 201
-    expect split_customers(dev, orders).text_at("error") == "name_taken"
+    expect is_refusal(split_customers(dev, orders), 409, "name_taken")
   })
 }
 

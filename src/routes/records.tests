@@ -39,8 +39,8 @@ test "a record's facts can be edited, and all its rows show that" with scenarios
     expect edited.body == `{"id":1,"cells":{"customer":"ann","address":"9 Ash"},"row_count":3}`
     expect dev.get("{orders}/rows/4").text_at("cells.address") == "9 Ash"
 
-    expect dev.patch(ann, `{"cells":{"customer":"bo"}}`).text_at("error") == "key_taken"
-    expect dev.patch(ann, `{"cells":{"item":"ham"}}`).text_at("error") == "not_a_fact"
+    expect is_refusal(dev.patch(ann, `{"cells":{"customer":"bo"}}`), 409, "key_taken")
+    expect is_refusal(dev.patch(ann, `{"cells":{"item":"ham"}}`), 400, "not_a_fact")
     expect dev.patch("{orders}/collections/customers/9", `{"cells":{}}`).status() == 404
   })
 }

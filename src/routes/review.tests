@@ -1,7 +1,7 @@
 import json
 import server/scenarios
 import ../scenes {
-  is_refusal, rows_of, sign_up, split_sheet, split_customers, split_orders, upload, upload_orders,
+  is_refusal, rows_of, sign_up, split_customers, split_orders, split_sheet, upload, upload_orders,
   with_server,
 }
 
@@ -41,8 +41,8 @@ test "settling never reaches a row with another key" with scenarios {
     orders = split_orders(dev)
     before = dev.get("{orders}/csv").body
     jam = `{"key":{"item":"jam"},"facts":{"address":"9 Ash"}}`
-    expect dev.post("{orders}/settle", jam).text_at("error") == "affects_other_rows"
-    expect dev.post("{orders}/settle", jam.replace("jam", "ham")).text_at("error") == "no_such_key"
+    expect is_refusal(dev.post("{orders}/settle", jam), 409, "affects_other_rows")
+    expect is_refusal(dev.post("{orders}/settle", jam.replace("jam", "ham")), 409, "no_such_key")
     expect dev.get("{orders}/csv").body == before
   })
 }
@@ -147,7 +147,7 @@ test "a key that fits all of a collection's facts is proposed with all but one" 
 test "settling doesn't give a row the facts of a key that it never ends up with" with scenarios {
   with_server(() => {
     dev = sign_up("dev")
-    orders = upload(
+    orders = split_sheet(
       dev,
       `["customer","zip","size","band","item","price"]`,
       """
@@ -155,14 +155,12 @@ test "settling doesn't give a row the facts of a key that it never ends up with"
          ["ann", "N1", "L", "near", "jam", "2"],
          ["bo", "N2", "L", "far", "jam", "9"]]
         """,
+      [
+        `{"name":"customers","key":["customer"],"facts":["zip"]}`,
+        `{"name":"bands","key":["zip","size"],"facts":["band"]}`,
+        `{"name":"prices","key":["band","item"],"facts":["price"]}`,
+      ],
     )
-    for split in [
-      `{"name":"customers","key":["customer"],"facts":["zip"]}`,
-      `{"name":"bands","key":["zip","size"],"facts":["band"]}`,
-      `{"name":"prices","key":["band","item"],"facts":["price"]}`,
-    ] {
-      expect dev.post("{orders}/collections", split).status() == 201
-    }
 
     // With its new zip code and its old size, row 2 would be in Bo's band.
     settlement = `{"key":{"customer":"ann"},"facts":{"zip":"N2","size":"S"}}`

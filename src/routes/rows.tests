@@ -1,7 +1,9 @@
 import tasks
 import server/scenarios
+import /test/bodies { write_of }
 import ../scenes {
-  customers_and_zips, is_refusal, sign_up, split_orders, upload, upload_orders, with_server,
+  city_of_zip, confirming, customers_and_zips, is_refusal, sign_up, split_orders, split_sheet,
+  upload_orders, with_server, zip_of_customer,
 }
 
 test "rows are read in pages, in the order that they came" with scenarios {
@@ -44,12 +46,6 @@ test "a write to an unknown column is refused, and names it" with scenarios {
     refused = dev.patch("{upload_orders(dev)}/rows/1", `{"cells":{"adress":"x"}}`)
     expect refused.status() == 400 and refused.text_at("field") == "adress"
   })
-}
-
-fn write_of(cells: Str) -> Text { `{"cells":` + cells + "}" }
-
-fn confirming(warning: scenarios.Reply, cells: Str) -> Text {
-  `{"cells":` + cells + `,"confirm":` + warning.json_at("confirm") + "}"
 }
 
 test "an edit of a shared fact changes nothing until it's confirmed" with scenarios {
@@ -122,19 +118,8 @@ test "a confirmation doesn't cover another value, or a row that came after the w
 
 // Ann has rows 1 and 2, and Bo has row 3. A customer has a zip code, which has a city.
 fn nested_orders(owner: scenarios.TestClient) -> Text {
-  orders = upload(
-    owner,
-    `["item","customer","zip","city"]`,
-    `[["tea","ann","N1","Rye"],["jam","ann","N1","Rye"],["pie","bo","N2","Ely"]]`,
-  )
-  for split in [
-    `{"name":"customers","key":["customer"],"facts":["zip"]}`,
-    `{"name":"zips","key":["zip"],"facts":["city"]}`,
-  ] {
-    expect owner.post("{orders}/collections", split).status() == 201
-  }
-
-  orders
+  rows = `[["tea","ann","N1","Rye"],["jam","ann","N1","Rye"],["pie","bo","N2","Ely"]]`
+  split_sheet(owner, `["item","customer","zip","city"]`, rows, [zip_of_customer, city_of_zip])
 }
 
 test "a confirmed move to a zip code doesn't cover a city that it got after the warning"

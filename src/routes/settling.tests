@@ -1,6 +1,9 @@
 import tasks
 import server/scenarios { Reply, TestClient }
-import ../scenes { confirmed, id_of, is_refusal, rows_of, sign_up, upload, with_code, with_server }
+import /test/bodies { with_confirm }
+import ../scenes {
+  city_of_zip, confirmed, id_of, is_refusal, rows_of, sign_up, split_sheet, upload, with_server,
+}
 
 // The ticket's table B.
 fn upload_sheet(owner: TestClient) -> Text {
@@ -151,7 +154,7 @@ test "a request that doesn't fit gets 400, and one for a key with no entry gets 
       `"choices":[{"key":{"customer":"ed"},"facts":{"phone":"1"}}]`,
     ] {
       refusal = dev.post(path, by_customer(more))
-      expect refusal.status() == 409 and refusal.text_at("error") == "nothing_to_settle"
+      expect is_refusal(refusal, 409, "nothing_to_settle")
     }
   })
 }
@@ -173,10 +176,7 @@ test "a key's columns may come in any order, and changes come in the table's" wi
 
 // Uploads rows of customer, zip and city, and splits them by zip -> city.
 fn split_by_zip(owner: TestClient, rows: Str) -> Text {
-  path = upload(owner, `["customer","zip","city"]`, rows)
-  zips = `{"name":"zips","key":["zip"],"facts":["city"]}`
-  expect owner.post("{path}/collections", zips).status() == 201
-  path
+  split_sheet(owner, `["customer","zip","city"]`, rows, [city_of_zip])
 }
 
 test "a settled zip code brings its city, and a city that others show is left" with scenarios {
@@ -193,7 +193,7 @@ test "a settled zip code brings its city, and a city that others show is left" w
       == `[{"column":"zip","before":"200","after":"100","rows":[3]},`
         + `{"column":"city","before":"Ely","after":"Rye","rows":[3]}]`
 
-    asked = with_code(`{"key":["customer"],"facts":["zip"]}`, zips.text_at("confirm"))
+    asked = with_confirm(`{"key":["customer"],"facts":["zip"]}`, zips.text_at("confirm"))
     expect counts(dev.post("{sheet}/settlements", asked)) == [1, 0, 1, 2]
     expect rows_of(dev, sheet) == "ann,100,Rye ann,100,Rye ann,100,Rye bo,200,Ely"
   })
@@ -258,7 +258,7 @@ test "a code outlasts edits that leave its changes alone, and then the split goe
     expect clerk.post("{sheet}/rows", cod).status() == 201
 
     code = previewed.text_at("confirm")
-    applied = dev.post("{sheet}/settlements", with_code(by_customer(bos_address), code))
+    applied = dev.post("{sheet}/settlements", with_confirm(by_customer(bos_address), code))
     expect applied.status() == 200
     expect applied.body == `{"keys_settled":3,"keys_left":0,"rows_changed":4,"cells_changed":5}`
     expect rows_of(dev, sheet)
@@ -266,8 +266,8 @@ test "a code outlasts edits that leave its changes alone, and then the split goe
         + `ham,,5 Fir, nut,,6 Yew, oil,cy,3 Ivy,"" fig,cy,3 Ivy,"" `
         + "soy,di,4 Bay,888 oat,di,4 Bay,888 cod,ann,1 Elm,555"
 
-    again = dev.post("{sheet}/settlements", with_code(by_customer(), code))
-    expect again.status() == 409 and again.text_at("error") == "plan_changed"
+    again = dev.post("{sheet}/settlements", with_confirm(by_customer(), code))
+    expect is_refusal(again, 409, "plan_changed")
     customers = `{"name":"customers","key":["customer"],"facts":["address","phone"]}`
     split = dev.post("{sheet}/collections", customers)
     expect split.status() == 201 and split.int_at("record_count") == 6
@@ -294,11 +294,12 @@ test "a missing or stale code changes nothing, and gets no new one" with scenari
     code = fresh.text_at("confirm")
     for asked in [stale, by_customer()] {
       refusal = dev.post("{sheet}/settlements", asked)
-      expect refusal.status() == 409 and refusal.text_at("error") == "plan_changed"
+      expect is_refusal(refusal, 409, "plan_changed")
       expect not refusal.contains(code) and rows_of(dev, sheet) == before
     }
 
-    expect counts(dev.post("{sheet}/settlements", with_code(by_customer(), code))) == [2, 1, 4, 5]
+    expect counts(dev.post("{sheet}/settlements", with_confirm(by_customer(), code)))
+      == [2, 1, 4, 5]
   })
 }
 
@@ -307,7 +308,7 @@ test "a code is for one table, and for any request that makes the same changes" 
     dev = sign_up("dev")
     (sheet, twin) = (upload_sheet(dev), upload_sheet(dev))
     asked = confirmed(dev, sheet, by_customer())
-    expect dev.post("{twin}/settlements", asked).text_at("error") == "plan_changed"
+    expect is_refusal(dev.post("{twin}/settlements", asked), 409, "plan_changed")
 
     // Row 1 gave Ann her phone, and Cy now comes first.
     _ = dev.patch("{sheet}/rows/1", `{"cells":{"customer":"cy","address":"3 Ivy","phone":""}}`)
@@ -325,7 +326,7 @@ test "a plan that would make the table too large gets 413 from both routes" with
     sheet = upload(dev, `["customer","address"]`, rows)
     for route in ["settlements/preview", "settlements"] {
       refusal = dev.post("{sheet}/{route}", `{"key":["customer"],"facts":["address"]}`)
-      expect refusal.status() == 413 and refusal.text_at("error") == "table_too_large"
+      expect is_refusal(refusal, 413, "table_too_large")
     }
   })
 }

@@ -52,7 +52,7 @@ test "a developer can leave once their tables are deleted" with scenarios {
   with_server(() => {
     dev = sign_up("dev")
     orders = upload_orders(dev)
-    expect dev.delete("/me").text_at("error") == "owns_tables"
+    expect is_refusal(dev.delete("/me"), 409, "owns_tables")
     expect dev.delete(orders).status() == 204
     expect dev.get(orders).status() == 404
     expect dev.delete("/me").status() == 204
