@@ -2,6 +2,7 @@
 import exec
 import json
 import web
+import ./bodies { write_of }
 import ./driver { call, sign_up, start, timed, upload }
 
 const row_count = 200_000
@@ -25,7 +26,7 @@ fn split_orders(api: web.Client, sku_count: Int) -> Text {
 }
 
 fn rename_first(api: web.Client, id: Str, sku: Str, status: u16, limit: Duration) {
-  cells = `{"cells":{"sku":"#"}}`.replace("#", sku)
+  cells = write_of(`{"sku":"#"}`.replace("#", sku))
   _ = timed(api, "PATCH", "/tables/{id}/collections/products/1", cells, status, limit)
 }
 
