@@ -14,13 +14,13 @@ part contents/settling
 part contents/shown
 part contents/writes
 
-import codec
 import error
 import json { Json }
 import sha256
 import server/saved_state { Tx }
 import server/store
 import ./access { Purpose, Table }
+import ./codes
 import ./disagreements { Dispute }
 import ./flat { Cell, Edits, FlatRow, Row, RowChange, pick }
 import ./layout { Dependency, Layout, Split }

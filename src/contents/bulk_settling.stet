@@ -6,19 +6,6 @@ part of contents
 // that the code outlasts any edit that leaves these as they are.
 pub data Overwrites is Json { table_id: Text, rows: List<RowChange> }
 
-pub fn Overwrites.confirmation(self) -> Text {
-  claim result == codec.hex(sha256.sha256(json.encode(self)))
-
-  codec.hex(sha256.sha256(json.encode(self)))
-}
-
-// So different overwrites share a code only if SHA-256 has a collision.
-pub proof fn no_overwrite_is_left_out_of_the_hash(a: Overwrites, b: Overwrites) {
-  claim if json.encode(a) == json.encode(b) {
-    json.try_decode<Overwrites>(json.encode(a)) == a and a == b
-  }
-}
-
 // Whether these are just the cells that differ, in any table.
 spec fn Overwrites.explain(self, before: Contents, after: Contents) -> Bool {
   (every change in @rows {
@@ -95,13 +82,17 @@ pub fn Contents.settle_all(edit self, table: Table, terms: Terms, confirmation: 
 
   // It goes through just with the code that a preview would give now, and then makes that plan.
   claim if (old self).preview(table, terms) returns plan {
-    if confirmation == plan.overwrites.confirmation() { succeeds and result == plan } else { fails }
+    if confirmation == codes.confirmation(plan.overwrites) {
+      succeeds and result == plan
+    } else {
+      fails
+    }
   } else {
     fails
   }
 
   SettledDraft { contents, plan } = take @settled_draft(table, terms)
-  if confirmation != plan.overwrites.confirmation() {
+  if confirmation != codes.confirmation(plan.overwrites) {
     fail error.conflict(
       "`confirm` isn't the code for what this would change now. Ask for a new preview.",
       code: "plan_changed",

@@ -51,7 +51,7 @@ fn Contents.try_settle_all(edit self, table: Table, terms: Terms) {
   }
 
   expect @settle_all(table, terms, none) fails error.Error { status: 409, .. }
-  expect @settle_all(table, terms, plan.overwrites.confirmation()) == plan
+  expect @settle_all(table, terms, codes.confirmation(plan.overwrites)) == plan
   expect @all_rows(table) == in_turn.all_rows(table) and @records.size() == in_turn.records.size()
   expect @differences(start, table, written: 0)
     == plan.overwrites.rows.flat_map(row => differing(row.id, row.columns, row.before, row.after))
@@ -79,7 +79,7 @@ test "a plan needs room for its result, and no more" (seed: Int) {
   (table, start) = chained_table(edit rng)
   for _ in 0..10 {
     terms = drawn_terms(start.all_rows(table), edit rng)
-    code = start.preview(table, terms).overwrites.confirmation()
+    code = codes.confirmation(start.preview(table, terms).overwrites)
     var roomy = copy start, full = copy start
     _ = roomy.settle_all(table, terms, code)
     _ = full.change_usage(table, usage => {
@@ -106,7 +106,7 @@ test "a plan needs room for its result, and no more" (seed: Int) {
 test "a plan's code works just while it would make the same changes, whatever is edited meanwhile" {
   (table, start) = nested(crowded_rows)
   terms = Terms { dependency: Dependency { key: [3], facts: [each(0, 1, 4)] } }
-  code = start.preview(table, terms).overwrites.confirmation()
+  code = codes.confirmation(start.preview(table, terms).overwrites)
   var at_once = copy start
   _ = at_once.settle_all(table, terms, code)
   previewed = at_once.differences(start, table, written: 0)

@@ -23,21 +23,6 @@ spec fn Effects.explain(self, before: Contents, after: Contents, id: Id) -> Bool
   }
 }
 
-// It stops matching if any part of the effects is different when the caller confirms them. The
-// claim ties it to the lemma below, which is about their whole JSON.
-fn Effects.confirmation(self) -> Text {
-  claim result == codec.hex(sha256.sha256(json.encode(self)))
-
-  codec.hex(sha256.sha256(json.encode(self)))
-}
-
-// So different effects share a code only if SHA-256 has a collision.
-pub proof fn nothing_is_left_out_of_the_hash(a: Effects, b: Effects) {
-  claim if json.encode(a) == json.encode(b) {
-    json.try_decode<Effects>(json.encode(a)) == a and a == b
-  }
-}
-
 // The write wasn't made. Repeating it with `confirmation` allows just these effects.
 pub data NeedsConfirmation { effects: Effects, confirmation: Text }
 
@@ -99,18 +84,18 @@ pub fn Contents.write_row(
 
   // A code that's missing, wrong or stale lets through only a write that has no effects.
   claim if succeeds and not result.effects.changes.is_empty() {
-    confirmation == result.effects.confirmation()
+    confirmation == codes.confirmation(result.effects)
   }
 
   // The right code does let it through, and a warning gives that code.
   claim if (old self).draft(table, id, edits) returns draft {
     effects = draft.written.effects
-    if effects.changes.is_empty() or confirmation == effects.confirmation() {
+    if effects.changes.is_empty() or confirmation == codes.confirmation(effects) {
       succeeds and result.effects == effects
     } else {
       fails NeedsConfirmation(warning)
         and warning.effects == effects
-        and warning.confirmation == effects.confirmation()
+        and warning.confirmation == codes.confirmation(effects)
     }
   }
 
@@ -123,7 +108,7 @@ pub fn Contents.write_row(
 
   Draft { contents, written } = take @draft(table, id, edits)
   if not written.effects.changes.is_empty() {
-    needed = written.effects.confirmation()
+    needed = codes.confirmation(written.effects)
     if confirmation != needed {
       fail NeedsConfirmation { effects: written.effects, confirmation: needed }
     }

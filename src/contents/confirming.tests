@@ -24,3 +24,14 @@ test "a code means one change to the other rows, whatever is edited before it's 
     }
   }
 }
+
+// Callers may hold one from an earlier release.
+test "the codes of a warning and of a plan keep their form" {
+  split = Split { name: "zips", dependency: Dependency { key: [0], facts: [1] } }
+  change = SharedChange { split, key: ["N1"], before: ["Rye"], after: [none], other_rows: [2] }
+  row = RowChange { id: 2, columns: [1], before: ["Rye"], after: [none] }
+  expect codes.confirmation(Effects { table_id: "t", changes: [change], relinked: [row] })
+    == "3d6a80778b144229942a00ece445748159360f7678615aad49e1241dcd7f230e"
+  expect codes.confirmation(Overwrites { table_id: "t", rows: [row] })
+    == "5495043128fee613e2d00493be004ff99ad1e0b76e790eda078d18444fe3b902"
+}

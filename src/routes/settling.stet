@@ -4,6 +4,7 @@ import format
 import json { Json }
 import server/http { Request, Response, SignedIn }
 import server/verbs { Verbs }
+import ../codes
 import ../contents { Plan }
 import ../flat { Cell, Edits, Header, Name, Row }
 import ../layout { Dependency }
@@ -138,7 +139,7 @@ fn preview(
     listing = cursors.of_entries(table, terms.dependency, only_left)
     from = listing.bookmark(paging.from)
     plan = state.contents.preview(table, terms)
-    (counts, confirm) = (counts_of(plan), plan.overwrites.confirmation())
+    (counts, confirm) = (counts_of(plan), codes.confirmation(plan.overwrites))
     page = settlements.page(take plan.entries, only_left, from, paging.limit)
     Preview {
       counts: format.Flat(counts),
