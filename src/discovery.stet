@@ -59,6 +59,8 @@ pub fn search(
   findings
 }
 
+// A split can't take all of a collection's facts, so `most_facts` may be one less than it has. A
+// key that fits them all then does without the worst, since dropping the key would hide the rest.
 fn finding(
   take key: List<Size>,
   groups: Groups,

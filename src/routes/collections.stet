@@ -6,9 +6,9 @@ import server/verbs { Verbs }
 import ../access { Table }
 import ../disagreements { Dispute }
 import ../flat { Name }
-import ../layout { CollectionName, Dependency, Refusal, Split }
+import ../layout { CollectionName, Refusal, Split }
 import ../state { database, State, write_table }
-import ./wire { VersionView }
+import ./wire
 
 pub fn add_routes(edit router: http.Router<Text>) {
   router.read("GET /tables/:id/collections", list)

@@ -3,7 +3,7 @@
 // since whoever could forge one may read the whole list anyway.
 import codec
 import error
-import json { Json }
+import json
 import sha256
 import ../access { Table }
 import ../bookmarks { Bookmark }

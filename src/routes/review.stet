@@ -1,22 +1,21 @@
-// The routes by which a developer gets a table ready to split.
+// The routes that show a developer how a table could be split, and what stands in the way.
 import format
 import json { Json }
-import server/http { Request, Response, SignedIn }
+import server/http { Request, SignedIn }
 import server/verbs { Verbs }
 import ../disagreements
 import ../discovery { Finding, Percent }
 import ../flat { FlatRow, Header, Name }
 import ../layout { Layout }
 import ../proposals
-import ../state { database, write_table }
+import ../state { database }
 import ./cursors
-import ./wire { NamedCells, Paging, VersionView }
+import ./wire { Paging, VersionView }
 
 pub fn add_routes(edit router: http.Router<Text>) {
   router.with(wire.whole_table, group => {
     group.read("GET /tables/:id/proposals", list_proposals)
     group.read("GET /tables/:id/disagreements", list_disagreements)
-    group.write("POST /tables/:id/settle", settle)
   })
 }
 
@@ -100,17 +99,5 @@ fn list_disagreements(
       disagreements: wire.version_views(table.header, dependency, page.items),
       next: listing.next_at(page.next),
     }
-  })
-}
-
-data Settlement is Json { key: NamedCells, facts: NamedCells }
-data Settled is Json { changed_rows: List<Int> }
-
-fn settle(caller: SignedIn<Text>, request: Request, id: Str, chosen: Settlement) -> Response {
-  write_table(request, caller, id, :manage, (state, _, table) => {
-    dependency = wire.dependency_of(table.header, chosen.key.keys(), chosen.facts.keys())
-    changed_rows =
-      state.contents.settle(table, dependency, chosen.key.values(), chosen.facts.values())
-    http.json_of(200, Settled { changed_rows })
   })
 }

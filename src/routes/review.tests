@@ -1,8 +1,7 @@
 import json
 import server/scenarios
 import ../scenes {
-  is_refusal, rows_of, sign_up, split_customers, split_orders, split_sheet, upload, upload_orders,
-  with_server,
+  rows_of, sign_up, split_customers, split_sheet, upload, upload_orders, with_server,
 }
 
 test "a key is one or two columns, and its facts are others" with scenarios {
@@ -19,55 +18,6 @@ test "a key is one or two columns, and its facts are others" with scenarios {
     ] {
       expect dev.get("{orders}/disagreements?{query}").status() == 400
     }
-  })
-}
-
-test "settling a key changes the rows that disagree, and lets the split through" with scenarios {
-  with_server(() => {
-    dev = sign_up("dev")
-    orders = upload_orders(dev)
-    _ = dev.patch("{orders}/rows/4", `{"cells":{"address":"9 Ash"}}`)
-    before = dev.get("{orders}/csv").body
-    settled = dev.post("{orders}/settle", `{"key":{"customer":"ann"},"facts":{"address":"9 Ash"}}`)
-    expect settled.json_at("changed_rows") == "[1,2]"
-    expect dev.get("{orders}/csv").body == before.replace("1 Elm", "9 Ash")
-    expect split_customers(dev, orders).status() == 201
-  })
-}
-
-test "settling never reaches a row with another key" with scenarios {
-  with_server(() => {
-    dev = sign_up("dev")
-    orders = split_orders(dev)
-    before = dev.get("{orders}/csv").body
-    jam = `{"key":{"item":"jam"},"facts":{"address":"9 Ash"}}`
-    expect is_refusal(dev.post("{orders}/settle", jam), 409, "affects_other_rows")
-    expect is_refusal(dev.post("{orders}/settle", jam.replace("jam", "ham")), 409, "no_such_key")
-    expect dev.get("{orders}/csv").body == before
-  })
-}
-
-fn settle_rye(owner: scenarios.TestClient, sheet: Str, zip: Str) -> scenarios.Reply {
-  owner.post("{sheet}/settle", `{"key":{"city":"Rye"},"facts":{"zip":"#"}}`.replace("#", zip))
-}
-
-test "a city can't be settled to another city's zip code" with scenarios {
-  with_server(() => {
-    dev = sign_up("dev")
-    sheet = split_sheet(
-      dev,
-      `["item","zip","city"]`,
-      `[["tea","100","Rye"],["jam","100","Rye"],["bun","101","Rye"],["egg","200","Ely"]]`,
-      [`{"name":"zips","key":["zip"],"facts":["city"]}`],
-    )
-    expect is_refusal(settle_rye(dev, sheet, "200"), 409, "changes_key")
-    expect rows_of(dev, sheet) == "tea,100,Rye jam,100,Rye bun,101,Rye egg,200,Ely"
-    expect settle_rye(dev, sheet, "100").json_at("changed_rows") == "[3]"
-
-    // That holds for a key whose rows already agree, too.
-    expect is_refusal(settle_rye(dev, sheet, "200"), 409, "changes_key")
-    expect settle_rye(dev, sheet, "300").status() == 200
-    expect rows_of(dev, sheet) == "tea,300,Rye jam,300,Rye bun,300,Rye egg,200,Ely"
   })
 }
 
@@ -141,31 +91,5 @@ test "a key that fits all of a collection's facts is proposed with all but one" 
 
     // The price is now its collection's only fact.
     expect not dev.get("{sheet}/proposals").body.contains(`{"key":["sku"],`)
-  })
-}
-
-test "settling doesn't give a row the facts of a key that it never ends up with" with scenarios {
-  with_server(() => {
-    dev = sign_up("dev")
-    orders = split_sheet(
-      dev,
-      `["customer","zip","size","band","item","price"]`,
-      """
-        [["ann", "N1", "S", "near", "tea", "1"],
-         ["ann", "N1", "L", "near", "jam", "2"],
-         ["bo", "N2", "L", "far", "jam", "9"]]
-        """,
-      [
-        `{"name":"customers","key":["customer"],"facts":["zip"]}`,
-        `{"name":"bands","key":["zip","size"],"facts":["band"]}`,
-        `{"name":"prices","key":["band","item"],"facts":["price"]}`,
-      ],
-    )
-
-    // With its new zip code and its old size, row 2 would be in Bo's band.
-    settlement = `{"key":{"customer":"ann"},"facts":{"zip":"N2","size":"S"}}`
-    expect dev.post("{orders}/settle", settlement).json_at("changed_rows") == "[1,2]"
-    expect dev.get("{orders}/rows/2").json_at("cells")
-      == `{"customer":"ann","zip":"N2","size":"S","band":"near","item":"jam","price":"2"}`
   })
 }

@@ -1,4 +1,4 @@
-// Settling all of a split's disagreements at once.
+// Settling a split's disagreements, one key at a time or all at once.
 import error
 import format
 import json { Json }
@@ -16,8 +16,21 @@ import ./wire { NamedCells, Paging, VersionView }
 
 pub fn add_routes(edit router: http.Router<Text>) {
   router.with(wire.whole_table, group => {
+    group.write("POST /tables/:id/settle", settle)
     group.read("POST /tables/:id/settlements/preview", preview)
     group.write("POST /tables/:id/settlements", apply)
+  })
+}
+
+data Settlement is Json { key: NamedCells, facts: NamedCells }
+data Settled is Json { changed_rows: List<Int> }
+
+fn settle(caller: SignedIn<Text>, request: Request, id: Str, chosen: Settlement) -> Response {
+  write_table(request, caller, id, :manage, (state, _, table) => {
+    dependency = wire.dependency_of(table.header, chosen.key.keys(), chosen.facts.keys())
+    changed_rows =
+      state.contents.settle(table, dependency, chosen.key.values(), chosen.facts.values())
+    http.json_of(200, Settled { changed_rows })
   })
 }
 

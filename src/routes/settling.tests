@@ -2,10 +2,86 @@ import tasks
 import server/scenarios { Reply, TestClient }
 import /test/bodies { with_confirm }
 import ../scenes {
-  city_of_zip, confirmed, id_of, is_refusal, rows_of, sign_up, split_sheet, upload, with_server,
+  city_of_zip, confirmed, id_of, is_refusal, rows_of, sign_up, split_customers, split_orders,
+  split_sheet, upload, upload_orders, with_server,
 }
 
-// The ticket's table B.
+test "settling a key changes the rows that disagree, and lets the split through" with scenarios {
+  with_server(() => {
+    dev = sign_up("dev")
+    orders = upload_orders(dev)
+    _ = dev.patch("{orders}/rows/4", `{"cells":{"address":"9 Ash"}}`)
+    before = dev.get("{orders}/csv").body
+    settled = dev.post("{orders}/settle", `{"key":{"customer":"ann"},"facts":{"address":"9 Ash"}}`)
+    expect settled.json_at("changed_rows") == "[1,2]"
+    expect dev.get("{orders}/csv").body == before.replace("1 Elm", "9 Ash")
+    expect split_customers(dev, orders).status() == 201
+  })
+}
+
+test "settling never reaches a row with another key" with scenarios {
+  with_server(() => {
+    dev = sign_up("dev")
+    orders = split_orders(dev)
+    before = dev.get("{orders}/csv").body
+    jam = `{"key":{"item":"jam"},"facts":{"address":"9 Ash"}}`
+    expect is_refusal(dev.post("{orders}/settle", jam), 409, "affects_other_rows")
+    expect is_refusal(dev.post("{orders}/settle", jam.replace("jam", "ham")), 409, "no_such_key")
+    expect dev.get("{orders}/csv").body == before
+  })
+}
+
+fn settle_rye(owner: TestClient, sheet: Str, zip: Str) -> Reply {
+  owner.post("{sheet}/settle", `{"key":{"city":"Rye"},"facts":{"zip":"#"}}`.replace("#", zip))
+}
+
+test "a city can't be settled to another city's zip code" with scenarios {
+  with_server(() => {
+    dev = sign_up("dev")
+    sheet = split_sheet(
+      dev,
+      `["item","zip","city"]`,
+      `[["tea","100","Rye"],["jam","100","Rye"],["bun","101","Rye"],["egg","200","Ely"]]`,
+      [city_of_zip],
+    )
+    expect is_refusal(settle_rye(dev, sheet, "200"), 409, "changes_key")
+    expect rows_of(dev, sheet) == "tea,100,Rye jam,100,Rye bun,101,Rye egg,200,Ely"
+    expect settle_rye(dev, sheet, "100").json_at("changed_rows") == "[3]"
+
+    // That holds for a key whose rows already agree, too.
+    expect is_refusal(settle_rye(dev, sheet, "200"), 409, "changes_key")
+    expect settle_rye(dev, sheet, "300").status() == 200
+    expect rows_of(dev, sheet) == "tea,300,Rye jam,300,Rye bun,300,Rye egg,200,Ely"
+  })
+}
+
+test "settling doesn't give a row the facts of a key that it never ends up with" with scenarios {
+  with_server(() => {
+    dev = sign_up("dev")
+    orders = split_sheet(
+      dev,
+      `["customer","zip","size","band","item","price"]`,
+      """
+        [["ann", "N1", "S", "near", "tea", "1"],
+         ["ann", "N1", "L", "near", "jam", "2"],
+         ["bo", "N2", "L", "far", "jam", "9"]]
+        """,
+      [
+        `{"name":"customers","key":["customer"],"facts":["zip"]}`,
+        `{"name":"bands","key":["zip","size"],"facts":["band"]}`,
+        `{"name":"prices","key":["band","item"],"facts":["price"]}`,
+      ],
+    )
+
+    // With its new zip code and its old size, row 2 would be in Bo's band.
+    settlement = `{"key":{"customer":"ann"},"facts":{"zip":"N2","size":"S"}}`
+    expect dev.post("{orders}/settle", settlement).json_at("changed_rows") == "[1,2]"
+    expect dev.get("{orders}/rows/2").json_at("cells")
+      == `{"customer":"ann","zip":"N2","size":"S","band":"near","item":"jam","price":"2"}`
+  })
+}
+
+// The vote settles Ann and Cy. Bo's addresses are tied, and Di's rows agree.
 fn upload_sheet(owner: TestClient) -> Text {
   upload(
     owner,
@@ -20,7 +96,7 @@ fn upload_sheet(owner: TestClient) -> Text {
   )
 }
 
-// A request for table B, with any further fields.
+// A request for that sheet, with any further fields.
 fn by_customer(more: Str = "") -> Text {
   `{"key":["customer"],"facts":["address","phone"]`
     + (if more == "" { "" } else { "," })
