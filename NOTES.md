@@ -32,12 +32,11 @@
 - A record lasts only while a row uses it: it comes with its first row, and goes with its last.
 
 ### Blank keys
-- A key is blank if any of its cells is null or "", and a space isn't blank. A row with a blank key never
-  contradicts that split, and is left out of its disagreements and plans. To the proposals, its key
-  doesn't repeat. The row's other keys work as usual.
-- Each such row has a record of its own, which is listed, edited and counted like any other. A new row
-  takes no facts by a blank key. A row whose key becomes blank keeps the facts that the write doesn't
-  name, or all of them if the write was to another row.
+- A row with a blank key never contradicts that split, and is left out of its disagreements and plans. To
+  the proposals, its key doesn't repeat. Its record is listed, edited and counted like any other, and its
+  other keys work as usual. A space isn't blank.
+- A new row takes no facts by a blank key. A row whose key becomes blank keeps the facts that the write
+  doesn't name, or all of them if the write was to another row.
 - An earlier release may have stored several rows under one blank-keyed record. They stay under it, and an
   edit of that record reaches them all, even one that gives it another blank key. Any other write that
   changes such a row's facts there moves that row alone to a new record, and so does an undo that gives
@@ -129,7 +128,8 @@
 
 ### Accounts, retries and deletion
 - If `JOIN_CODE` is set and not empty, signing up without exactly that code gets 403
-  `join_code_required`, whether or not the name is taken. The code is never logged.
+  `join_code_required`, whether or not the name is taken. The code is never logged, and logging in
+  doesn't need it.
 - Staff who try to remove any id but their own get 403, whether or not it's on the staff.
 - An account can't be deleted while it owns tables.
 - A write within a table that's repeated under an idempotency key is never made twice. It gets the first
