@@ -40,7 +40,7 @@ fn Contents.put_next(
     batch.waiting.has(id) == (id != row.id and (old batch).waiting.has(id))
   }
 
-  claim if succeeds and result is not :other_rows {
+  claim if not (succeeds and result is :other_rows) {
     every id: Id {
       (id.0 == table.id and (old batch).waiting.has(id.1)) or @spares(old self, id)
     }
@@ -87,7 +87,7 @@ spec fn Contents.spares_all_but(self, before: Contents, table: Table, ids: [Int]
 // record that they share. `left` has the records that the write has left so far, and the caller
 // finishes the batch.
 fn Contents.relink(edit self, table: Table, ids: [Int], take left: Set<Int> = Set()) -> Batch {
-  claim if succeeds { @spares_all_but(old self, table, ids) }
+  claim @spares_all_but(old self, table, ids)
   claim every id: Id { (@rows.row(id) is none) == ((old @rows).row(id) is none) }
   claim identical(@layouts, old @layouts)
 
