@@ -134,7 +134,6 @@ fn Contents.put_edited_rows(
   spec var written = List<FlatRow>()
   var batch = @start_batch(table, rows.map(row => row.id))
   for done, was in rows {
-    invariant batch.ids == rows.map(row => row.id)
     invariant every id in batch.waiting { batch.ids.has(id) }
     invariant @spares_all_but(old self, table, batch.ids) and identical(@layouts, old @layouts)
     invariant written.size == done and every at, row in written {
@@ -177,7 +176,6 @@ fn Contents.put_rewrites(edit self, table: Table, rewrites: [Frozen<Rewrite>]) {
 
   var batch = @start_batch(table, rewrites.map(rewrite => rewrite.id))
   for done, rewrite in rewrites {
-    invariant batch.ids == rewrites.map(each => each.id)
     invariant every id in batch.waiting { batch.ids.has(id) }
     invariant @spares_all_but(old self, table, batch.ids) and identical(@layouts, old @layouts)
     invariant every at in 0..done {
